@@ -1,0 +1,42 @@
+// second-opinion --listen HOST:PORT [--data DIR]
+//
+// A queue that hands each reported post to different reviewers until their verdicts settle it.
+// README.md has the protocol, and the variables that hold the tokens.
+import cli
+import net
+import system
+import tasks
+import server/listener
+import server/saved_state
+import ./access { Directory }
+import ./state { database }
+import ./talk
+
+data Options is cli.Cli {
+  listen: net.Address,  // where clients connect
+  data: cli.File?,      // the folder that holds the queue (data by default)
+}
+
+fn serve(address: net.Address, directory: Directory) {
+  has_listened = listener.serve(
+    address.host,
+    address.port,
+    talk.options,
+    port => Console.line("listening on {address.line_with_port(port)}"),
+    connection => talk.handle_connection(edit connection, directory),
+    talk.send_goodbye,
+  )
+  if not has_listened { tasks.quit(1) }
+}
+
+// The exit code is 2 for a bad setting, 3 if the data is in use, 4 if it's damaged, and 1 for any
+// other failure.
+fn main() {
+  system.private_file_modes()  // so that this machine's other users can't read what it saves
+  options = cli.read<Options>("second-opinion")
+  directory = Directory.from_env()
+  data: Path = options.data?.path() else "data"
+  with saved_state.Store = database.open_in(data, saved_state.Options {}) {
+    database.upkeep().run(() => serve(options.listen, directory))
+  }
+}

@@ -1,0 +1,7 @@
+// Why a request was rejected. The client gets "ERR" and the case's name.
+pub type Rejection =
+  | unknown    // There's no such command.
+  | forbidden  // The command is for another role.
+  | args       // It has the wrong number of arguments.
+  | bad        // An argument is malformed or out of range.
+  | full       // A quota has been reached.
