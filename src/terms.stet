@@ -11,3 +11,9 @@ fn is_name(text: Str) -> Bool {
 
 // Exposure is measured in points.
 pub type Points = Int where 0 <= it <= 1_000_000
+
+pub type Verdict = keep | remove
+
+// How much one reviewer's verdict counts.
+pub const max_weight = 200
+pub type Weight = Int where 0 <= it <= max_weight
