@@ -17,3 +17,6 @@ pub type Verdict = keep | remove
 // How much one reviewer's verdict counts.
 pub const max_weight = 200
 pub type Weight = Int where 0 <= it <= max_weight
+
+// The most urgent comes first.
+pub type Urgency = high | normal | low

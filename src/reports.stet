@@ -1,0 +1,114 @@
+// One report, from its submission to its closing. Its verdicts are private to this module, which
+// gives them out only once it has closed.
+import server/store
+import ./agreement { meets_threshold, Opinion }
+import ./categories { Category }
+import ./terms { Name, Urgency, Verdict }
+
+// A waiting report's place in the queue, and the time that it got it. Places only grow.
+pub data Spot { place: Int, since: Moment }
+
+pub type Outcome =
+  | agreed(verdict: Verdict, under: Category)
+  | decided(verdict: Verdict, senior: Name)
+
+// Only one reviewer has a report at a time, so nobody sees one that turns out not to need them.
+pub type Status = waiting(Spot) | held(reviewer: Name) | closed(Outcome)
+
+pub type Report {
+  pub readonly language: Name,
+  pub readonly category: Name,
+  pub readonly urgency: Urgency,
+  pub readonly status: Status,
+  pub readonly is_escalated: Bool = false,
+  opinions: List<Opinion> = [],
+  passed: List<Name> = [],  // those who were asked, and gave no verdict
+}
+  // Nobody counts twice: not with two opinions, nor with an opinion and then a senior's decision.
+  // allow(slow-guard): a panel has at most 20 seats.
+  claim every i in 0..@opinions.size {
+    every j in 0..i { @opinions[i].reviewer != @opinions[j].reviewer }
+  }
+  claim if @status is :held(name) | :closed(:decided(_, name)) {
+    every opinion in @opinions { opinion.reviewer != name }
+  }
+  // A report that no senior decided closed because it met the threshold.
+  claim if @status is :closed(:agreed(verdict, category)) {
+    meets_threshold(@opinions, verdict, category)
+  }
+
+pub Report is store.Row
+
+// `rules` are those of the category that's named.
+pub fn Report.new(
+  language: Name,
+  category: Name,
+  urgency: Urgency,
+  rules: Category,
+  spot: Spot,
+) -> Report {
+  claim result.status == :waiting(spot)
+
+  is_escalated = agreement.route([], 0, rules) is :escalate
+  Report { language, category, urgency, status: :waiting(spot), is_escalated }
+}
+
+pub fn Report.is_fresh(self) -> Bool { @opinions.is_empty() and @passed.is_empty() }
+
+// Once this is true of a reviewer, it stays true.
+pub fn Report.has_asked(self, reviewer: Name) -> Bool {
+  @opinions.any(opinion => opinion.reviewer == reviewer) or @passed.has(reviewer)
+}
+
+// The verdicts so far, which nobody may see while the report is open.
+pub fn Report.opinions_if_closed(self) -> List<Opinion>? {
+  claim (result is not none) == (@status is :closed(_))
+
+  if @status is :closed(_) { @opinions } else { none }
+}
+
+pub fn Report.hand_to(edit self, reviewer: Name) {
+  require @status is :waiting(_), not @has_asked(reviewer)
+
+  @status = :held(reviewer)
+}
+
+// The methods below each end a hold. A report that stays open goes back in the queue at `spot`.
+
+pub fn Report.add_opinion(edit self, opinion: Opinion, rules: Category, spot: Spot) {
+  require @status == :held(opinion.reviewer), not @is_escalated
+  claim @opinions == old @opinions + [opinion]
+  claim (@status is :closed(_))
+    == (meets_threshold(@opinions, :keep, rules) or meets_threshold(@opinions, :remove, rules))
+  claim @status == :waiting(spot) or (@status is :closed(:agreed(_, under)) and under == rules)
+
+  @status = :waiting(spot)
+  @opinions.push(opinion)
+  match agreement.route(@opinions, @passed.size, rules) {
+    :close(verdict) => @status = :closed(:agreed(verdict, rules))
+    :escalate => @is_escalated = true
+    :ask_another => {}
+  }
+}
+
+pub fn Report.decide(edit self, senior: Name, verdict: Verdict) {
+  require @status == :held(senior)
+
+  @status = :closed(:decided(verdict, senior))
+}
+
+// The reviewer gives no verdict, uses up a seat on the panel, and is never asked again.
+pub fn Report.pass(edit self, reviewer: Name, rules: Category, spot: Spot) {
+  require @status == :held(reviewer)
+
+  @status = :waiting(spot)
+  @passed.push(reviewer)
+  if agreement.route(@opinions, @passed.size, rules) is :escalate { @is_escalated = true }
+}
+
+// It's as if the reviewer had never been asked.
+pub fn Report.put_back(edit self, reviewer: Name, spot: Spot) {
+  require @status == :held(reviewer)
+
+  @status = :waiting(spot)
+}
