@@ -1,5 +1,6 @@
 // The requests that write. Each edits a draft of the State, which is discarded if it's rejected.
 import ./categories { Category }
+import ./producers
 import ./protocol { Command }
 import ./rejection { Rejection }
 import ./state { State }
@@ -8,9 +9,10 @@ import ./terms { Name }
 const max_categories = 100
 
 // Returns the reply.
-pub fn run(edit state: State, command: Command) -> Text {
+pub fn run(edit state: State, caller: Name, command: Command, now: Moment) -> Text {
   match command {
     :set_category(name, category) => set_category(edit state, name, category)
+    :submit(key, case) => producers.submit(edit state, (caller, key), case, now)
   }
 
   "OK"

@@ -2,18 +2,20 @@
 import ./access { Role }
 import ./categories { Category, PanelSize, Percent, TotalWeight }
 import ./rejection { Rejection }
-import ./terms { Name, Points }
+import ./terms { Case, Name, Points, Post, Urgency }
 
 pub type Request = query(Query) | command(Command)
 
-pub type Query = categories
+pub type Query = categories | status(key: Name)
 
-pub type Command = set_category(name: Name, category: Category)
+pub type Command = set_category(name: Name, category: Category) | submit(key: Name, case: Case)
 
-// A request has `words` arguments, with one space before each.
-table Verb   | role: Role | words: Size {
-  category   | :admin     | 5
-  categories | :admin     | 0
+// A request has `words` arguments, with one space before each. A post takes the rest of the line.
+table Verb   | role: Role | words: Size | ends_in_post: Bool {
+  category   | :admin     | 5           | false
+  categories | :admin     | 0           | false
+  submit     | :producer  | 5           | true
+  status     | :producer  | 1           | false
 }
 
 // Returns the token of a connection's first line, or none if it's any other line.
@@ -24,17 +26,29 @@ pub fn parse(role: Role, line: [u8]) -> Request {
   verb = parse_verb(first) else fail Rejection.unknown
   if verb.role != role { fail Rejection.forbidden }
 
-  var words = List<Str>()
-  if rest is some(bytes) {
-    words = (bytes.utf8() else fail Rejection.bad).split(' ').list()
-  }
-
+  words = split_arguments(verb, rest)
   if words.size != verb.words { fail Rejection.args }
 
   match verb {
     :category => :command(:set_category(parse_name(words[0]), parse_category(words[1..])))
     :categories => :query(:categories)
+    :submit => :command(:submit(parse_name(words[0]), parse_case(words[1..])))
+    :status => :query(:status(parse_name(words[0])))
   }
+}
+
+fn split_arguments(verb: Verb, arguments: [u8]?) -> List<Str> {
+  var words = List<Str>()
+  bytes = arguments else return words
+  var rest = bytes.utf8() else fail Rejection.bad
+  while not (verb.ends_in_post and words.size == verb.words - 1) {
+    (word, after) = rest.cut(' ')
+    rest = after else break
+    words.push(word)
+  }
+
+  words.push(rest)
+  words
 }
 
 fn parse_verb(word: [u8]) -> Verb? {
@@ -51,6 +65,16 @@ fn parse_category(words: [Str]) -> Category {
   }
 }
 
+fn parse_case(words: [Str]) -> Case {
+  Case {
+    language: parse_name(words[0]),
+    category: parse_name(words[1]),
+    urgency: Urgency.from_name(words[2]) else fail Rejection.bad,
+    post: parse_post(words[3]),
+  }
+}
+
+fn parse_post(text: Str) -> Post { Post.of(text) else fail Rejection.bad }
 fn parse_name(word: Str) -> Name { Name.of(word) else fail Rejection.bad }
 fn parse_number(word: Str) -> Int { word.parse_digits(10) else fail Rejection.bad }
 fn parse_points(word: Str) -> Points { Points.of(parse_number(word)) else fail Rejection.bad }

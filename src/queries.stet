@@ -1,13 +1,16 @@
 // The requests that only read.
+import ./producers
 import ./protocol { Query }
 import ./state { State }
+import ./terms { Name }
 
 // Returns the reply.
-pub fn run(state: State, query: Query) -> Text {
+pub fn run(state: State, caller: Name, query: Query) -> Text {
   match query {
     :categories => listing(state.categories.all().to_list().map(((name, category)) => {
       "{name} {category.cost} {category.percent} {category.weight} {category.panel}"
     }))
+    :status(key) => "OK {producers.status(state, (caller, key))}"
   }
 }
 

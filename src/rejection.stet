@@ -1,7 +1,10 @@
 // Why a request was rejected. The client gets "ERR" and the case's name.
 pub type Rejection =
-  | unknown    // There's no such command.
-  | forbidden  // The command is for another role.
-  | args       // It has the wrong number of arguments.
-  | bad        // An argument is malformed or out of range.
-  | full       // A quota has been reached.
+  | unknown      // There's no such command.
+  | forbidden    // The command is for another role.
+  | args         // It has the wrong number of arguments.
+  | bad          // An argument is malformed or out of range.
+  | no_category  // No category has that name.
+  | missing      // Nothing has that key or name.
+  | conflict     // The key is in use for something different.
+  | full         // A quota has been reached.

@@ -54,9 +54,11 @@ fn sign_in(edit connection: listener.Connection, directory: Directory) -> User? 
 
 fn respond(user: User, line: [u8]) -> Text {
   match protocol.parse(user.role, line) {
-    :query(query) => queries.run(database.state(), query)
-    :command(command) =>
-      database.change(rules.no_caller(), (state, _) => commands.run(edit state, command))
+    :query(query) => queries.run(database.state(), user.name, query)
+    :command(command) => database.change(
+      rules.no_caller(),
+      (state, tx) => commands.run(edit state, user.name, command, tx.now),
+    )
   }
 }
 

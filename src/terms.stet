@@ -20,3 +20,16 @@ pub type Weight = Int where 0 <= it <= max_weight
 
 // The most urgent comes first.
 pub type Urgency = high | normal | low
+
+// Each producer chooses the keys of its own reports.
+pub type ReportId = (Name, Name)
+
+// The text of a reported post. With a control character, it could pass for a second reply.
+pub type Post = Text where is_post(it)
+
+fn is_post(text: Str) -> Bool {
+  1 <= text.size <= 4_000 and text.chars.all(c => Int(c) is not 0..=31 | 127..=159)
+}
+
+// What a producer reports, which is also all that a reviewer is shown.
+pub data Case { language: Name, category: Name, urgency: Urgency, post: Post }

@@ -1,0 +1,31 @@
+// What a producer can do with its own reports.
+import ./rejection { Rejection }
+import ./reports { Report }
+import ./state { State }
+import ./terms { Case, ReportId }
+
+// Sending the same report again changes nothing, so a producer that got no reply can retry.
+pub fn submit(edit state: State, id: ReportId, case: Case, now: Moment, quota: Size = 100_000) {
+  if state.reports.get(id) is some(report) {
+    if state.case_of(id, report) != case { fail Rejection.conflict }
+    return
+  }
+
+  category = state.categories.get(case.category) else fail Rejection.no_category
+  if state.reports.count_under(id.0) >= quota { fail Rejection.full }
+  spot = state.next_spot(now)
+  state.reports.insert(id, Report(case.language, case.category, case.urgency, category, spot))
+  state.posts.insert(id, case.post)
+}
+
+pub fn status(state: State, id: ReportId) -> Text {
+  describe(state.reports.get(id) else fail Rejection.missing)
+}
+
+fn describe(report: Report) -> Text {
+  match report.status {
+    :waiting(_) | :held(_) => if report.is_escalated { "escalated" } else { "open" }
+    :closed(:agreed(verdict, _)) => "closed {verdict.name} agreement"
+    :closed(:decided(verdict, _)) => "closed {verdict.name} senior"
+  }
+}

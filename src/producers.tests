@@ -1,0 +1,50 @@
+import ./driver { Driver }
+
+test "a report can be sent again, but not changed" {
+  var server = Driver()
+  server.setup("forum", ["SUBMIT p1 en spam low buy  now ", "SUBMIT p1 en spam low buy  now "])
+  expect server.state.reports.size() == 1
+  changed = each(
+    "en spam low buy now",
+    "de spam low buy  now ",
+    "en gore low buy  now ",
+    "en spam high buy  now ",
+  )
+  expect server.send("forum", "SUBMIT p1 {changed}") == "ERR conflict"
+}
+
+test "a producer sees only its own reports" {
+  var server = Driver()
+  server.setup("forum", ["SUBMIT p1 en spam low buy now"])
+  expect server.send("forum", "STATUS p1") == "OK open"
+  expect server.send("chat", "STATUS p1") == "ERR missing"
+  expect server.send("ann", "STATUS p1") == "ERR forbidden"
+  server.setup("chat", ["SUBMIT p1 de gore high etwas anderes"])
+}
+
+test "a malformed report is told why" {
+  var server = Driver()
+  for (report, reply) in [
+    ("p1 en spam low", "ERR args"),
+    ("p1 en spam low ", "ERR bad"),
+    ("p/1 en spam low x", "ERR bad"),
+    ("p1 en spam soon x", "ERR bad"),
+    ("p1 en spam low a\rb", "ERR bad"),
+    ("p1 en spam low {"x".repeat(4_001)}", "ERR bad"),
+    ("p1 en jokes low x", "ERR no_category"),
+    ("p1 en spam low {"é".repeat(2_000)}", "OK"),
+  ] {
+    expect server.send("forum", "SUBMIT {report}") == reply
+  }
+}
+
+test "each producer has its own quota, which a retry doesn't use" {
+  var server = Driver()
+  case = Case { language: "en", category: "spam", urgency: :low, post: "x" }
+  for _ in 0..2 {
+    submit(edit server.state, ("forum", "p1"), case, server.now, quota: 1)
+  }
+
+  expect submit(edit server.state, ("forum", "p2"), case, server.now, quota: 1) fails :full
+  submit(edit server.state, ("chat", "p2"), case, server.now, quota: 1)
+}
