@@ -3,19 +3,29 @@ import ./categories { Category }
 import ./producers
 import ./protocol { Command }
 import ./rejection { Rejection }
+import ./reviewers { Hold }
+import ./reviewing { Offer }
 import ./state { State }
 import ./terms { Name }
 
 const max_categories = 100
 
 // Returns the reply.
-pub fn run(edit state: State, caller: Name, command: Command, now: Moment) -> Text {
+pub fn run(edit state: State, caller: Name, command: Command, offer: Offer, now: Moment) -> Text {
   match command {
     :set_category(name, category) => set_category(edit state, name, category)
+    :set_profile(name, profile) => reviewing.set_profile(edit state, name, profile)
     :submit(key, case) => producers.submit(edit state, (caller, key), case, now)
+    :fetch => return describe(reviewing.fetch(edit state, caller, offer, now) else return "OK none")
+    :answer(ticket, verdict) => reviewing.answer(edit state, caller, ticket, verdict, now)
   }
 
   "OK"
+}
+
+fn describe(hold: Hold) -> Text {
+  case = hold.case
+  "OK case {hold.ticket} {case.language} {case.category} {case.urgency.name} {case.post}"
 }
 
 fn set_category(edit state: State, name: Name, category: Category) {

@@ -3,6 +3,7 @@ import ./access { Role, User }
 import ./commands
 import ./protocol
 import ./queries
+import ./reviewing { Offer }
 import ./state { State }
 import ./terms { Name }
 
@@ -15,6 +16,7 @@ pub type Driver {
 pub fn Driver.new() -> Driver {
   var driver = Driver {}
   driver.setup("root", ["CATEGORY spam 0 66 200 3", "CATEGORY gore 10 75 300 5"])
+  for name in ["ann", "bo", "cy", "di"] { driver.setup("root", ["REVIEWER {name} 100 en"]) }
   driver
 }
 
@@ -26,9 +28,11 @@ fn role_of(name: Name) -> Role {
   }
 }
 
+// A reviewer's ticket is always their name.
 pub fn Driver.send(edit self, name: Name, line: Str) -> Text {
+  offer = Offer { ticket: name }
   var draft = copy @state
-  reply = respond(edit draft, User { role: role_of(name), name }, line, @now) catch e {
+  reply = respond(edit draft, User { role: role_of(name), name }, line, offer, @now) catch e {
     return "ERR {e.name}"
   }
 
@@ -36,13 +40,21 @@ pub fn Driver.send(edit self, name: Name, line: Str) -> Text {
   reply
 }
 
-fn respond(edit state: State, user: User, line: Str, now: Moment) -> Text {
+fn respond(edit state: State, user: User, line: Str, offer: Offer, now: Moment) -> Text {
   match protocol.parse(user.role, line) {
-    :query(query) => queries.run(state, user.name, query)
-    :command(command) => commands.run(edit state, user.name, command, now)
+    :query(query) => queries.run(state, user.name, query, now)
+    :command(command) => commands.run(edit state, user.name, command, offer, now)
   }
 }
 
 pub fn Driver.setup(edit self, name: Name, lines: [Str]) {
   for line in lines { expect @send(name, line) == "OK" }
+}
+
+// Fetches a case, gives this verdict on it, and returns its post.
+pub fn Driver.review(edit self, name: Name, verdict: Str) -> Text {
+  words = @send(name, "FETCH").split(' ').list().map(word => "{word}")
+  expect words[1] == "case"
+  @setup(name, ["VERDICT {name} {verdict}"])
+  words[6..].join(" ")
 }

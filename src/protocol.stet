@@ -2,20 +2,30 @@
 import ./access { Role }
 import ./categories { Category, PanelSize, Percent, TotalWeight }
 import ./rejection { Rejection }
-import ./terms { Case, Name, Points, Post, Urgency }
+import ./reviewers { Languages, Profile }
+import ./terms { Case, Name, Points, Post, Urgency, Verdict }
 
 pub type Request = query(Query) | command(Command)
 
-pub type Query = categories | status(key: Name)
+pub type Query = categories | status(key: Name) | exposure
 
-pub type Command = set_category(name: Name, category: Category) | submit(key: Name, case: Case)
+pub type Command =
+  | set_category(name: Name, category: Category)
+  | set_profile(name: Name, profile: Profile)
+  | submit(key: Name, case: Case)
+  | fetch
+  | answer(ticket: Text, verdict: Verdict)
 
 // A request has `words` arguments, with one space before each. A post takes the rest of the line.
 table Verb   | role: Role | words: Size | ends_in_post: Bool {
   category   | :admin     | 5           | false
   categories | :admin     | 0           | false
+  reviewer   | :admin     | 3           | false
   submit     | :producer  | 5           | true
   status     | :producer  | 1           | false
+  fetch      | :reviewer  | 0           | false
+  verdict    | :reviewer  | 2           | false
+  exposure   | :reviewer  | 0           | false
 }
 
 // Returns the token of a connection's first line, or none if it's any other line.
@@ -32,8 +42,12 @@ pub fn parse(role: Role, line: [u8]) -> Request {
   match verb {
     :category => :command(:set_category(parse_name(words[0]), parse_category(words[1..])))
     :categories => :query(:categories)
+    :reviewer => :command(:set_profile(parse_name(words[0]), parse_profile(words[1..])))
     :submit => :command(:submit(parse_name(words[0]), parse_case(words[1..])))
     :status => :query(:status(parse_name(words[0])))
+    :fetch => :command(:fetch)
+    :verdict => :command(:answer(words[0], parse_verdict(words[1])))
+    :exposure => :query(:exposure)
   }
 }
 
@@ -65,6 +79,15 @@ fn parse_category(words: [Str]) -> Category {
   }
 }
 
+fn parse_profile(words: [Str]) -> Profile {
+  Profile { allowance: parse_points(words[0]), languages: parse_languages(words[1]) }
+}
+
+fn parse_languages(word: Str) -> Languages {
+  if word == "-" { return [] }
+  Languages.of(word.split(',').list().map(language => parse_name(language))) else fail Rejection.bad
+}
+
 fn parse_case(words: [Str]) -> Case {
   Case {
     language: parse_name(words[0]),
@@ -74,6 +97,7 @@ fn parse_case(words: [Str]) -> Case {
   }
 }
 
+fn parse_verdict(word: Str) -> Verdict { Verdict.from_name(word) else fail Rejection.bad }
 fn parse_post(text: Str) -> Post { Post.of(text) else fail Rejection.bad }
 fn parse_name(word: Str) -> Name { Name.of(word) else fail Rejection.bad }
 fn parse_number(word: Str) -> Int { word.parse_digits(10) else fail Rejection.bad }

@@ -5,6 +5,8 @@ pub type Rejection =
   | args         // It has the wrong number of arguments.
   | bad          // An argument is malformed or out of range.
   | no_category  // No category has that name.
+  | no_profile   // The administrator hasn't set this reviewer up.
+  | ticket       // The reviewer has no case in hand with that ticket.
   | missing      // Nothing has that key or name.
   | conflict     // The key is in use for something different.
   | full         // A quota has been reached.

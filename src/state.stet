@@ -2,14 +2,18 @@
 import server/saved_state
 import server/store
 import ./categories { Category }
+import ./lines { ReportIndexes }
+import ./rejection { Rejection }
 import ./reports { Report, Spot }
+import ./reviewers { Reviewer }
 import ./terms { Case, Name, Post, ReportId }
 
 pub type State {
   pub categories: store.Table<Name, Category> = store.Table(),
-  pub reports: store.Table<ReportId, Report> = store.Table(),
+  pub reports: store.Table<ReportId, Report, store.InMemory, ReportIndexes> = store.Table(),
   // A post is kept apart from its report, so that it isn't written again with each verdict.
   pub posts: store.Table<ReportId, Post> = store.Table(),
+  pub reviewers: store.Table<Name, Reviewer> = store.Table(),
   last_place: Int = 0,
 }
 
@@ -27,6 +31,20 @@ pub State is saved_state.Stored {
 pub fn State.next_spot(edit self, now: Moment) -> Spot {
   @last_place += 1
   Spot { place: @last_place, since: now }
+}
+
+pub fn State.reviewer(self, name: Name) -> Reviewer {
+  @reviewers.get(name) else fail Rejection.no_profile
+}
+
+// These lookups are for keys that came from another row, and not from a client.
+
+pub fn State.category(self, name: Name) -> Category {
+  @categories.get(name) else panic("a category is never removed")
+}
+
+pub fn State.report(self, id: ReportId) -> Report {
+  @reports.get(id) else panic("an open report is never removed")
 }
 
 pub fn State.case_of(self, id: ReportId, report: Report) -> Case {

@@ -1,5 +1,6 @@
 // Handles one connection. A write gets its reply only once it's safely on disk, and a read sees
 // only what's on disk.
+import codec
 import error
 import net
 import server/listener
@@ -9,6 +10,7 @@ import ./commands
 import ./protocol
 import ./queries
 import ./rejection { Rejection }
+import ./reviewing { Offer }
 import ./state { database }
 
 const max_line_size = 8_192
@@ -54,11 +56,14 @@ fn sign_in(edit connection: listener.Connection, directory: Directory) -> User? 
 
 fn respond(user: User, line: [u8]) -> Text {
   match protocol.parse(user.role, line) {
-    :query(query) => queries.run(database.state(), user.name, query)
-    :command(command) => database.change(
-      rules.no_caller(),
-      (state, tx) => commands.run(edit state, user.name, command, tx.now),
-    )
+    :query(query) => queries.run(database.state(), user.name, query, Clock.now())
+    :command(command) => {
+      offer = Offer { ticket: codec.hex(Random.bytes(8)) }
+      database.change(
+        rules.no_caller(),
+        (state, tx) => commands.run(edit state, user.name, command, offer, tx.now),
+      )
+    }
   }
 }
 

@@ -1,0 +1,57 @@
+// Chooses the report that a reviewer gets next.
+import ./lines { Line, Stage }
+import ./reports { Report, Spot }
+import ./reviewers { Reviewer }
+import ./state { State }
+import ./terms { Name, ReportId, Urgency }
+
+data Candidate { id: ReportId, spot: Spot }
+
+// Of the reports that this reviewer may be handed, returns the one with the best priority that has
+// waited longest.
+pub fn next_report(state: State, name: Name, reviewer: Reviewer, now: Moment) -> ReportId? {
+  for urgency in Urgency.all {
+    for stage in Stage.all {
+      if stage is :escalated { continue }
+
+      var candidates = List<Candidate>()
+      for line in lines_for(state, reviewer, lines.priority(urgency, stage), now) {
+        candidates.push(first_unasked(state, name, line) else continue)
+      }
+
+      if candidates.min_by(candidate => candidate.spot.place) is some(first) { return first.id }
+    }
+  }
+
+  none
+}
+
+// The lines of one priority that aren't empty, and that the reviewer can read and afford.
+fn lines_for(state: State, reviewer: Reviewer, priority: Int, now: Moment) -> List<Line> {
+  var found = List<Line>()
+  for language in reviewer.profile.languages {
+    var walk = state.reports.all_by(it => it.waiting).under((priority, language))
+    while walk.next() is some(row) {
+      category = row.value().category
+      line: Line = (priority, language, category)
+      if reviewer.can_afford(state.category(category).cost, now) { found.push(line) }
+      walk = state.reports.all_by(it => it.waiting).under((priority, language)).after(line)
+    }
+  }
+
+  found
+}
+
+fn first_unasked(state: State, name: Name, line: Line) -> Candidate? {
+  for row in state.reports.all_by(it => it.waiting).under(line) {
+    report = row.value()
+    if not report.has_asked(name) { return Candidate { id: row.key(), spot: spot_of(report) } }
+  }
+
+  none
+}
+
+fn spot_of(report: Report) -> Spot {
+  :waiting(spot) = report.status else panic("only waiting reports are in a line")
+  spot
+}

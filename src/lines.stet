@@ -1,0 +1,34 @@
+// The order of the queue. Waiting reports stand in lines, one for each priority, language and
+// category, so that a reviewer's search passes over whole lines that they can't be handed.
+import server/store
+import ./reports { Report }
+import ./terms { Name, ReportId, Urgency }
+
+// Among equally urgent reports, those that have been started come first.
+pub type Stage = escalated | started | fresh
+
+pub fn stage_of(report: Report) -> Stage {
+  if report.is_escalated { :escalated } else if report.is_fresh() { :fresh } else { :started }
+}
+
+// The lowest is served first.
+pub fn priority(urgency: Urgency, stage: Stage) -> Int {
+  Int(urgency) * Stage.all.size + Int(stage)
+}
+
+// A priority, a language and a category.
+pub type Line = (Int, Name, Name)
+
+pub data ReportIndexes {
+  waiting: store.Index<(Int, Name, Name, Int)>,  // by line, and then by place
+}
+
+pub ReportIndexes is store.Indexes<ReportId, Report> {
+  fn add_keys(edit self, _id: ReportId, report: Report) {
+    if report.status is :waiting(spot) {
+      @waiting.add(
+        (priority(report.urgency, stage_of(report)), report.language, report.category, spot.place)
+      )
+    }
+  }
+}

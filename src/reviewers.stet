@@ -1,0 +1,35 @@
+// One reviewer. Other modules can give them a case only through `take_case`, which charges for it.
+import server/store
+import ./exposure { Exposure }
+import ./terms { Case, Name, Points, ReportId }
+
+pub type Languages = List<Name> where it.size <= 20
+
+// What the administrator sets for a reviewer. With no languages, they're off duty.
+pub data Profile { allowance: Points, languages: Languages }
+
+// The case that a reviewer has in hand. They know it only by its ticket, which is random.
+pub data Hold { ticket: Text, case: Case, report: ReportId }
+
+pub type Reviewer {
+  pub profile: Profile,
+  pub readonly exposure: Exposure = Exposure(),
+  pub readonly hold: Hold? = none,
+}
+
+pub Reviewer is store.Row
+
+pub fn Reviewer.new(profile: Profile) -> Reviewer { Reviewer { profile } }
+
+pub fn Reviewer.can_afford(self, cost: Points, now: Moment) -> Bool {
+  @exposure.has_room(cost, @profile.allowance, now)
+}
+
+pub fn Reviewer.take_case(edit self, hold: Hold, cost: Points, now: Moment) {
+  require @hold is none, @can_afford(cost, now)
+
+  @exposure.charge(cost, @profile.allowance, now)
+  @hold = hold
+}
+
+pub fn Reviewer.end_hold(edit self) { @hold = none }
