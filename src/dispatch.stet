@@ -1,7 +1,7 @@
 // Chooses the report that a reviewer gets next.
 import ./lines { Line, Stage }
 import ./reports { Report, Spot }
-import ./reviewers { Reviewer }
+import ./reviewers { Rank, Reviewer }
 import ./state { State }
 import ./terms { Name, ReportId, Urgency }
 
@@ -12,11 +12,11 @@ data Candidate { id: ReportId, spot: Spot }
 pub fn next_report(state: State, name: Name, reviewer: Reviewer, now: Moment) -> ReportId? {
   for urgency in Urgency.all {
     for stage in Stage.all {
-      if stage is :escalated { continue }
-
+      patience = wait_before(reviewer.profile.rank, urgency, stage) else continue
       var candidates = List<Candidate>()
       for line in lines_for(state, reviewer, lines.priority(urgency, stage), now) {
-        candidates.push(first_unasked(state, name, line) else continue)
+        candidate = first_unasked(state, name, line) else continue
+        if patience == 0s or now - candidate.spot.since >= patience { candidates.push(candidate) }
       }
 
       if candidates.min_by(candidate => candidate.spot.place) is some(first) { return first.id }
@@ -24,6 +24,15 @@ pub fn next_report(state: State, name: Name, reviewer: Reviewer, now: Moment) ->
   }
 
   none
+}
+
+// How long a report has to wait before someone of this rank is offered it, or none if they never
+// are.
+fn wait_before(rank: Rank, urgency: Urgency, stage: Stage) -> Duration? {
+  match rank {
+    :regular => if stage is :escalated { none } else { 0s }
+    :senior => if stage is :escalated { 0s } else { urgency.patience }
+  }
 }
 
 // The lines of one priority that aren't empty, and that the reviewer can read and afford.

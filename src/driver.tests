@@ -16,7 +16,8 @@ pub type Driver {
 pub fn Driver.new() -> Driver {
   var driver = Driver {}
   driver.setup("root", ["CATEGORY spam 0 66 200 3", "CATEGORY gore 10 75 300 5"])
-  for name in ["ann", "bo", "cy", "di"] { driver.setup("root", ["REVIEWER {name} 100 en"]) }
+  for name in ["ann", "bo", "cy", "di"] { driver.setup("root", ["REVIEWER {name} regular 100 en"]) }
+  driver.setup("root", ["REVIEWER sam senior 100 en"])
   driver
 }
 

@@ -2,7 +2,7 @@
 import ./access { Role }
 import ./categories { Category, PanelSize, Percent, TotalWeight }
 import ./rejection { Rejection }
-import ./reviewers { Languages, Profile }
+import ./reviewers { Languages, Profile, Rank }
 import ./terms { Case, Name, Points, Post, Urgency, Verdict }
 
 pub type Request = query(Query) | command(Command)
@@ -20,7 +20,7 @@ pub type Command =
 table Verb   | role: Role | words: Size | ends_in_post: Bool {
   category   | :admin     | 5           | false
   categories | :admin     | 0           | false
-  reviewer   | :admin     | 3           | false
+  reviewer   | :admin     | 4           | false
   submit     | :producer  | 5           | true
   status     | :producer  | 1           | false
   fetch      | :reviewer  | 0           | false
@@ -80,7 +80,11 @@ fn parse_category(words: [Str]) -> Category {
 }
 
 fn parse_profile(words: [Str]) -> Profile {
-  Profile { allowance: parse_points(words[0]), languages: parse_languages(words[1]) }
+  Profile {
+    rank: Rank.from_name(words[0]) else fail Rejection.bad,
+    allowance: parse_points(words[1]),
+    languages: parse_languages(words[2]),
+  }
 }
 
 fn parse_languages(word: Str) -> Languages {

@@ -5,8 +5,10 @@ import ./terms { Case, Name, Points, ReportId }
 
 pub type Languages = List<Name> where it.size <= 20
 
+pub type Rank = regular | senior
+
 // What the administrator sets for a reviewer. With no languages, they're off duty.
-pub data Profile { allowance: Points, languages: Languages }
+pub data Profile { rank: Rank, allowance: Points, languages: Languages }
 
 // The case that a reviewer has in hand. They know it only by its ticket, which is random.
 pub data Hold { ticket: Text, case: Case, report: ReportId }

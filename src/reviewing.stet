@@ -11,11 +11,29 @@ const max_reviewers = 10_000
 // What a fetch needs from outside the State.
 pub data Offer { ticket: Text }
 
-pub fn set_profile(edit state: State, name: Name, profile: Profile) {
-  if not state.reviewers.update(name, reviewer => { reviewer.profile = profile }) {
+// A case in hand is taken back if the new profile doesn't suit it.
+pub fn set_profile(edit state: State, name: Name, profile: Profile, now: Moment) {
+  var reviewer = state.reviewers.get(name) else {
     if state.reviewers.size() >= max_reviewers { fail Rejection.full }
-    state.reviewers.insert(name, Reviewer(profile))
+    return state.reviewers.insert(name, Reviewer(profile))
   }
+
+  if reviewer.hold is some(hold) and not may_keep(state, reviewer, hold, profile, now) {
+    var report = state.report(hold.report)
+    report.put_back(name, state.next_spot(now))
+    state.reports.put(hold.report, report)
+    reviewer.end_hold()
+  }
+
+  reviewer.profile = profile
+  state.reviewers.put(name, reviewer)
+}
+
+fn may_keep(state: State, reviewer: Reviewer, hold: Hold, profile: Profile, now: Moment) -> Bool {
+  is_harmless = state.category(hold.case.category).cost == 0
+  profile.rank == reviewer.profile.rank
+    and profile.languages.has(hold.case.language)
+    and (is_harmless or reviewer.exposure.spent(now) <= profile.allowance)
 }
 
 // A reviewer who already has a case gets it again, at no cost, so a lost reply does no harm.
@@ -39,8 +57,14 @@ pub fn answer(edit state: State, name: Name, ticket: Str, verdict: Verdict, now:
   if hold.ticket != ticket { fail Rejection.ticket }
 
   var report = state.report(hold.report)
-  opinion = Opinion { reviewer: name, verdict, weight: 100 }
-  report.add_opinion(opinion, state.category(report.category), state.next_spot(now))
+  match reviewer.profile.rank {
+    :senior => report.decide(name, verdict)
+    :regular => {
+      opinion = Opinion { reviewer: name, verdict, weight: 100 }
+      report.add_opinion(opinion, state.category(report.category), state.next_spot(now))
+    }
+  }
+
   state.reports.put(hold.report, report)
   reviewer.end_hold()
   state.reviewers.put(name, reviewer)

@@ -29,7 +29,7 @@ test "a case stays with its reviewer, who pays for it once and answers it once" 
 
 test "the order is by urgency, then started before fresh, then longest waiting" {
   var server = Driver()
-  server.setup("root", ["REVIEWER ann 100 en,de"])
+  server.setup("root", ["REVIEWER ann regular 100 en,de"])
   server.setup("forum", [
     "SUBMIT p1 en spam low 6",
     "SUBMIT p2 de spam normal 3",
@@ -46,7 +46,7 @@ test "the order is by urgency, then started before fresh, then longest waiting" 
 
 test "a reviewer who has had enough gets only harmless cases, until a day has passed" {
   var server = Driver()
-  server.setup("root", ["REVIEWER ann 19 en"])
+  server.setup("root", ["REVIEWER ann regular 19 en"])
   server.setup("forum", [
     "SUBMIT p1 en gore high 1",
     "SUBMIT p2 en gore high 2",
@@ -56,7 +56,7 @@ test "a reviewer who has had enough gets only harmless cases, until a day has pa
   expect server.review("ann", "keep") == "3"
 
   // A new profile doesn't start the count again.
-  server.setup("root", ["REVIEWER ann 19 en,de"])
+  server.setup("root", ["REVIEWER ann regular 19 en,de"])
   server.now += 24h - 1ms
   expect server.send("ann", "FETCH") == "OK none"
   server.now += 1ms
@@ -74,6 +74,65 @@ test "a reviewer gets nothing without a profile, or while off duty" {
   var server = Driver()
   server.setup("forum", ["SUBMIT p1 en spam high x"])
   expect server.send("zed", "FETCH") == "ERR no_profile"
-  server.setup("root", ["REVIEWER zed 100 -"])
+  server.setup("root", ["REVIEWER zed regular 100 -"])
   expect server.send("zed", "FETCH") == "OK none"
+}
+
+// ## Seniors
+
+// Returns a server whose one report has been escalated by ann and bo.
+fn with_split_report() -> Driver {
+  var server = Driver()
+  server.setup("root", ["CATEGORY hate 10 90 200 3"])
+  server.setup("forum", ["SUBMIT p1 en hate normal a slur"])
+  expect server.send("sam", "FETCH") == "OK none"
+  expect server.review("ann", "keep") == server.review("bo", "remove")
+  expect server.send("forum", "STATUS p1") == "OK escalated"
+  server
+}
+
+test "only a senior gets a report that its panel can't settle, and their verdict decides it" {
+  var server = with_split_report()
+  expect server.send("cy", "FETCH") == "OK none"
+  verdict = each("keep", "remove")
+  expect server.review("sam", verdict) == "a slur"
+  expect server.send("forum", "STATUS p1") == "OK closed {verdict} senior"
+}
+
+test "a senior has an allowance too" {
+  var server = with_split_report()
+  server.setup("root", ["REVIEWER sam senior 9 en"])
+  expect server.send("sam", "FETCH") == "OK none"
+}
+
+test "someone who is promoted can't decide a report that they gave an opinion on" {
+  var server = with_split_report()
+  server.setup("root", ["REVIEWER ann senior 100 en", "REVIEWER cy senior 100 en"])
+  expect server.send("ann", "FETCH") == "OK none"
+  expect server.review("cy", "keep") == "a slur"
+}
+
+test "a report that nobody picks up is offered to seniors as well" {
+  var server = Driver()
+  (urgency, patience) = each(("high", 15m), ("normal", 4h), ("low", 24h))
+  server.setup("forum", ["SUBMIT p1 en spam {urgency} 1", "SUBMIT p2 en spam {urgency} 2"])
+  server.now += patience - 1ms
+  expect server.send("sam", "FETCH") == "OK none"
+  server.now += 1ms
+  expect server.review("sam", "keep") == "1"
+  expect server.send("forum", "STATUS p1") == "OK closed keep senior"
+  expect server.review("ann", "keep") == "2"
+}
+
+test "a case is taken back from someone whose new profile doesn't suit it" {
+  var server = with_split_report()
+  server.setup("root", ["REVIEWER cy senior 100 en"])
+  expect server.send("sam", "FETCH").starts_with("OK case")
+  server.setup("root", ["REVIEWER sam senior 10 de,en"])
+  expect server.send("cy", "FETCH") == "OK none"
+
+  server.setup("root", ["REVIEWER sam {each("regular 100 en", "senior 9 en", "senior 100 de")}"])
+  expect server.send("sam", "VERDICT sam keep") == "ERR ticket"
+  expect server.send("sam", "FETCH") == "OK none"
+  expect server.review("cy", "keep") == "a slur"
 }

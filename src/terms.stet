@@ -18,8 +18,13 @@ pub type Verdict = keep | remove
 pub const max_weight = 200
 pub type Weight = Int where 0 <= it <= max_weight
 
-// The most urgent comes first.
-pub type Urgency = high | normal | low
+// The most urgent comes first. Once a report has waited for its next reviewer as long as its
+// patience, seniors are offered it too, since there may be nobody else left who can take it.
+pub table Urgency | patience: Duration {
+  high            | 15m
+  normal          | 4h
+  low             | 24h
+}
 
 // Each producer chooses the keys of its own reports.
 pub type ReportId = (Name, Name)
