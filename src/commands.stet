@@ -12,12 +12,14 @@ const max_categories = 100
 
 // Returns the reply.
 pub fn run(edit state: State, caller: Name, command: Command, offer: Offer, now: Moment) -> Text {
+  reviewing.end_late_holds(edit state, now)
   match command {
     :set_category(name, category) => set_category(edit state, name, category)
     :set_profile(name, profile) => reviewing.set_profile(edit state, name, profile, now)
     :submit(key, case) => producers.submit(edit state, (caller, key), case, now)
     :fetch => return describe(reviewing.fetch(edit state, caller, offer, now) else return "OK none")
     :answer(ticket, verdict) => reviewing.answer(edit state, caller, ticket, verdict, now)
+    :pass(ticket) => reviewing.pass(edit state, caller, ticket, now)
   }
 
   "OK"

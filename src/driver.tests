@@ -31,7 +31,7 @@ fn role_of(name: Name) -> Role {
 
 // A reviewer's ticket is always their name.
 pub fn Driver.send(edit self, name: Name, line: Str) -> Text {
-  offer = Offer { ticket: name }
+  offer = Offer { ticket: name, hold_time: 10m }
   var draft = copy @state
   reply = respond(edit draft, User { role: role_of(name), name }, line, offer, @now) catch e {
     return "ERR {e.name}"

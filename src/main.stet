@@ -1,4 +1,4 @@
-// second-opinion --listen HOST:PORT [--data DIR]
+// second-opinion --listen HOST:PORT [--data DIR] [--hold DURATION]
 //
 // A queue that hands each reported post to different reviewers until their verdicts settle it.
 // README.md has the protocol, and the variables that hold the tokens.
@@ -12,18 +12,21 @@ import ./access { Directory }
 import ./state { database }
 import ./talk
 
+type HoldTime = Duration where it > 0s
+
 data Options is cli.Cli {
-  listen: net.Address,  // where clients connect
-  data: cli.File?,      // the folder that holds the queue (data by default)
+  listen: net.Address,   // where clients connect
+  data: cli.File?,       // the folder that holds the queue (data by default)
+  hold: HoldTime = 10m,  // how long a reviewer has to answer
 }
 
-fn serve(address: net.Address, directory: Directory) {
+fn serve(address: net.Address, directory: Directory, settings: talk.Settings) {
   has_listened = listener.serve(
     address.host,
     address.port,
     talk.options,
     port => Console.line("listening on {address.line_with_port(port)}"),
-    connection => talk.handle_connection(edit connection, directory),
+    connection => talk.handle_connection(edit connection, directory, settings),
     talk.send_goodbye,
   )
   if not has_listened { tasks.quit(1) }
@@ -35,8 +38,9 @@ fn main() {
   system.private_file_modes()  // so that this machine's other users can't read what it saves
   options = cli.read<Options>("second-opinion")
   directory = Directory.from_env()
+  settings = talk.Settings { hold_time: options.hold }
   data: Path = options.data?.path() else "data"
   with saved_state.Store = database.open_in(data, saved_state.Options {}) {
-    database.upkeep().run(() => serve(options.listen, directory))
+    database.upkeep().run(() => serve(options.listen, directory, settings))
   }
 }

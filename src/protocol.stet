@@ -15,6 +15,7 @@ pub type Command =
   | submit(key: Name, case: Case)
   | fetch
   | answer(ticket: Text, verdict: Verdict)
+  | pass(ticket: Text)
 
 // A request has `words` arguments, with one space before each. A post takes the rest of the line.
 table Verb   | role: Role | words: Size | ends_in_post: Bool {
@@ -25,6 +26,7 @@ table Verb   | role: Role | words: Size | ends_in_post: Bool {
   status     | :producer  | 1           | false
   fetch      | :reviewer  | 0           | false
   verdict    | :reviewer  | 2           | false
+  pass       | :reviewer  | 1           | false
   exposure   | :reviewer  | 0           | false
 }
 
@@ -47,6 +49,7 @@ pub fn parse(role: Role, line: [u8]) -> Request {
     :status => :query(:status(parse_name(words[0])))
     :fetch => :command(:fetch)
     :verdict => :command(:answer(words[0], parse_verdict(words[1])))
+    :pass => :command(:pass(words[0]))
     :exposure => :query(:exposure)
   }
 }

@@ -11,7 +11,7 @@ pub type Rank = regular | senior
 pub data Profile { rank: Rank, allowance: Points, languages: Languages }
 
 // The case that a reviewer has in hand. They know it only by its ticket, which is random.
-pub data Hold { ticket: Text, case: Case, report: ReportId }
+pub data Hold { ticket: Text, ends: Moment, case: Case, report: ReportId }
 
 pub type Reviewer {
   pub profile: Profile,
@@ -20,6 +20,14 @@ pub type Reviewer {
 }
 
 pub Reviewer is store.Row
+
+pub data ReviewerIndexes { hold_ends: store.Index<Moment> }
+
+pub ReviewerIndexes is store.Indexes<Name, Reviewer> {
+  fn add_keys(edit self, _name: Name, reviewer: Reviewer) {
+    if reviewer.hold is some(hold) { @hold_ends.add(hold.ends) }
+  }
+}
 
 pub fn Reviewer.new(profile: Profile) -> Reviewer { Reviewer { profile } }
 

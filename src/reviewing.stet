@@ -9,24 +9,20 @@ import ./terms { Name, Verdict }
 const max_reviewers = 10_000
 
 // What a fetch needs from outside the State.
-pub data Offer { ticket: Text }
+pub data Offer { ticket: Text, hold_time: Duration }
 
 // A case in hand is taken back if the new profile doesn't suit it.
 pub fn set_profile(edit state: State, name: Name, profile: Profile, now: Moment) {
-  var reviewer = state.reviewers.get(name) else {
+  reviewer = state.reviewers.get(name) else {
     if state.reviewers.size() >= max_reviewers { fail Rejection.full }
     return state.reviewers.insert(name, Reviewer(profile))
   }
 
   if reviewer.hold is some(hold) and not may_keep(state, reviewer, hold, profile, now) {
-    var report = state.report(hold.report)
-    report.put_back(name, state.next_spot(now))
-    state.reports.put(hold.report, report)
-    reviewer.end_hold()
+    end_hold(edit state, name, :put_back, now)
   }
 
-  reviewer.profile = profile
-  state.reviewers.put(name, reviewer)
+  _ = state.reviewers.update(name, row => { row.profile = profile })
 }
 
 fn may_keep(state: State, reviewer: Reviewer, hold: Hold, profile: Profile, now: Moment) -> Bool {
@@ -43,7 +39,13 @@ pub fn fetch(edit state: State, name: Name, offer: Offer, now: Moment) -> Hold? 
 
   id = try dispatch.next_report(state, name, reviewer, now)
   var report = state.report(id)
-  hold = Hold { ticket: offer.ticket, case: state.case_of(id, report), report: id }
+  hold = Hold {
+    ticket: offer.ticket,
+    ends: now + offer.hold_time,
+    case: state.case_of(id, report),
+    report: id,
+  }
+
   report.hand_to(name)
   state.reports.put(id, report)
   reviewer.take_case(hold, state.category(hold.case.category).cost, now)
@@ -51,18 +53,48 @@ pub fn fetch(edit state: State, name: Name, offer: Offer, now: Moment) -> Hold? 
   hold
 }
 
+// The ways that a hold can end.
+type Ending = verdict(Verdict) | passed | put_back
+
 pub fn answer(edit state: State, name: Name, ticket: Str, verdict: Verdict, now: Moment) {
-  var reviewer = state.reviewer(name)
-  hold = reviewer.hold else fail Rejection.ticket
+  check_ticket(state, name, ticket)
+  end_hold(edit state, name, :verdict(verdict), now)
+}
+
+pub fn pass(edit state: State, name: Name, ticket: Str, now: Moment) {
+  check_ticket(state, name, ticket)
+  end_hold(edit state, name, :passed, now)
+}
+
+// Running out of time counts as a pass, so that a stuck client can't keep taking the same report. A
+// senior may get it again, since there may be nobody else to decide it.
+pub fn end_late_holds(edit state: State, now: Moment) {
+  for name in state.reviewers.all_by(it => it.hold_ends).through(now).keys() {
+    ending: Ending = if state.reviewer(name).profile.rank is :senior { :put_back } else { :passed }
+    end_hold(edit state, name, ending, now)
+  }
+}
+
+fn check_ticket(state: State, name: Name, ticket: Str) {
+  hold = state.reviewer(name).hold else fail Rejection.ticket
   if hold.ticket != ticket { fail Rejection.ticket }
+}
+
+fn end_hold(edit state: State, name: Name, ending: Ending, now: Moment) {
+  var reviewer = state.reviewer(name)
+  hold = reviewer.hold else panic("the caller found a hold")
 
   var report = state.report(hold.report)
-  match reviewer.profile.rank {
-    :senior => report.decide(name, verdict)
-    :regular => {
-      opinion = Opinion { reviewer: name, verdict, weight: 100 }
-      report.add_opinion(opinion, state.category(report.category), state.next_spot(now))
+  category = state.category(report.category)
+  spot = state.next_spot(now)
+  match ending {
+    :verdict(verdict) => match reviewer.profile.rank {
+      :senior => report.decide(name, verdict)
+      :regular =>
+        report.add_opinion(Opinion { reviewer: name, verdict, weight: 100 }, category, spot)
     }
+    :passed => report.pass(name, category, spot)
+    :put_back => report.put_back(name, spot)
   }
 
   state.reports.put(hold.report, report)

@@ -136,3 +136,46 @@ test "a case is taken back from someone whose new profile doesn't suit it" {
   expect server.send("sam", "FETCH") == "OK none"
   expect server.review("cy", "keep") == "a slur"
 }
+
+// ## Passes and late answers
+
+test "someone who passes has still been exposed, and isn't asked again" {
+  var server = Driver()
+  server.setup("forum", ["SUBMIT p1 en gore low x"])
+  for name in ["ann", "bo", "cy", "di"] {
+    expect server.send("forum", "STATUS p1") == "OK open"
+    expect server.send(name, "FETCH").starts_with("OK case")
+    server.setup(name, ["PASS {name}"])
+    expect server.send(name, "FETCH") == "OK none"
+    expect server.send(name, "EXPOSURE") == "OK 10 100"
+  }
+
+  // The one seat that's left can't make up a weight of 300.
+  expect server.send("forum", "STATUS p1") == "OK escalated"
+}
+
+test "a case that isn't answered in time goes to someone else" {
+  var server = Driver()
+  server.setup("forum", ["SUBMIT p1 en spam low x"])
+  expect server.send("ann", "FETCH").starts_with("OK case")
+  server.now += 10m - 1ms
+  expect server.send("bo", "FETCH") == "OK none"
+  server.now += 1ms
+  expect server.send("ann", "VERDICT ann keep") == "ERR ticket"
+  expect server.send("ann", "FETCH") == "OK none"
+  expect server.review("bo", "keep") == "x"
+  expect server.send("forum", "STATUS p1") == "OK open"
+}
+
+test "a senior who ran out of time can get the report again and pays again, but not after a pass" {
+  var server = with_split_report()
+  for _ in 0..2 {
+    server.now += 10m
+    expect server.send("sam", "FETCH").starts_with("OK case")
+  }
+
+  expect server.send("sam", "EXPOSURE") == "OK 20 100"
+  server.setup("sam", ["PASS sam"])
+  expect server.send("sam", "FETCH") == "OK none"
+  expect server.send("forum", "STATUS p1") == "OK escalated"
+}

@@ -5,7 +5,7 @@ import ./categories { Category }
 import ./lines { ReportIndexes }
 import ./rejection { Rejection }
 import ./reports { Report, Spot }
-import ./reviewers { Reviewer }
+import ./reviewers { Reviewer, ReviewerIndexes }
 import ./terms { Case, Name, Post, ReportId }
 
 pub type State {
@@ -13,7 +13,7 @@ pub type State {
   pub reports: store.Table<ReportId, Report, store.InMemory, ReportIndexes> = store.Table(),
   // A post is kept apart from its report, so that it isn't written again with each verdict.
   pub posts: store.Table<ReportId, Post> = store.Table(),
-  pub reviewers: store.Table<Name, Reviewer> = store.Table(),
+  pub reviewers: store.Table<Name, Reviewer, store.InMemory, ReviewerIndexes> = store.Table(),
   last_place: Int = 0,
 }
 

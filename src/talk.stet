@@ -24,7 +24,13 @@ pub const options: listener.Options = listener.Options {
   memory_per_connection: 64 << 10,
 }
 
-pub fn handle_connection(edit connection: listener.Connection, directory: Directory) {
+pub data Settings { hold_time: Duration }
+
+pub fn handle_connection(
+  edit connection: listener.Connection,
+  directory: Directory,
+  settings: Settings,
+) {
   user = sign_in(edit connection, directory) else return connection.send("ERR auth\n")
   connection.send("OK {user.role.name} {user.name}\n")
   connection.idle_timeout = signed_in_idle_timeout
@@ -32,7 +38,7 @@ pub fn handle_connection(edit connection: listener.Connection, directory: Direct
   loop {
     connection.mark_idle()  // A shutdown doesn't wait for a connection that is between requests.
     line = connection.read_line(max_line_size)
-    reply = respond(user, line) catch e {
+    reply = respond(user, line, settings) catch e {
       match e {
         // This may be the second line of a post, so the lines after it mustn't run as commands.
         Rejection(:unknown) => return connection.send("ERR unknown\n")
@@ -54,11 +60,11 @@ fn sign_in(edit connection: listener.Connection, directory: Directory) -> User? 
   directory.identify(connection.socket, try protocol.parse_sign_in(line))
 }
 
-fn respond(user: User, line: [u8]) -> Text {
+fn respond(user: User, line: [u8], settings: Settings) -> Text {
   match protocol.parse(user.role, line) {
     :query(query) => queries.run(database.state(), user.name, query, Clock.now())
     :command(command) => {
-      offer = Offer { ticket: codec.hex(Random.bytes(8)) }
+      offer = Offer { ticket: codec.hex(Random.bytes(8)), hold_time: settings.hold_time }
       database.change(
         rules.no_caller(),
         (state, tx) => commands.run(edit state, user.name, command, offer, tx.now),
