@@ -3,10 +3,9 @@ import ./categories { Category }
 import ./producers
 import ./protocol { Command }
 import ./rejection { Rejection }
-import ./reviewers { Hold }
 import ./reviewing { Offer }
 import ./state { State }
-import ./terms { Name }
+import ./terms { Case, Name }
 
 const max_categories = 100
 
@@ -16,8 +15,16 @@ pub fn run(edit state: State, caller: Name, command: Command, offer: Offer, now:
   match command {
     :set_category(name, category) => set_category(edit state, name, category)
     :set_profile(name, profile) => reviewing.set_profile(edit state, name, profile, now)
+    :add_practice(key, practice) => {
+      if not state.categories.has(practice.category) { fail Rejection.no_category }
+      state.practice.add(key, practice)
+    }
+    :retire_practice(key) => state.practice.retire(key)
     :submit(key, case) => producers.submit(edit state, (caller, key), case, now)
-    :fetch => return describe(reviewing.fetch(edit state, caller, offer, now) else return "OK none")
+    :fetch => {
+      hold = reviewing.fetch(edit state, caller, offer, now) else return "OK none"
+      return describe(hold.ticket, hold.case)
+    }
     :answer(ticket, verdict) => reviewing.answer(edit state, caller, ticket, verdict, now)
     :pass(ticket) => reviewing.pass(edit state, caller, ticket, now)
   }
@@ -25,9 +32,9 @@ pub fn run(edit state: State, caller: Name, command: Command, offer: Offer, now:
   "OK"
 }
 
-fn describe(hold: Hold) -> Text {
-  case = hold.case
-  "OK case {hold.ticket} {case.language} {case.category} {case.urgency.name} {case.post}"
+// This is given nothing about earlier verdicts, or about whether the case is practice.
+fn describe(ticket: Str, case: Case) -> Text {
+  "OK case {ticket} {case.language} {case.category} {case.urgency.name} {case.post}"
 }
 
 fn set_category(edit state: State, name: Name, category: Category) {

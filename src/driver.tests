@@ -10,6 +10,7 @@ import ./terms { Name }
 pub type Driver {
   pub state: State = State.new(),
   pub now: Moment = Moment.from_seconds(1_800_000_000),
+  pub is_practice_turn: Bool = false,
 }
 
 // A spam report needs two newcomers who agree, and one of gore needs three.
@@ -31,7 +32,7 @@ fn role_of(name: Name) -> Role {
 
 // A reviewer's ticket is always their name.
 pub fn Driver.send(edit self, name: Name, line: Str) -> Text {
-  offer = Offer { ticket: name, hold_time: 10m }
+  offer = Offer { ticket: name, hold_time: 10m, is_practice_turn: @is_practice_turn }
   var draft = copy @state
   reply = respond(edit draft, User { role: role_of(name), name }, line, offer, @now) catch e {
     return "ERR {e.name}"

@@ -1,4 +1,4 @@
-// second-opinion --listen HOST:PORT [--data DIR] [--hold DURATION]
+// second-opinion --listen HOST:PORT [--data DIR] [--hold DURATION] [--practice PERCENT]
 //
 // A queue that hands each reported post to different reviewers until their verdicts settle it.
 // README.md has the protocol, and the variables that hold the tokens.
@@ -15,9 +15,10 @@ import ./talk
 type HoldTime = Duration where it > 0s
 
 data Options is cli.Cli {
-  listen: net.Address,   // where clients connect
-  data: cli.File?,       // the folder that holds the queue (data by default)
-  hold: HoldTime = 10m,  // how long a reviewer has to answer
+  listen: net.Address,         // where clients connect
+  data: cli.File?,             // the folder that holds the queue (data by default)
+  hold: HoldTime = 10m,        // how long a reviewer has to answer
+  practice: talk.Chance = 20,  // the percentage of cases that are practice
 }
 
 fn serve(address: net.Address, directory: Directory, settings: talk.Settings) {
@@ -38,7 +39,7 @@ fn main() {
   system.private_file_modes()  // so that this machine's other users can't read what it saves
   options = cli.read<Options>("second-opinion")
   directory = Directory.from_env()
-  settings = talk.Settings { hold_time: options.hold }
+  settings = talk.Settings { hold_time: options.hold, practice: options.practice }
   data: Path = options.data?.path() else "data"
   with saved_state.Store = database.open_in(data, saved_state.Options {}) {
     database.upkeep().run(() => serve(options.listen, directory, settings))

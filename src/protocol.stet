@@ -1,17 +1,20 @@
 // Parses a line into a request, and refuses one that's for another role. README.md lists them.
 import ./access { Role }
 import ./categories { Category, PanelSize, Percent, TotalWeight }
+import ./practice { Practice }
 import ./rejection { Rejection }
 import ./reviewers { Languages, Profile, Rank }
 import ./terms { Case, Name, Points, Post, Urgency, Verdict }
 
 pub type Request = query(Query) | command(Command)
 
-pub type Query = categories | status(key: Name) | exposure
+pub type Query = categories | record(name: Name) | status(key: Name) | exposure
 
 pub type Command =
   | set_category(name: Name, category: Category)
   | set_profile(name: Name, profile: Profile)
+  | add_practice(key: Name, practice: Practice)
+  | retire_practice(key: Name)
   | submit(key: Name, case: Case)
   | fetch
   | answer(ticket: Text, verdict: Verdict)
@@ -22,6 +25,9 @@ table Verb   | role: Role | words: Size | ends_in_post: Bool {
   category   | :admin     | 5           | false
   categories | :admin     | 0           | false
   reviewer   | :admin     | 4           | false
+  record     | :admin     | 1           | false
+  practice   | :admin     | 5           | true
+  retire     | :admin     | 1           | false
   submit     | :producer  | 5           | true
   status     | :producer  | 1           | false
   fetch      | :reviewer  | 0           | false
@@ -45,6 +51,9 @@ pub fn parse(role: Role, line: [u8]) -> Request {
     :category => :command(:set_category(parse_name(words[0]), parse_category(words[1..])))
     :categories => :query(:categories)
     :reviewer => :command(:set_profile(parse_name(words[0]), parse_profile(words[1..])))
+    :record => :query(:record(parse_name(words[0])))
+    :practice => :command(:add_practice(parse_name(words[0]), parse_practice(words[1..])))
+    :retire => :command(:retire_practice(parse_name(words[0])))
     :submit => :command(:submit(parse_name(words[0]), parse_case(words[1..])))
     :status => :query(:status(parse_name(words[0])))
     :fetch => :command(:fetch)
@@ -93,6 +102,15 @@ fn parse_profile(words: [Str]) -> Profile {
 fn parse_languages(word: Str) -> Languages {
   if word == "-" { return [] }
   Languages.of(word.split(',').list().map(language => parse_name(language))) else fail Rejection.bad
+}
+
+fn parse_practice(words: [Str]) -> Practice {
+  Practice {
+    language: parse_name(words[0]),
+    category: parse_name(words[1]),
+    answer: parse_verdict(words[2]),
+    post: parse_post(words[3]),
+  }
 }
 
 fn parse_case(words: [Str]) -> Case {

@@ -1,7 +1,8 @@
 // One reviewer. Other modules can give them a case only through `take_case`, which charges for it.
 import server/store
 import ./exposure { Exposure }
-import ./terms { Case, Name, Points, ReportId }
+import ./records { Record }
+import ./terms { Case, Name, Points, ReportId, Verdict }
 
 pub type Languages = List<Name> where it.size <= 20
 
@@ -10,11 +11,14 @@ pub type Rank = regular | senior
 // What the administrator sets for a reviewer. With no languages, they're off duty.
 pub data Profile { rank: Rank, allowance: Points, languages: Languages }
 
+pub type Subject = report(ReportId) | practice(answer: Verdict)
+
 // The case that a reviewer has in hand. They know it only by its ticket, which is random.
-pub data Hold { ticket: Text, ends: Moment, case: Case, report: ReportId }
+pub data Hold { ticket: Text, ends: Moment, case: Case, subject: Subject }
 
 pub type Reviewer {
   pub profile: Profile,
+  pub record: Record = Record {},
   pub readonly exposure: Exposure = Exposure(),
   pub readonly hold: Hold? = none,
 }

@@ -2,14 +2,14 @@
 import ./agreement { Opinion }
 import ./dispatch
 import ./rejection { Rejection }
-import ./reviewers { Hold, Profile, Reviewer }
+import ./reviewers { Hold, Profile, Reviewer, Subject }
 import ./state { State }
-import ./terms { Name, Verdict }
+import ./terms { Name, ReportId, Verdict }
 
 const max_reviewers = 10_000
 
 // What a fetch needs from outside the State.
-pub data Offer { ticket: Text, hold_time: Duration }
+pub data Offer { ticket: Text, hold_time: Duration, is_practice_turn: Bool }
 
 // A case in hand is taken back if the new profile doesn't suit it.
 pub fn set_profile(edit state: State, name: Name, profile: Profile, now: Moment) {
@@ -39,15 +39,19 @@ pub fn fetch(edit state: State, name: Name, offer: Offer, now: Moment) -> Hold? 
 
   id = try dispatch.next_report(state, name, reviewer, now)
   var report = state.report(id)
-  hold = Hold {
-    ticket: offer.ticket,
-    ends: now + offer.hold_time,
-    case: state.case_of(id, report),
-    report: id,
+  var case = state.case_of(id, report), subject: Subject = :report(id)
+
+  // A senior's verdict isn't weighed, so practice would expose them for nothing.
+  wants_practice = offer.is_practice_turn and reviewer.profile.rank is :regular
+  if wants_practice and state.practice.draw(name, case) is some((stand_in, known_answer)) {
+    case = stand_in
+    subject = :practice(known_answer)
+  } else {
+    report.hand_to(name)
+    state.reports.put(id, report)
   }
 
-  report.hand_to(name)
-  state.reports.put(id, report)
+  hold = Hold { ticket: offer.ticket, ends: now + offer.hold_time, case, subject }
   reviewer.take_case(hold, state.category(hold.case.category).cost, now)
   state.reviewers.put(name, reviewer)
   hold
@@ -84,20 +88,37 @@ fn end_hold(edit state: State, name: Name, ending: Ending, now: Moment) {
   var reviewer = state.reviewer(name)
   hold = reviewer.hold else panic("the caller found a hold")
 
-  var report = state.report(hold.report)
+  match hold.subject {
+    :practice(known) => if ending is :verdict(verdict) { reviewer.record.add(verdict == known) }
+    :report(id) => return_report(edit state, id, name, reviewer, ending, now)
+  }
+
+  reviewer.end_hold()
+  state.reviewers.put(name, reviewer)
+}
+
+fn return_report(
+  edit state: State,
+  id: ReportId,
+  name: Name,
+  reviewer: Reviewer,
+  ending: Ending,
+  now: Moment,
+) {
+  var report = state.report(id)
   category = state.category(report.category)
   spot = state.next_spot(now)
   match ending {
     :verdict(verdict) => match reviewer.profile.rank {
       :senior => report.decide(name, verdict)
-      :regular =>
-        report.add_opinion(Opinion { reviewer: name, verdict, weight: 100 }, category, spot)
+      :regular => {
+        opinion = Opinion { reviewer: name, verdict, weight: reviewer.record.weight() }
+        report.add_opinion(opinion, category, spot)
+      }
     }
     :passed => report.pass(name, category, spot)
     :put_back => report.put_back(name, spot)
   }
 
-  state.reports.put(hold.report, report)
-  reviewer.end_hold()
-  state.reviewers.put(name, reviewer)
+  state.reports.put(id, report)
 }

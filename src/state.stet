@@ -3,6 +3,7 @@ import server/saved_state
 import server/store
 import ./categories { Category }
 import ./lines { ReportIndexes }
+import ./practice { PracticeSet }
 import ./rejection { Rejection }
 import ./reports { Report, Spot }
 import ./reviewers { Reviewer, ReviewerIndexes }
@@ -14,6 +15,7 @@ pub type State {
   // A post is kept apart from its report, so that it isn't written again with each verdict.
   pub posts: store.Table<ReportId, Post> = store.Table(),
   pub reviewers: store.Table<Name, Reviewer, store.InMemory, ReviewerIndexes> = store.Table(),
+  pub practice: PracticeSet = PracticeSet(),
   last_place: Int = 0,
 }
 

@@ -24,7 +24,9 @@ pub const options: listener.Options = listener.Options {
   memory_per_connection: 64 << 10,
 }
 
-pub data Settings { hold_time: Duration }
+pub type Chance = Int where 0 <= it <= 100  // in percent
+
+pub data Settings { hold_time: Duration, practice: Chance }
 
 pub fn handle_connection(
   edit connection: listener.Connection,
@@ -64,7 +66,12 @@ fn respond(user: User, line: [u8], settings: Settings) -> Text {
   match protocol.parse(user.role, line) {
     :query(query) => queries.run(database.state(), user.name, query, Clock.now())
     :command(command) => {
-      offer = Offer { ticket: codec.hex(Random.bytes(8)), hold_time: settings.hold_time }
+      offer = Offer {
+        ticket: codec.hex(Random.bytes(8)),
+        hold_time: settings.hold_time,
+        is_practice_turn: Random.below(100) < settings.practice,
+      }
+
       database.change(
         rules.no_caller(),
         (state, tx) => commands.run(edit state, user.name, command, offer, tx.now),
