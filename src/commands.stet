@@ -21,6 +21,7 @@ pub fn run(edit state: State, caller: Name, command: Command, offer: Offer, now:
     }
     :retire_practice(key) => state.practice.retire(key)
     :submit(key, case) => producers.submit(edit state, (caller, key), case, now)
+    :forget(key) => producers.forget(edit state, (caller, key))
     :fetch => {
       hold = reviewing.fetch(edit state, caller, offer, now) else return "OK none"
       return describe(hold.ticket, hold.case)

@@ -21,10 +21,12 @@ pub type Line = (Int, Name, Name)
 
 pub data ReportIndexes {
   waiting: store.Index<(Int, Name, Name, Int)>,  // by line, and then by place
+  progress: store.Index<(Text, Name)>,  // by the name of the Progress, and then by producer
 }
 
 pub ReportIndexes is store.Indexes<ReportId, Report> {
-  fn add_keys(edit self, _id: ReportId, report: Report) {
+  fn add_keys(edit self, id: ReportId, report: Report) {
+    @progress.add((report.progress().name, id.0))
     if report.status is :waiting(spot) {
       @waiting.add(
         (priority(report.urgency, stage_of(report)), report.language, report.category, spot.place)

@@ -2,7 +2,9 @@
 import ./rejection { Rejection }
 import ./reports { Report }
 import ./state { State }
-import ./terms { Case, ReportId }
+import ./terms { Case, Name, ReportId }
+
+const results_per_reply = 100
 
 // Sending the same report again changes nothing, so a producer that got no reply can retry.
 pub fn submit(edit state: State, id: ReportId, case: Case, now: Moment, quota: Size = 100_000) {
@@ -22,9 +24,22 @@ pub fn status(state: State, id: ReportId) -> Text {
   describe(state.reports.get(id) else fail Rejection.missing)
 }
 
+// Some of the producer's closed reports. It gets to the others by forgetting these.
+pub fn results(state: State, producer: Name) -> List<Text> {
+  closed = state.reports.all_with_key(it => it.progress, ("closed", producer))
+  closed.limit(results_per_reply).to_list().map(((id, report)) => "{id.1} {describe(report)}")
+}
+
+pub fn forget(edit state: State, id: ReportId) {
+  report = state.reports.get(id) else fail Rejection.missing
+  if report.status is not :closed(_) { fail Rejection.open }
+  state.reports.remove(id)
+  state.posts.remove(id)
+}
+
 fn describe(report: Report) -> Text {
   match report.status {
-    :waiting(_) | :held(_) => if report.is_escalated { "escalated" } else { "open" }
+    :waiting(_) | :held(_) => report.progress().name
     :closed(:agreed(verdict, _)) => "closed {verdict.name} agreement"
     :closed(:decided(verdict, _)) => "closed {verdict.name} senior"
   }

@@ -48,3 +48,28 @@ test "each producer has its own quota, which a retry doesn't use" {
   expect submit(edit server.state, ("forum", "p2"), case, server.now, quota: 1) fails :full
   submit(edit server.state, ("chat", "p2"), case, server.now, quota: 1)
 }
+
+test "a producer collects its results, and forgets them to make room" {
+  var server = Driver()
+  server.setup("forum", ["SUBMIT p1 en spam high 1", "SUBMIT p2 en spam low 2"])
+  for name in ["ann", "bo"] { expect server.review(name, "keep") == "1" }
+  expect server.send("forum", "RESULTS") == "OK 1\np1 closed keep agreement"
+  expect server.send("chat", "RESULTS") == "OK 0"
+  expect server.send("chat", "FORGET p1") == "ERR missing"
+  expect server.send("forum", "FORGET p2") == "ERR open"
+
+  server.setup("forum", ["FORGET p1"])
+  expect server.send("forum", "RESULTS") == "OK 0"
+  expect server.send("forum", "STATUS p1") == "ERR missing"
+  expect server.state.posts.size() == 1
+}
+
+test "results come a hundred at a time" {
+  var server = Driver()
+  for n in 0..101 {
+    server.setup("forum", ["SUBMIT p{n} en spam high x"])
+    expect server.review("ann", "keep") == server.review("bo", "keep")
+  }
+
+  expect server.send("forum", "RESULTS").lines().size == 1 + 100
+}

@@ -4,11 +4,18 @@ import ./categories { Category, PanelSize, Percent, TotalWeight }
 import ./practice { Practice }
 import ./rejection { Rejection }
 import ./reviewers { Languages, Profile, Rank }
-import ./terms { Case, Name, Points, Post, Urgency, Verdict }
+import ./terms { Case, Name, Points, Post, ReportId, Urgency, Verdict }
 
 pub type Request = query(Query) | command(Command)
 
-pub type Query = categories | record(name: Name) | status(key: Name) | exposure
+pub type Query =
+  | categories
+  | record(name: Name)
+  | audit(id: ReportId)
+  | stats
+  | status(key: Name)
+  | results
+  | exposure
 
 pub type Command =
   | set_category(name: Name, category: Category)
@@ -16,6 +23,7 @@ pub type Command =
   | add_practice(key: Name, practice: Practice)
   | retire_practice(key: Name)
   | submit(key: Name, case: Case)
+  | forget(key: Name)
   | fetch
   | answer(ticket: Text, verdict: Verdict)
   | pass(ticket: Text)
@@ -28,8 +36,12 @@ table Verb   | role: Role | words: Size | ends_in_post: Bool {
   record     | :admin     | 1           | false
   practice   | :admin     | 5           | true
   retire     | :admin     | 1           | false
+  audit      | :admin     | 2           | false
+  stats      | :admin     | 0           | false
   submit     | :producer  | 5           | true
   status     | :producer  | 1           | false
+  results    | :producer  | 0           | false
+  forget     | :producer  | 1           | false
   fetch      | :reviewer  | 0           | false
   verdict    | :reviewer  | 2           | false
   pass       | :reviewer  | 1           | false
@@ -54,8 +66,12 @@ pub fn parse(role: Role, line: [u8]) -> Request {
     :record => :query(:record(parse_name(words[0])))
     :practice => :command(:add_practice(parse_name(words[0]), parse_practice(words[1..])))
     :retire => :command(:retire_practice(parse_name(words[0])))
+    :audit => :query(:audit((parse_name(words[0]), parse_name(words[1]))))
+    :stats => :query(:stats)
     :submit => :command(:submit(parse_name(words[0]), parse_case(words[1..])))
     :status => :query(:status(parse_name(words[0])))
+    :results => :query(:results)
+    :forget => :command(:forget(parse_name(words[0])))
     :fetch => :command(:fetch)
     :verdict => :command(:answer(words[0], parse_verdict(words[1])))
     :pass => :command(:pass(words[0]))

@@ -1,6 +1,8 @@
 // The requests that only read.
 import ./producers
 import ./protocol { Query }
+import ./rejection { Rejection }
+import ./reports { Progress, Report }
 import ./reviewers { Profile, Reviewer }
 import ./state { State }
 import ./terms { Name }
@@ -12,12 +14,30 @@ pub fn run(state: State, caller: Name, query: Query, now: Moment) -> Text {
       "{name} {category.cost} {category.percent} {category.weight} {category.panel}"
     }))
     :record(name) => "OK {describe_reviewer(state.reviewer(name), now)}"
+    :audit(id) => listing(audit(state.reports.get(id) else fail Rejection.missing))
+    :stats => "OK {count(state, :open)} {count(state, :escalated)} {count(state, :closed)}"
     :status(key) => "OK {producers.status(state, (caller, key))}"
+    :results => listing(producers.results(state, caller))
     :exposure => {
       reviewer = state.reviewer(caller)
       "OK {reviewer.exposure.spent(now)} {reviewer.profile.allowance}"
     }
   }
+}
+
+// Not even an administrator sees the verdicts on an open report, since they may be a reviewer too.
+fn audit(report: Report) -> List<Text> {
+  opinions = report.opinions_if_closed() else fail Rejection.open
+  var lines = opinions.map(opinion => "{opinion.reviewer} {opinion.verdict.name} {opinion.weight}")
+  if report.status is :closed(:decided(verdict, senior)) {
+    lines.push("{senior} {verdict.name} senior")
+  }
+
+  lines
+}
+
+fn count(state: State, progress: Progress) -> Size {
+  state.reports.all_by(it => it.progress).under(progress.name).count()
 }
 
 fn describe_reviewer(reviewer: Reviewer, now: Moment) -> Text {

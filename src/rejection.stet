@@ -9,4 +9,5 @@ pub type Rejection =
   | ticket       // The reviewer has no case in hand with that ticket.
   | missing      // Nothing has that key or name.
   | conflict     // The key is in use for something different.
+  | open         // The report hasn't closed yet.
   | full         // A quota has been reached.

@@ -53,6 +53,13 @@ pub fn Report.new(
   Report { language, category, urgency, status: :waiting(spot), is_escalated }
 }
 
+// All that a producer is told of a report until it closes.
+pub type Progress = open | escalated | closed
+
+pub fn Report.progress(self) -> Progress {
+  if @status is :closed(_) { :closed } else if @is_escalated { :escalated } else { :open }
+}
+
 pub fn Report.is_fresh(self) -> Bool { @opinions.is_empty() and @passed.is_empty() }
 
 // Once this is true of a reviewer, it stays true.

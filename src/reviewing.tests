@@ -99,6 +99,18 @@ test "only a senior gets a report that its panel can't settle, and their verdict
   expect server.send("forum", "STATUS p1") == "OK closed {verdict} senior"
 }
 
+test "an administrator sees who said what, but only once the report has closed" {
+  var server = with_split_report()
+  server.setup("chat", ["SUBMIT p1 de spam low x", "SUBMIT p2 de spam low x"])
+  expect server.send("root", "AUDIT forum p1") == "ERR open"
+  expect server.send("root", "STATS") == "OK 2 1 0"
+
+  _ = server.review("sam", "remove")
+  expect server.send("root", "AUDIT forum p1")
+    == "OK 3\nann keep 100\nbo remove 100\nsam remove senior"
+  expect server.send("root", "STATS") == "OK 2 0 1"
+}
+
 test "a senior has an allowance too" {
   var server = with_split_report()
   server.setup("root", ["REVIEWER sam senior 9 en"])
