@@ -1,4 +1,5 @@
 // Runs requests as talk.stet does, but with no network or disk, and with a clock that tests set.
+import server/saved_state
 import ./access { Role, User }
 import ./commands
 import ./protocol
@@ -37,6 +38,10 @@ pub fn Driver.send(edit self, name: Name, line: Str) -> Text {
   reply = respond(edit draft, User { role: role_of(name), name }, line, offer, @now) catch e {
     return "ERR {e.name}"
   }
+
+  var tx = saved_state.fake_tx("", @now)
+  saved_state.run_rules(@state, draft, edit tx)
+  expect tx.broken_rule is none
 
   @state = draft
   reply

@@ -67,6 +67,10 @@ pub fn Report.has_asked(self, reviewer: Name) -> Bool {
   @opinions.any(opinion => opinion.reviewer == reviewer) or @passed.has(reviewer)
 }
 
+pub fn Report.keeps_opinions_of(self, earlier: Report) -> Bool {
+  earlier.opinions.size <= @opinions.size and @opinions[..earlier.opinions.size] == earlier.opinions
+}
+
 // The verdicts so far, which nobody may see while the report is open.
 pub fn Report.opinions_if_closed(self) -> List<Opinion>? {
   claim (result is not none) == (@status is :closed(_))

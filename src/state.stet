@@ -26,7 +26,54 @@ pub fn State.new() -> State { State {} }
 pub const database = saved_state.Database<State>.new()
 
 pub State is saved_state.Stored {
-  fn rules(_before: State, _after: State, edit _tx: saved_state.Tx) {}
+  // This runs after every change, and nothing is saved if a rule is broken.
+  fn rules(before: State, after: State, edit tx: saved_state.Tx) {
+    loses_nothing = after.reports.all_changes(
+      before.reports,
+      (_, old_row, new_row) => keeps_work(old_row, new_row),
+    )
+    tx.guard_rule("no open report or verdict is lost, and a closed report is final", loses_nothing)
+
+    closes_rightly =
+      after.reports.all_changes(before.reports, (_, _, row) => may_close(before, row))
+    tx.guard_rule("a report closes by its category's threshold or by a senior", closes_rightly)
+
+    now = tx.now
+    is_paid = after.reviewers.all_changes(
+      before.reviewers,
+      (_, old_row, new_row) => is_paid_for(after, old_row, new_row, now),
+    )
+    tx.guard_rule("each case is charged for, and fits in the allowance", is_paid)
+  }
+}
+
+fn keeps_work(old_row: Report?, new_row: Report?) -> Bool {
+  earlier = old_row else return true
+  later = new_row else return earlier.status is :closed(_)
+  if earlier.status is :closed(_) { later == earlier } else { later.keeps_opinions_of(earlier) }
+}
+
+// A Report can only close by meeting some threshold or in someone's name. This tests which.
+fn may_close(state: State, row: Report?) -> Bool {
+  report = row else return true
+  match report.status {
+    :waiting(_) | :held(_) => true
+    :closed(:agreed(_, under)) => state.categories.get(report.category) == some(under)
+    :closed(:decided(_, name)) => state.reviewers.get(name)?.profile.rank == some(:senior)
+  }
+}
+
+fn is_paid_for(state: State, old_row: Reviewer?, new_row: Reviewer?, now: Moment) -> Bool {
+  later = new_row else return false
+  earlier = old_row else return later.hold is none
+  if later.hold is some(hold) and later.hold != earlier.hold {
+    category = state.categories.get(hold.case.category) else return false
+    spent = later.exposure.spent(now)
+    spent == earlier.exposure.spent(now) + category.cost
+      and (category.cost == 0 or spent <= later.profile.allowance)
+  } else {
+    later.exposure == earlier.exposure
+  }
 }
 
 // Returns a spot at the back of the queue.

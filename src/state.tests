@@ -1,0 +1,79 @@
+// These tests break each rule in `State.rules` on purpose, which the commands never do.
+import ./agreement { Opinion }
+import ./driver { Driver }
+import ./reviewers { Hold }
+
+const now = Moment.from_seconds(1_800_000_000)
+const spot = Spot { place: 99, since: now }
+const closed_id: ReportId = ("forum", "closed")
+const open_id: ReportId = ("forum", "open")
+
+// Returns whether the rules allow this edit of a State that has one closed report, and one open
+// report that has ann's opinion. Ann has spent 10 of her 15 points.
+fn is_allowed(make_edit: fn(edit State) fails Rejection) -> Bool {
+  var server = Driver()
+  server.now = now
+  server.setup("root", ["REVIEWER ann regular 15 en"])
+  server.setup("forum", ["SUBMIT closed en spam high x", "SUBMIT open en gore low y"])
+  for name in ["ann", "bo", "ann"] { _ = server.review(name, "keep") }
+
+  var after = copy server.state, tx = saved_state.fake_tx("", now)
+  make_edit(edit after)
+  saved_state.run_rules(server.state, after, edit tx)
+  tx.broken_rule is none
+}
+
+fn answer_as(edit state: State, name: Name, respond: fn(edit Report)) {
+  var report = state.report(open_id)
+  report.hand_to(name)
+  respond(edit report)
+  state.reports.put(open_id, report)
+}
+
+test "only a closed report can be removed, and none can be started again" {
+  expect is_allowed(state => state.reports.remove(closed_id))
+  expect not is_allowed(state => state.reports.remove(open_id))
+  expect not is_allowed(state => {
+    fresh = Report("en", "gore", :low, state.category("gore"), spot)
+    state.reports.put(each(open_id, closed_id), fresh)
+  })
+}
+
+test "only a senior can decide a report" {
+  expect is_allowed(state => answer_as(edit state, "sam", report => report.decide("sam", :keep)))
+  expect not is_allowed(state => answer_as(edit state, "bo", report => report.decide("bo", :keep)))
+}
+
+test "a report can't close under another category's threshold" {
+  opinion = Opinion { reviewer: "bo", verdict: :keep, weight: 200 }
+  category: Name = each("gore", "spam")
+  expect (category == "gore") == is_allowed(state => {
+    threshold = state.category(category)
+    answer_as(edit state, "bo", report => report.add_opinion(opinion, threshold, spot))
+  })
+}
+
+// Gets past the check in `take_case`, by raising the allowance for a moment.
+fn hand_gore(edit state: State, name: Name, cost: terms.Points) {
+  case = state.case_of(open_id, state.report(open_id))
+  var reviewer = state.reviewer(name)
+  profile = copy reviewer.profile
+  reviewer.profile.allowance = 1_000
+  reviewer.take_case(
+    Hold { ticket: "t", ends: now + 1m, case, subject: :practice(:keep) },
+    cost,
+    now,
+  )
+  reviewer.profile = profile
+  state.reviewers.put(name, reviewer)
+}
+
+test "a case can't be handed out cheaply or over an allowance, and exposure can't be wiped" {
+  expect is_allowed(state => hand_gore(edit state, "bo", 10))
+  expect not is_allowed(state => hand_gore(edit state, "bo", 9))
+  expect not is_allowed(state => hand_gore(edit state, "ann", 10))
+  expect not is_allowed(state => state.reviewers.remove("ann"))
+  expect not is_allowed(
+    state => state.reviewers.put("ann", Reviewer(state.reviewer("ann").profile))
+  )
+}
