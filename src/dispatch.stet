@@ -9,13 +9,13 @@ data Candidate { id: ReportId, spot: Spot }
 
 // Of the reports that this reviewer may be handed, returns the one with the best priority that has
 // waited longest.
-pub fn next_report(state: State, name: Name, reviewer: Reviewer, now: Moment) -> ReportId? {
+pub fn next_report(edit state: State, name: Name, reviewer: Reviewer, now: Moment) -> ReportId? {
   for urgency in Urgency.all {
     for stage in Stage.all {
       patience = wait_before(reviewer.profile.rank, urgency, stage) else continue
       var candidates = List<Candidate>()
       for line in lines_for(state, reviewer, lines.priority(urgency, stage), now) {
-        candidate = first_unasked(state, name, line) else continue
+        candidate = first_unasked(edit state, name, line) else continue
         if patience == 0s or now - candidate.spot.since >= patience { candidates.push(candidate) }
       }
 
@@ -51,13 +51,29 @@ fn lines_for(state: State, reviewer: Reviewer, priority: Int, now: Moment) -> Li
   found
 }
 
-fn first_unasked(state: State, name: Name, line: Line) -> Candidate? {
-  for row in state.reports.all_by(it => it.waiting).under(line) {
+// A reviewer who is ahead of the others leaves a long line of reports that they've answered. A
+// bookmark saves walking past those at each fetch. It hides nothing, since a report joins a line
+// only at the back, and someone who has been asked about it stays so.
+fn first_unasked(edit state: State, name: Name, line: Line) -> Candidate? {
+  (priority, language, category) = line
+  key = (name, priority, language, category)
+  bookmark = state.bookmarks.get(key) else 0
+  var last_asked = bookmark, found: Candidate? = none
+  for row in state.reports
+      .all_by(it => it.waiting)
+      .under(line)
+      .after((priority, language, category, bookmark)) {
     report = row.value()
-    if not report.has_asked(name) { return Candidate { id: row.key(), spot: spot_of(report) } }
+    if not report.has_asked(name) {
+      found = Candidate { id: row.key(), spot: spot_of(report) }
+      break
+    }
+
+    last_asked = spot_of(report).place
   }
 
-  none
+  if last_asked != bookmark { state.bookmarks.put(key, last_asked) }
+  found
 }
 
 fn spot_of(report: Report) -> Spot {

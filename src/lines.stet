@@ -11,7 +11,8 @@ pub fn stage_of(report: Report) -> Stage {
   if report.is_escalated { :escalated } else if report.is_fresh() { :fresh } else { :started }
 }
 
-// The lowest is served first.
+// The lowest is served first. Bookmarks are saved under these numbers, so drop them if these
+// change.
 pub fn priority(urgency: Urgency, stage: Stage) -> Int {
   Int(urgency) * Stage.all.size + Int(stage)
 }

@@ -37,7 +37,7 @@ pub fn fetch(edit state: State, name: Name, offer: Offer, now: Moment) -> Hold? 
   var reviewer = state.reviewer(name)
   if reviewer.hold is some(hold) { return hold }
 
-  id = try dispatch.next_report(state, name, reviewer, now)
+  id = try dispatch.next_report(edit state, name, reviewer, now)
   var report = state.report(id)
   var case = state.case_of(id, report), subject: Subject = :report(id)
 

@@ -44,6 +44,21 @@ test "the order is by urgency, then started before fresh, then longest waiting" 
   expect server.send("ann", "FETCH") == "OK none"
 }
 
+test "a reviewer who skips their own reports still gets those before and after them" {
+  var server = Driver()
+  server.setup("root", ["REVIEWER ann regular 0 en"])
+  server.setup("forum", ["SUBMIT p1 en gore low 1"])
+  expect server.review("bo", "keep") == "1"
+  expect server.send("ann", "FETCH") == "OK none"
+
+  server.setup("root", ["REVIEWER ann regular 100 en"])
+  server.setup("forum", ["SUBMIT p2 en gore low 2", "SUBMIT p3 en gore low 3"])
+  for post in ["1", "2"] { expect server.review("ann", "keep") == post }
+  for post in ["2", "3"] { expect server.review("bo", "keep") == post }
+  expect server.review("ann", "keep") == "3"
+  expect server.send("ann", "FETCH") == "OK none"
+}
+
 test "a reviewer who has had enough gets only harmless cases, until a day has passed" {
   var server = Driver()
   server.setup("root", ["REVIEWER ann regular 19 en"])

@@ -15,6 +15,8 @@ pub type State {
   // A post is kept apart from its report, so that it isn't written again with each verdict.
   pub posts: store.Table<ReportId, Post> = store.Table(),
   pub reviewers: store.Table<Name, Reviewer, store.InMemory, ReviewerIndexes> = store.Table(),
+  // For a reviewer and a line, the place up to which they've been asked about every report.
+  pub bookmarks: store.Table<(Name, Int, Name, Name), Int> = store.Table(),
   pub practice: PracticeSet = PracticeSet(),
   last_place: Int = 0,
 }
