@@ -1,0 +1,263 @@
+// Compares the server with a slow, plain model of README.md, which shares no code with it.
+import random
+import ./driver { Driver }
+
+data Policy { cost: Int, percent: Int, weight: Int, panel: Int }
+data Vote { name: Text, verdict: Text, weight: Int }
+data Quiz { language: Text, category: Text, answer: Text, post: Text }
+
+data Item {
+  key: Text,
+  language: Text,
+  category: Text,
+  urgency: Text,
+  since: Moment,
+  status: Text = "open",
+  is_held: Bool = false,
+  asked: List<Text> = [],
+  votes: List<Vote> = [],
+}
+
+data Lease { reply: Text, category: Text, language: Text, ends: Moment, key: Text, known: Text? }
+
+data Person {
+  is_senior: Bool = false,
+  allowance: Int = 0,
+  languages: Text = "",
+  handed: List<(Moment, Int)> = [],
+  marks: List<Bool> = [],
+  quizzed: List<Text> = [],
+  lease: Lease? = none,
+}
+
+data Model {
+  now: Moment,
+  policies: Map<Text, Policy> = Map(),
+  people: Map<Text, Person> = Map(),
+  quizzes: List<Quiz> = [],
+  items: List<Item> = [],  // in the order that they last joined the queue
+}
+
+fn Model.policy(self, name: Str) -> Policy { @policies.get(name) else panic("no such category") }
+fn Model.person(self, name: Str) -> Person { @people.get(name) else panic("no such person") }
+
+fn Person.spent(self, now: Moment) -> Int {
+  @handed.sum(((time, cost)) => {
+    if now.seconds() < (time.seconds() + 86_400).round_up(900) { cost } else { 0 }
+  })
+}
+
+fn Person.weight(self) -> Int {
+  max(100 + @marks.last_items(20).sum(is_right => if is_right { 5 } else { -15 }), 0)
+}
+
+fn wins(votes: [Vote], verdict: Str, policy: Policy) -> Bool {
+  behind = votes.filter(vote => vote.verdict == verdict).sum(vote => vote.weight)
+  behind >= policy.weight and behind * 100 >= votes.sum(vote => vote.weight) * policy.percent
+}
+
+fn Item.escalate_if_hopeless(edit self, policy: Policy) {
+  for verdict in ["keep", "remove"] {
+    var votes = copy @votes
+    for _ in @asked.size..policy.panel { votes.push(Vote { name: "", verdict, weight: 200 }) }
+    if wins(votes, verdict, policy) { return }
+  }
+
+  @status = "escalated"
+}
+
+// `how` is a verdict, "pass" or "back".
+fn Model.release(edit self, name: Str, how: Str) {
+  var person = @person(name)
+  lease = person.lease.take() else panic("no lease")
+  is_verdict = how is "keep" | "remove"
+  if lease.known is some(known) and is_verdict { person.marks.push(how == known) }
+  @people[name] = person
+  if lease.known is not none { return }
+
+  var item = @items.remove(@items.find_where(item => item.key == lease.key) else panic("lost"))
+  policy = @policy(item.category)
+  item.is_held = false
+  item.since = @now
+  if how != "back" { item.asked.push(name) }
+  if is_verdict {
+    item.votes.push(Vote { name, verdict: how, weight: person.weight() })
+  }
+
+  if is_verdict and person.is_senior {
+    item.status = "closed {how} senior"
+  } else if how != "back" {
+    item.escalate_if_hopeless(policy)
+    for verdict in ["keep", "remove"] {
+      if is_verdict and wins(item.votes, verdict, policy) {
+        item.status = "closed {verdict} agreement"
+      }
+    }
+  }
+
+  @items.push(item)
+}
+
+fn Model.expire(edit self) {
+  var late = List<(Moment, Text)>()
+  for name, person in @people {
+    if person.lease is some(lease) and lease.ends <= @now { late.push((lease.ends, name)) }
+  }
+
+  for (_, name) in late.sorted() {
+    @release(name, if @person(name).is_senior { "back" } else { "pass" })
+  }
+}
+
+fn Model.may_hand(self, name: Str, item: Item) -> Bool {
+  person = @person(name)
+  cost = @policy(item.category).cost
+  patience = if item.urgency == "high" { 15m } else if item.urgency == "normal" { 4h } else { 24h }
+  suits_rank = match item.status[..] {
+    "open" => not person.is_senior or @now - item.since >= patience
+    "escalated" => person.is_senior
+    else => false
+  }
+
+  suits_rank
+    and not item.is_held
+    and not item.asked.has(name)
+    and person.languages.contains(item.language)
+    and (cost == 0 or person.spent(@now) + cost <= person.allowance)
+}
+
+fn Model.fetch(edit self, name: Str, is_practice_turn: Bool) -> Text {
+  var person = @person(name)
+  if person.lease is some(lease) { return lease.reply }
+
+  item = copy (@items.filter(item => @may_hand(name, item)).min_by(item => {
+    is_open = item.status == "open"
+    (item.urgency != "high", item.urgency == "low", is_open, is_open and item.asked.is_empty())
+  }) else return "OK none")
+
+  quiz = copy @quizzes.first_where(quiz => {
+    is_practice_turn
+      and not person.is_senior
+      and (quiz.language, quiz.category) == (item.language, item.category)
+      and not person.quizzed.has(quiz.post)
+  })
+
+  post = quiz?.post else item.key
+  person.quizzed.push(post)
+  for edit other in @items {
+    if other.key == post { other.is_held = true }
+  }
+
+  Item { key, language, category, urgency, .. } = item
+  reply = "OK case {name} {language} {category} {urgency} {post}"
+  person.lease = Lease { reply, category, language, ends: @now + 10m, key, known: quiz?.answer }
+  person.handed.push((@now, @policy(category).cost))
+  @people[name] = person
+  reply
+}
+
+fn Model.set_profile(edit self, name: Str, is_senior: Bool, allowance: Int, languages: Str) {
+  person = copy @people.get_or_insert(name, Person {})
+  if person.lease is some(lease) {
+    is_over = @policy(lease.category).cost > 0 and person.spent(@now) > allowance
+    if is_over or is_senior != person.is_senior or not languages.contains(lease.language) {
+      @release(name, "back")
+    }
+  }
+
+  @people[name] = Person { ..@person(name), is_senior, allowance, languages }
+}
+
+// ## The test
+
+const names: List<Text> = ["ann", "bo", "cy", "di", "sam"]
+
+type Trial { server: Driver, model: Model, rng: random.Rng }
+
+fn Trial.pick(edit self, choices: [Str]) -> Text { choices[@rng.below(choices.size)] }
+
+fn Trial.set_category(edit self, name: Str) {
+  cost = @rng.below(3) * 5
+  percent = [51, 66, 75, 100][@rng.below(4)]
+  weight = [1, 150, 200, 300][@rng.below(4)]
+  panel = @rng.below(6)
+  @model.policies[name] = Policy { cost, percent, weight, panel }
+  @server.setup("root", ["CATEGORY {name} {cost} {percent} {weight} {panel}"])
+}
+
+fn Trial.set_profile(edit self, name: Str) {
+  rank = @pick(["regular", "regular", "regular", "senior"])
+  allowance = [0, 15, 40, 500][@rng.below(4)]
+  languages = @pick(["en", "en,de", "de,en", "de", "-"])
+  @model.set_profile(name, rank == "senior", allowance, languages)
+  @server.setup("root", ["REVIEWER {name} {rank} {allowance} {languages}"])
+}
+
+fn Trial.take_step(edit self, key: Str) {
+  name = names[@rng.below(names.size)]
+  language = @pick(["en", "en", "de"])
+  category = @pick(["spam", "gore"])
+  verdict = @pick(["keep", "remove", "remove"])
+  before = copy @model
+  @model.expire()
+
+  match @rng.below(100) {
+    0..=1 => @set_category(category)
+    2..=5 => @set_profile(name)
+    6..=9 => {
+      @model.quizzes.push(Quiz { language, category, answer: verdict, post: key })
+      @server.setup("root", ["PRACTICE {key} {language} {category} {verdict} {key}"])
+    }
+    10..=21 => {
+      urgency = @pick(["high", "normal", "low"])
+      var item = Item { key, language, category, urgency, since: @model.now }
+      item.escalate_if_hopeless(@model.policy(category))
+      @model.items.push(item)
+      @server.setup("forum", ["SUBMIT {key} {language} {category} {urgency} {key}"])
+    }
+    22..=59 => {
+      @server.is_practice_turn = @rng.chance(0.3)
+      expect @server.send(name, "FETCH") == @model.fetch(name, @server.is_practice_turn)
+    }
+    else => {
+      how: Text = if @rng.chance(0.15) { "pass" } else { verdict }
+      reply = @server.send(name, if how == "pass" { "PASS {name}" } else { "VERDICT {name} {how}" })
+      if @model.person(name).lease is none {
+        expect reply == "ERR ticket"
+        @model = before
+      } else {
+        expect reply == "OK"
+        @model.release(name, how)
+      }
+    }
+  }
+}
+
+fn Trial.compare(edit self) {
+  for item in @model.items {
+    expect @server.send("forum", "STATUS {item.key}") == "OK {item.status}"
+  }
+
+  for name, person in @model.people {
+    expect @server.send(name, "EXPOSURE") == "OK {person.spent(@model.now)} {person.allowance}"
+    expect @server.send("root", "RECORD {name}").starts_with("OK {person.weight()} ")
+  }
+}
+
+test "the server agrees with a plain model" (seed: u32) {
+  set_time_limit(120s)
+  server = Driver {}
+  var trial = Trial { model: Model { now: server.now }, server, rng: random.new(seed) }
+  for category in ["spam", "gore"] { trial.set_category(category) }
+  for name in names { trial.set_profile(name) }
+
+  for step in 1..=300 {
+    trial.take_step("k{step}")
+    if trial.rng.chance(0.06) {
+      trial.model.now += [1m, 10m, 15m, 4h, 20h][trial.rng.below(5)]
+      trial.server.now = trial.model.now
+    }
+
+    if step % 50 == 0 { trial.compare() }
+  }
+}
