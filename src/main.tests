@@ -1,5 +1,8 @@
 // These tests run the real main on a simulated network, disk and clock.
-import server/scenarios { checkpoint, power_loss, send_sigterm, start, write_bytes }
+import tasks
+import server/scenarios {
+  checkpoint, move_clock, power_loss, send_sigterm, set_disk_fault, start, write_bytes,
+}
 
 with scenarios
 
@@ -91,5 +94,110 @@ test "a shutdown doesn't wait for an idle client" {
     send_sigterm()
     expect since.exit_codes() == [0]
     expect checkpoint().at - since.at < 1000
+  })
+}
+
+// ## Reviewing
+
+// Starts a server that has one report, which needs two reviewers who agree, and costs 10 points.
+// Each reviewer can afford one such case.
+fn with_report(scenario: fn()) {
+  with_server(() => {
+    sign_in(["root", "forum", "ann", "bo", "cy"])
+    expect send("root", "CATEGORY gore 10 66 200 3") == "OK"
+    for name in ["ann", "bo", "cy"] { expect send("root", "REVIEWER {name} regular 15 en") == "OK" }
+    expect send("forum", "SUBMIT p1 en gore high a crash") == "OK"
+    scenario()
+  })
+}
+
+fn ticket_in(reply: Str) -> Text {
+  expect reply.starts_with("OK case ")
+  reply.split(' ').list()[2]
+}
+
+fn review(name: Str, verdict: Str) {
+  expect send(name, "VERDICT {ticket_in(send(name, "FETCH"))} {verdict}") == "OK"
+}
+
+test "verdicts, exposure and a case in hand survive a power failure" {
+  with_report(() => {
+    review("ann", "remove")
+    case = send("bo", "FETCH")
+
+    power_loss()
+    start([])
+    reconnect(["forum", "ann", "bo"])
+    expect send("ann", "EXPOSURE") == "OK 10 15"
+    expect send("bo", "FETCH") == case
+    expect send("bo", "VERDICT {ticket_in(case)} remove") == "OK"
+    expect send("forum", "STATUS p1") == "OK closed remove agreement"
+  })
+}
+
+test "a case goes to someone else after ten minutes, under a new ticket" {
+  with_report(() => {
+    ticket = ticket_in(send("ann", "FETCH"))
+    move_clock(9m)
+    expect send("bo", "FETCH") == "OK none"
+    move_clock(1m)
+    expect ticket_in(send("bo", "FETCH")) != ticket
+    expect send("ann", "VERDICT {ticket} keep") == "ERR ticket"
+  })
+}
+
+test "a case isn't shown unless its charge was saved" {
+  with_report(() => {
+    set_disk_fault(:full)
+    expect send("ann", "FETCH") == "ERR down"
+    set_disk_fault(:ok)
+    review("bo", "keep")
+    reconnect(["ann"])
+    expect send("ann", "EXPOSURE") == "OK 0 15"
+  })
+}
+
+test "when reviewers fetch at once, only one gets the report" {
+  with_report(() => {
+    replies = simulate(only: [], () => tasks.map(["ann", "bo", "cy"], name => send(name, "FETCH")))
+    expect replies.count(reply => reply == "OK none") == 2
+    expect replies.count(reply => reply.starts_with("OK case ")) == 1
+  })
+}
+
+test "a reviewer with two connections pays once and counts once" {
+  with_report(() => {
+    expect send("forum", "SUBMIT p2 en gore high another") == "OK"
+    expect send("ann-2", "AUTH {token("ann")}") == "OK reviewer ann"
+    simulate(only: [], () => {
+      cases = tasks.map(["ann", "ann-2"], client => send(client, "FETCH"))
+      expect cases[0] == cases[1]
+      replies =
+        tasks.map(["ann", "ann-2"], client => send(client, "VERDICT {ticket_in(cases[0])} keep"))
+      expect replies.sorted() == ["ERR ticket", "OK"]
+    })
+
+    expect send("ann", "EXPOSURE") == "OK 10 15"
+    expect send("forum", "STATUS p1") == "OK open"
+  })
+}
+
+// This runs many times, each with a different fault inside `simulate`: a crash, a power loss, a
+// full disk or a failed sync, at each write and sync in turn.
+test "whatever fails, a case that was shown is paid for once, and a confirmed verdict counts once" {
+  set_time_limit(120s)
+  with_report(() => {
+    review("ann", "remove")
+    (case, reply) = simulate(() => {
+      shown = send("bo", "FETCH")
+      if not shown.starts_with("OK case ") { return (shown, "") }
+      (shown, send("bo", "VERDICT {ticket_in(shown)} remove"))
+    })
+
+    reconnect(["root", "forum", "bo"])
+    if case.starts_with("OK case ") { expect send("bo", "EXPOSURE") == "OK 10 15" }
+    if reply != "OK" and send("forum", "STATUS p1") == "OK open" { review("bo", "remove") }
+    expect send("root", "AUDIT forum p1") == "OK 2\nann remove 100\nbo remove 100"
+    expect send("bo", "EXPOSURE") == "OK 10 15"
   })
 }

@@ -42,6 +42,7 @@ pub fn Reviewer.can_afford(self, cost: Points, now: Moment) -> Bool {
 pub fn Reviewer.take_case(edit self, hold: Hold, cost: Points, now: Moment) {
   require @hold is none, @can_afford(cost, now)
 
+  // allow(slow-guard): it adds up one day's charges, which are about a hundred at most.
   @exposure.charge(cost, @profile.allowance, now)
   @hold = hold
 }

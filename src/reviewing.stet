@@ -47,11 +47,14 @@ pub fn fetch(edit state: State, name: Name, offer: Offer, now: Moment) -> Hold? 
     case = stand_in
     subject = :practice(known_answer)
   } else {
+    // allow(slow-guard): it looks through one panel.
     report.hand_to(name)
     state.reports.put(id, report)
   }
 
   hold = Hold { ticket: offer.ticket, ends: now + offer.hold_time, case, subject }
+
+  // allow(slow-guard): it adds up one day's charges, which are about a hundred at most.
   reviewer.take_case(hold, state.category(hold.case.category).cost, now)
   state.reviewers.put(name, reviewer)
   hold

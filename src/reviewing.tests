@@ -12,6 +12,27 @@ test "a report goes to different reviewers until they agree" {
   expect server.send("di", "FETCH") == "OK none"
 }
 
+test "nothing that a reviewer is told depends on the earlier verdicts" {
+  var transcripts = List<Text>()
+  for (first, second) in [("keep", "keep"), ("keep", "remove"), ("remove", "remove")] {
+    var server = Driver()
+    server.setup("forum", ["SUBMIT p1 en gore high a crash"])
+    expect server.review("ann", first) == server.review("bo", second)
+
+    var transcript = ""
+    for line in [
+      "FETCH", "EXPOSURE", "STATUS p1", "RESULTS", "AUDIT forum p1", "STATS", "RECORD ann",
+      "VERDICT cy keep", "FETCH",
+    ] {
+      transcript.add(server.send("cy", line))
+    }
+
+    transcripts.push(transcript)
+  }
+
+  expect transcripts.all(transcript => transcript == transcripts[0])
+}
+
 test "a case stays with its reviewer, who pays for it once and answers it once" {
   var server = Driver()
   server.setup("forum", ["SUBMIT p1 en gore high a crash"])
