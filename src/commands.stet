@@ -9,18 +9,27 @@ import ./terms { Case, Name }
 
 const max_categories = 100
 
+// All that a command needs from outside the State.
+pub data Context {
+  caller: Name,
+  now: Moment,
+  offer: Offer,
+  quota: Size,  // The most reports that one producer may have, and the most practice cases.
+}
+
 // Returns the reply.
-pub fn run(edit state: State, caller: Name, command: Command, offer: Offer, now: Moment) -> Text {
+pub fn run(edit state: State, command: Command, context: Context) -> Text {
+  Context { caller, now, offer, quota } = context
   reviewing.end_late_holds(edit state, now)
   match command {
     :set_category(name, category) => set_category(edit state, name, category)
     :set_profile(name, profile) => reviewing.set_profile(edit state, name, profile, now)
     :add_practice(key, practice) => {
       if not state.categories.has(practice.category) { fail Rejection.no_category }
-      state.practice.add(key, practice)
+      state.practice.add(key, practice, quota)
     }
     :retire_practice(key) => state.practice.retire(key)
-    :submit(key, case) => producers.submit(edit state, (caller, key), case, now)
+    :submit(key, case) => producers.submit(edit state, (caller, key), case, now, quota)
     :forget(key) => producers.forget(edit state, (caller, key))
     :fetch => {
       hold = reviewing.fetch(edit state, caller, offer, now) else return "OK none"

@@ -1,7 +1,7 @@
 // Runs requests as talk.stet does, but with no network or disk, and with a clock that tests set.
 import server/saved_state
 import ./access { Role, User }
-import ./commands
+import ./commands { Context }
 import ./protocol
 import ./queries
 import ./reviewing { Offer }
@@ -50,7 +50,8 @@ pub fn Driver.send(edit self, name: Name, line: Str) -> Text {
 fn respond(edit state: State, user: User, line: Str, offer: Offer, now: Moment) -> Text {
   match protocol.parse(user.role, line) {
     :query(query) => queries.run(state, user.name, query, now)
-    :command(command) => commands.run(edit state, user.name, command, offer, now)
+    :command(command) =>
+      commands.run(edit state, command, Context { caller: user.name, now, offer, quota: 1_000 })
   }
 }
 

@@ -28,7 +28,7 @@ pub PracticeSet is store.Tables
 pub fn PracticeSet.new() -> PracticeSet { PracticeSet {} }
 
 // Adding the same case again changes nothing.
-pub fn PracticeSet.add(edit self, key: Name, practice: Practice, quota: Size = 100_000) {
+pub fn PracticeSet.add(edit self, key: Name, practice: Practice, quota: Size) {
   if @entries.get(key) is some(entry) {
     if entry.practice != practice { fail Rejection.conflict }
     return

@@ -7,7 +7,7 @@ import ./terms { Case, Name, ReportId }
 const results_per_reply = 100
 
 // Sending the same report again changes nothing, so a producer that got no reply can retry.
-pub fn submit(edit state: State, id: ReportId, case: Case, now: Moment, quota: Size = 100_000) {
+pub fn submit(edit state: State, id: ReportId, case: Case, now: Moment, quota: Size) {
   if state.reports.get(id) is some(report) {
     if state.case_of(id, report) != case { fail Rejection.conflict }
     return

@@ -3,10 +3,11 @@
 import codec
 import error
 import net
+import server/config
 import server/listener
 import server/rules
 import ./access { Directory, User }
-import ./commands
+import ./commands { Context }
 import ./protocol
 import ./queries
 import ./rejection { Rejection }
@@ -14,6 +15,7 @@ import ./reviewing { Offer }
 import ./state { database }
 
 const max_line_size = 8_192
+const max_cases = 100_000
 const signed_in_idle_timeout = 1h  // A reviewer may think for a long time.
 
 pub const options: listener.Options = listener.Options {
@@ -72,10 +74,12 @@ fn respond(user: User, line: [u8], settings: Settings) -> Text {
         is_practice_turn: Random.below(100) < settings.practice,
       }
 
-      database.change(
-        rules.no_caller(),
-        (state, tx) => commands.run(edit state, user.name, command, offer, tx.now),
-      )
+      // New cases are refused before the store is full, which leaves room to review the old ones.
+      quota = if config.has_memory_for_growth() { max_cases } else { 0 }
+      database.change(rules.no_caller(), (state, tx) => {
+        if command is :forget(_) | :set_profile(_, _) { tx.allow_when_full() }
+        commands.run(edit state, command, Context { caller: user.name, now: tx.now, offer, quota })
+      })
     }
   }
 }

@@ -1,0 +1,175 @@
+#!/usr/bin/env python3
+"""Runs the built server, for what a simulation can't show: real sockets, a kill, size and memory.
+
+The test runner starts this in an empty folder, with the program's path in PROGRAM.
+"""
+import collections
+import contextlib
+import os
+import socket
+import subprocess
+from concurrent.futures import ThreadPoolExecutor
+
+REGULARS = [f"r{n}" for n in range(12)]
+LONGEST_POST = "x" * 4000
+
+
+def tokens(names):
+    return ",".join(f"{name}:{name}-0123456789abcdef" for name in names)
+
+
+ENV = dict(os.environ, ADMINS=tokens(["root"]), PRODUCERS=tokens(["forum"]),
+           REVIEWERS=tokens(REGULARS + ["sam"]))
+COMMAND = [os.environ["PROGRAM"], "--listen", f"127.0.0.1:{os.environ['PORT']}"]
+
+
+@contextlib.contextmanager
+def server(data, *flags, **env):
+    """Runs the server for the length of a `with`, and then kills it."""
+    process = subprocess.Popen(COMMAND + ["--data", data, *flags], env=ENV | env, stdout=subprocess.PIPE)
+    try:
+        assert process.stdout.readline().startswith(b"listening on")
+        yield process
+    finally:
+        process.kill()
+        process.wait()
+
+
+class Client:
+    def __init__(self, name):
+        self.socket = socket.create_connection(("127.0.0.1", int(os.environ["PORT"])), timeout=60)
+        self.replies = self.socket.makefile(encoding="utf-8", newline="\n")
+        assert self.ask(f"AUTH {name}-0123456789abcdef").startswith("OK")
+
+    def ask(self, line):
+        self.socket.sendall(f"{line}\n".encode())
+        return self.replies.readline().rstrip("\n")
+
+    def do(self, line):
+        reply = self.ask(line)
+        assert reply == "OK", (line[:60], reply)
+
+    def listing(self, line):
+        return [self.replies.readline().split() for _ in range(int(self.ask(line).split()[1]))]
+
+    def work(self, judge):
+        """Answers cases until there's none, and returns the category and post of each."""
+        seen = []
+        while (reply := self.ask("FETCH")) != "OK none":
+            assert reply.startswith("OK case "), reply
+            _, _, ticket, _, category, _, post = reply.split(" ", 6)
+            self.do(f"VERDICT {ticket} {judge(post)}")
+            seen.append((category, post))
+        return seen
+
+
+def together(work, items):
+    with ThreadPoolExecutor(len(items)) as pool:
+        return list(pool.map(work, items))
+
+
+def a_team_settles_every_report():
+    """Twelve reviewers work at once, and three of them are always wrong."""
+    def truth(post):
+        return "remove" if int(post.split()[1]) % 3 else "keep"
+
+    def lie(post):
+        return "keep" if truth(post) == "remove" else "remove"
+
+    with server("team"):
+        root, forum = Client("root"), Client("forum")
+        root.do("CATEGORY spam 0 66 200 3")
+        root.do("CATEGORY gore 10 75 300 5")
+        root.do("REVIEWER sam senior 1000000 en")
+        for n in range(600):
+            category = "gore" if n % 4 == 0 else "spam"
+            forum.do(f"SUBMIT p{n} en {category} normal post {n}")
+            root.do(f"PRACTICE q{n} en {category} {truth(f'quiz {n}')} quiz {n}")
+
+        seen = collections.defaultdict(list)
+
+        def work(name):
+            return Client(name).work(lie if name in REGULARS[:3] else truth)
+
+        def work_until_done(allowance):
+            for name in REGULARS:
+                root.do(f"REVIEWER {name} regular {allowance} en")
+            while any(shifts := together(work, REGULARS)):
+                for name, shift in zip(REGULARS, shifts):
+                    seen[name] += shift
+
+        # There's more gore than the team may see, so everyone stops at their allowance.
+        work_until_done(105)
+        for name in REGULARS:
+            assert sum(category == "gore" for category, _ in seen[name]) == 10, name
+        work_until_done(1_000_000)
+        Client("sam").work(truth)
+
+        for name, cases in seen.items():
+            assert len(set(cases)) == len(cases), f"{name} got a case twice"
+        posts = [post for cases in seen.values() for _, post in cases]
+        practice_share = sum(post.startswith("quiz") for post in posts) / len(posts)
+        assert 0.12 < practice_share < 0.28, practice_share
+
+    with server("team") as process:
+        root = Client("root")
+        assert root.ask("STATS") == "OK 0 0 600"
+        for n in range(600):
+            names = [line[0] for line in root.listing(f"AUDIT forum p{n}")]
+            assert len(set(names)) == len(names) > 0
+        process.terminate()
+        assert process.wait() == 0
+
+
+def the_largest_requests_work():
+    def long_name(n):
+        return f"{n:064}"
+
+    with server("large"):
+        root, forum = Client("root"), Client("forum")
+        for n in range(100):
+            root.do(f"CATEGORY {long_name(n)} 1 100 4000 20")
+        assert root.ask("CATEGORY more 1 100 4000 20") == "ERR full"
+        assert len(root.listing("CATEGORIES")) == 100
+
+        languages = [long_name(n) for n in range(20)]
+        root.do(f"REVIEWER r0 regular 100 {','.join(languages)}")
+        assert root.ask(f"REVIEWER r0 regular 100 {','.join(languages)},more") == "ERR bad"
+        for n in range(2000):
+            forum.do(f"SUBMIT {long_name(n)} {languages[n // 100]} {long_name(n % 100)} low {LONGEST_POST}")
+        assert [post for _, post in Client("r0").work(lambda _: "keep")] == [LONGEST_POST] * 100
+
+
+def a_full_server_can_be_emptied():
+    with server("full", STET_MEMORY="64M"):
+        root = Client("root")
+        root.do("CATEGORY spam 0 51 100 1")
+        root.do("REVIEWER r0 regular 0 en")
+
+        def fill(worker):
+            forum = Client("forum")
+            for n in range(10_000):
+                if (reply := forum.ask(f"SUBMIT p{worker}-{n} en spam low {LONGEST_POST}")) != "OK":
+                    assert reply == "ERR full", reply
+                    return n
+            raise AssertionError("the memory never filled")
+
+        count = sum(together(fill, range(8)))
+        assert len(Client("r0").work(lambda _: "keep")) == count
+        forum = Client("forum")
+        while results := forum.listing("RESULTS"):
+            for key, *_ in results:
+                forum.do(f"FORGET {key}")
+        forum.do(f"SUBMIT again en spam low {LONGEST_POST}")
+
+
+def bad_settings_are_refused():
+    for flags, env in [(["--practice", "101"], {}), (["--hold", "0s"], {}),
+                       ([], {"PRODUCERS": ENV["ADMINS"]}), ([], {"ADMINS": "a/b:0123456789abcdef"})]:
+        assert subprocess.run(COMMAND + flags, env=ENV | env, timeout=20).returncode == 2, (flags, env)
+
+
+a_team_settles_every_report()
+the_largest_requests_work()
+bad_settings_are_refused()
+a_full_server_can_be_emptied()
