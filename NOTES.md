@@ -13,3 +13,19 @@ SPEC.md is a brief, so these are decisions for the owner to confirm.
 4. A report closes only when it meets its category's agreement threshold or a senior reviewer decides it, and then it stays as it was decided.
 5. A verdict weighs what its reviewer's practice record has earned, and nothing in a reply marks a case as practice.
 6. Nothing that the server has confirmed is lost, and no open report drops out of the queue.
+
+## Other rules
+- A person is their name in REVIEWERS, so a new token keeps their record and exposure. Tokens are read at startup. `REVIEWER name regular 0 -` stops someone's work at once.
+- Points come back between 24 hours and 24 hours 15 minutes after they were spent. They follow the machine's clock: setting it back frees none, and setting it forward frees them early.
+- A case that costs 0 can be handed out even to someone who is over a lowered allowance.
+- A changed category applies to open reports from their next step: its cost when they're next handed out, and its threshold at their next verdict. An escalated report stays escalated. A category can't be removed.
+- A new profile takes back the case in hand if it changes the rank, drops that language, or (for a case with a cost) leaves the reviewer over their allowance. That uses no seat on the panel. Points are never refunded.
+- A hold outlasts its connection, and a restart. Running out of time counts as a pass, except that a senior may get the report again, and pays again. It takes effect at the next write by anyone.
+- A report that comes back to the queue waits behind the others of its kind, and its wait for a senior starts again.
+- An escalated report stays open if no senior who reads its language can take it, as when all of them have passed it. It never closes by default.
+- Passing a practice case, or running out of time on it, doesn't change the record. Seniors get no practice, and nobody does while there's no real report for them.
+- A reviewer can't see their own weight, since a change in it would mark a practice case.
+- A verdict that weighs 0 still uses a seat on the panel.
+- Sending a report or a practice case again changes nothing, and reusing its key for something else gets `ERR conflict`. After `FORGET`, the key starts a new report.
+- While memory is short, new reports and practice cases get `ERR full`, so that there's room to review the rest.
+- A connection is closed after 30 seconds of silence before it signs in, and after an hour once it has.

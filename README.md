@@ -1,3 +1,87 @@
 # Moderation second opinion queue
 
-A TCP queue that hands each reported post to different reviewers until their verdicts settle it, while limiting each person's exposure to distressing categories.
+A TCP queue that hands each reported post to different reviewers until their verdicts settle it, while limiting each person's exposure to distressing categories. Producers submit reports, and reviewers fetch them and answer `keep` or `remove`. Each verdict is weighed by its reviewer's record on hidden practice cases. The report then closes, goes to another reviewer, or goes to a senior.
+
+## Running it
+Each role has a variable of `name:token` pairs. Make real tokens from 16 random bytes.
+
+    stet build
+    export ADMINS=root:demo-token-for-root
+    export PRODUCERS=forum:demo-token-for-forum
+    export REVIEWERS=ann:demo-token-for-ann,bo:demo-token-for-bo,sam:demo-token-for-sam
+    tmp/main --listen 127.0.0.1:7000
+
+`--data DIR` is where it saves (`data`), `--hold 10m` is how long a reviewer has to answer, and `--practice 20` is the percentage of cases that are practice. There's no TLS, so put a TLS proxy in front of it for clients on other machines.
+
+Each block below is one connection to port 7000. Type the left side, and use the ticket that you're given.
+
+    AUTH demo-token-for-root                 OK admin root
+    CATEGORY violence 10 75 200 4            OK
+    REVIEWER ann regular 100 en,de           OK
+    REVIEWER bo regular 100 en               OK
+    REVIEWER sam senior 50 en                OK
+
+    AUTH demo-token-for-forum                OK producer forum
+    SUBMIT p1 en violence high A threat      OK
+
+    AUTH demo-token-for-ann                  OK reviewer ann
+    FETCH                                    OK case 5f0c2e9a41d7b368 en violence high A threat
+    VERDICT 5f0c2e9a41d7b368 remove          OK
+    EXPOSURE                                 OK 10 100
+
+    AUTH demo-token-for-bo                   OK reviewer bo
+    FETCH                                    OK case c81d03b7e6a2945f en violence high A threat
+    VERDICT c81d03b7e6a2945f remove          OK
+
+    AUTH demo-token-for-forum                OK producer forum
+    STATUS p1                                OK closed remove agreement
+
+## The protocol
+A request is one line of UTF-8, with single spaces between its words. The first must be `AUTH token`. The reply is `OK …` or `ERR word`, and a listing is `OK n` followed by n lines.
+
+| Role | Request | Reply, or effect |
+|-|-|-|
+| admin | `CATEGORY name cost percent weight panel` | Adds or changes a category, as explained below |
+| | `CATEGORIES` | Lists them, in the same form |
+| | `REVIEWER name regular\|senior allowance languages` | Sets a reviewer's profile. The languages are joined by commas, and `-` means off duty |
+| | `RECORD name` | `OK weight right wrong spent rank allowance languages` |
+| | `PRACTICE key language category keep\|remove post` | Adds a practice case |
+| | `RETIRE key` | Removes one |
+| | `AUDIT producer key` | Lists a closed report's verdicts, as `name verdict weight` or `name verdict senior` |
+| | `STATS` | `OK open escalated closed`, which are counts of reports |
+| producer | `SUBMIT key language category high\|normal\|low post` | Queues a report |
+| | `STATUS key` | `OK open`, `OK escalated` or `OK closed keep\|remove agreement\|senior` |
+| | `RESULTS` | Lists up to 100 of its closed reports, each as its key and its status |
+| | `FORGET key` | Deletes a closed report and its verdicts, which makes room in `RESULTS` and the quota |
+| reviewer | `FETCH` | `OK case ticket language category urgency post`, or `OK none`, and then try again later |
+| | `VERDICT ticket keep\|remove` | Answers the case in hand |
+| | `PASS ticket` | Declines it |
+| | `EXPOSURE` | `OK spent allowance` |
+
+A name, key or language is 1 to 64 letters, digits or `-_.@`, and case matters. A post is the rest of the line: up to 4,000 bytes, with no control characters. There's room for 100 categories, 10,000 reviewers with 20 languages each, 100,000 practice cases, and 100,000 reports from each producer.
+
+src/rejection.stet explains most `ERR` words. The server closes the connection after `auth` (no valid token), `unknown`, `too_long` (over 8,192 bytes), `busy` (too many connections) and `down` (the change couldn't be saved for sure). A write is on disk before its reply is sent, and one that got no reply or `ERR down` is safe to send again. If the first try had worked, a repeated `FETCH` gives the same case at no cost, and a repeated `VERDICT` or `PASS` gets `ERR ticket`.
+
+## How it decides
+- **Weight.** A reviewer starts at 100. Among their last 20 practice answers, each right one adds 5 and each wrong one takes 15, so a perfect record weighs 200 and guessing weighs 0. A verdict keeps the weight that it had when it was given.
+- **Closing.** A report closes when one verdict has at least the category's `weight` behind it (1 to 4,000), and at least `percent` of all the weight so far (51 to 100). So `CATEGORY spam 0 66 200 3` lets one perfect reviewer or two newcomers clear a report, and any `weight` over 200 needs several people.
+- **Seniors.** At most `panel` regular reviewers are asked (0 to 20), including those who pass or run out of time. A report is escalated as soon as the seats that are left couldn't settle it, and then only a senior gets it. Seniors are also offered a report that has waited 15 minutes for its next reviewer if it's `high`, 4 hours if `normal`, or 24 hours if `low`. A senior's verdict always decides.
+- **Exposure.** Being handed a case spends its category's `cost`, out of an `allowance` for any 24 hours (both 0 to 1,000,000). A reviewer who can't afford a report gets the next one that they can.
+- **Order.** Reports go out by urgency, then escalated before started before fresh, and then by how long they've waited. A report is with one reviewer at a time, and a reviewer has one case at a time.
+- **Practice.** A practice case stands in for the report that a regular reviewer would have got, and shows that report's language, category and urgency. Nobody gets the same one twice, so keep adding them for each language and category, or weights stop moving.
+
+## What's proved
+- A report never holds two opinions from one person, and isn't decided by a senior whose opinion it holds.
+- A report that closed by agreement has verdicts that meet the threshold recorded with it. An opinion closes a report exactly when the threshold is then met. It never closes on a tie or against the greater weight, nor on one opinion if the threshold is over 200.
+- The function that routes a report chooses a senior exactly when the rest of the panel couldn't settle it.
+- The function that gives out a report's verdicts gives none while it's open.
+- A charge counts in full for the next 24 hours, and makes no earlier one end sooner.
+- A newcomer weighs 100, only 20 right answers weigh 200, and a full record weighs 0 exactly when half or more is wrong. A right answer never lowers a weight, and a wrong one never raises it.
+- A practice case that's drawn differs from the report that it stands in for only in its post.
+
+**Checked at run time,** on every change, which isn't saved if it fails: a report isn't handed to someone who has answered or passed it; each case that's handed out is charged at its category's cost and fits in the allowance; a report closes under its own category's threshold, or by someone who is a senior; no verdict or open report is removed, and a closed report doesn't change.
+
+**Only tested:** which report is chosen, that a verdict gets its reviewer's weight, that no reply gives away a verdict or marks a practice case, holds that run out, sign-in and roles, the parser, races, and that confirmed writes survive a crash. src/model.tests compares the queue with a plain model, src/main.tests runs the server under simulated faults, and test/run.py runs the built program.
+
+## The code
+main, access, talk and protocol turn a line into a request. commands and queries carry it out, through producers, reviewing, practice and dispatch, and lines has the queue's order. agreement, reports, exposure and records hold the proved rules, and state has the saved tables and the checks on each change.
