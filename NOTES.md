@@ -25,7 +25,7 @@ SPEC.md is a brief, so these are decisions for the owner to confirm.
 - An escalated report stays open if no senior who reads its language can take it, as when all of them have passed it. It never closes by default.
 - Passing a practice case, or running out of time on it, doesn't change the record. Seniors get no practice, and nobody does while there's no real report for them.
 - A reviewer can't see their own weight, since a change in it would mark a practice case.
-- A verdict that weighs 0 still uses a seat on the panel.
+- A verdict that weighs 0 still uses a seat on the panel, and so does a senior's pass on an overdue report.
 - Sending a report or a practice case again changes nothing, and reusing its key for something else gets `ERR conflict`. After `FORGET`, the key starts a new report.
 - While memory is short, new reports and practice cases get `ERR full`, so that there's room to review the rest.
 - A connection is closed after 30 seconds of silence before it signs in, and after an hour once it has.

@@ -71,7 +71,7 @@ src/rejection.stet explains most `ERR` words. The server closes the connection a
 - **Practice.** A practice case stands in for the report that a regular reviewer would have got, and shows that report's language, category and urgency. Nobody gets the same one twice, so keep adding them for each language and category, or weights stop moving.
 
 ## What's proved
-- A report never holds two opinions from one person, and isn't decided by a senior whose opinion it holds.
+- A report never holds two opinions from one person, and isn't decided by a senior whose opinion it holds. This rests on the first of the run-time checks below.
 - A report that closed by agreement has verdicts that meet the threshold recorded with it. An opinion closes a report exactly when the threshold is then met. It never closes on a tie or against the greater weight, nor on one opinion if the threshold is over 200.
 - The function that routes a report chooses a senior exactly when the rest of the panel couldn't settle it.
 - The function that gives out a report's verdicts gives none while it's open.
