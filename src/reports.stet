@@ -39,6 +39,25 @@ pub type Report {
 
 pub Report is store.Row
 
+// These show the private fields to other modules' claims. Code can't call them.
+pub spec fn Report.given(self) -> [Opinion] { @opinions }
+pub spec fn Report.passers(self) -> [Name] { @passed }
+
+// Whether this reviewer has given an opinion or passed.
+pub spec fn Report.knows(self, reviewer: Name) -> Bool {
+  any opinion in @opinions { opinion.reviewer == reviewer }
+    or any name in @passed { name == reviewer }
+}
+
+// Whether this is a later form of `earlier`: it's of the same kind, and is still escalated if that
+// was.
+pub spec fn Report.continues(self, earlier: Report) -> Bool {
+  @language == earlier.language
+    and @category == earlier.category
+    and @urgency == earlier.urgency
+    and (@is_escalated or not earlier.is_escalated)
+}
+
 // `rules` are those of the category that's named.
 pub fn Report.new(
   language: Name,
@@ -47,7 +66,8 @@ pub fn Report.new(
   rules: Category,
   spot: Spot,
 ) -> Report {
-  claim result.status == :waiting(spot)
+  claim result.status == :waiting(spot), result.opinions.is_empty(), result.passed.is_empty()
+  claim result.language == language, result.category == category, result.urgency == urgency
 
   is_escalated = agreement.route([], 0, rules) is :escalate
   Report { language, category, urgency, status: :waiting(spot), is_escalated }
@@ -64,6 +84,8 @@ pub fn Report.is_fresh(self) -> Bool { @opinions.is_empty() and @passed.is_empty
 
 // Once this is true of a reviewer, it stays true.
 pub fn Report.has_asked(self, reviewer: Name) -> Bool {
+  claim result == @knows(reviewer)
+
   @opinions.any(opinion => opinion.reviewer == reviewer) or @passed.has(reviewer)
 }
 
@@ -80,6 +102,7 @@ pub fn Report.opinions_if_closed(self) -> List<Opinion>? {
 
 pub fn Report.hand_to(edit self, reviewer: Name) {
   require @status is :waiting(_), not @has_asked(reviewer)
+  claim identical(self, Report { ..old self, status: :held(reviewer) })
 
   @status = :held(reviewer)
 }
@@ -88,7 +111,7 @@ pub fn Report.hand_to(edit self, reviewer: Name) {
 
 pub fn Report.add_opinion(edit self, opinion: Opinion, rules: Category, spot: Spot) {
   require @status == :held(opinion.reviewer), not @is_escalated
-  claim @opinions == old @opinions + [opinion]
+  claim @opinions == old @opinions + [opinion], @passed == old @passed, @continues(old self)
   claim (@status is :closed(_))
     == (meets_threshold(@opinions, :keep, rules) or meets_threshold(@opinions, :remove, rules))
   claim @status == :waiting(spot) or (@status is :closed(:agreed(_, under)) and under == rules)
@@ -104,6 +127,7 @@ pub fn Report.add_opinion(edit self, opinion: Opinion, rules: Category, spot: Sp
 
 pub fn Report.decide(edit self, senior: Name, verdict: Verdict) {
   require @status == :held(senior)
+  claim identical(self, Report { ..old self, status: :closed(:decided(verdict, senior)) })
 
   @status = :closed(:decided(verdict, senior))
 }
@@ -111,6 +135,8 @@ pub fn Report.decide(edit self, senior: Name, verdict: Verdict) {
 // The reviewer gives no verdict, uses up a seat on the panel, and is never asked again.
 pub fn Report.pass(edit self, reviewer: Name, rules: Category, spot: Spot) {
   require @status == :held(reviewer)
+  claim @passed == old @passed + [reviewer], @opinions == old @opinions, @continues(old self)
+  claim @status == :waiting(spot), @knows(reviewer)
 
   @status = :waiting(spot)
   @passed.push(reviewer)
@@ -120,6 +146,7 @@ pub fn Report.pass(edit self, reviewer: Name, rules: Category, spot: Spot) {
 // It's as if the reviewer had never been asked.
 pub fn Report.put_back(edit self, reviewer: Name, spot: Spot) {
   require @status == :held(reviewer)
+  claim identical(self, Report { ..old self, status: :waiting(spot) })
 
   @status = :waiting(spot)
 }
