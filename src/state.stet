@@ -2,6 +2,7 @@
 import server/saved_state
 import server/store
 import ./categories { Category }
+import ./holds
 import ./lines { ReportIndexes }
 import ./practice { PracticeSet }
 import ./rejection { Rejection }
@@ -46,6 +47,9 @@ pub State is saved_state.Stored {
       (_, old_row, new_row) => is_paid_for(after, old_row, new_row, now),
     )
     tx.guard_rule("each case is charged for, and fits in the allowance", is_paid)
+
+    holds_match = holds.stay_matched(before, after)
+    tx.guard_rule("a held report is its reviewer's case in hand", holds_match)
   }
 }
 
