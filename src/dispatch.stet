@@ -7,15 +7,48 @@ import ./terms { Name, ReportId, Urgency }
 
 data Candidate { id: ReportId, spot: Spot }
 
+// Whether this report is waiting for someone like this reviewer, who hasn't been asked about it and
+// can afford it.
+pub spec fn may_get(
+  state: State,
+  name: Name,
+  reviewer: Reviewer,
+  id: ReportId,
+  now: Moment,
+) -> Bool {
+  report = state.reports.row(id) else return false
+  category = state.categories.row(report.category) else return false
+  profile = reviewer.profile
+  report.status is :waiting(_)
+    and not report.knows(name)
+    and profile.languages.has(report.language)
+    and (profile.rank is :senior or not report.is_escalated)
+    and (category.cost == 0 or reviewer.exposure.spent(now) + category.cost <= profile.allowance)
+}
+
+// Whether the reviewer can read and afford the reports in this line.
+spec fn suits(state: State, reviewer: Reviewer, line: Line, now: Moment) -> Bool {
+  category = state.categories.row(line.2) else return false
+  reviewer.profile.languages.has(line.1)
+    and (category.cost == 0
+      or reviewer.exposure.spent(now) + category.cost <= reviewer.profile.allowance)
+}
+
 // Of the reports that this reviewer may be handed, returns the one with the best priority that has
 // waited longest.
 pub fn next_report(edit state: State, name: Name, reviewer: Reviewer, now: Moment) -> ReportId? {
+  claim if result is some(id) { may_get(state, name, reviewer, id, now) }
+
   for urgency in Urgency.all {
     for stage in Stage.all {
       patience = wait_before(reviewer.profile.rank, urgency, stage) else continue
       var candidates = List<Candidate>()
       for line in lines_for(state, reviewer, lines.priority(urgency, stage), now) {
+        invariant every earlier in candidates { may_get(state, name, reviewer, earlier.id, now) }
+
         candidate = first_unasked(edit state, name, line) else continue
+        prove state.reports.row(candidate.id) is some(report) and lines.stage_of(report) == stage
+        prove may_get(state, name, reviewer, candidate.id, now)
         if patience == 0s or now - candidate.spot.since >= patience { candidates.push(candidate) }
       }
 
@@ -37,6 +70,8 @@ fn wait_before(rank: Rank, urgency: Urgency, stage: Stage) -> Duration? {
 
 // The lines of one priority that aren't empty, and that the reviewer can read and afford.
 fn lines_for(state: State, reviewer: Reviewer, priority: Int, now: Moment) -> List<Line> {
+  claim every line in result { line.0 == priority and suits(state, reviewer, line, now) }
+
   var found = List<Line>()
   for language in reviewer.profile.languages {
     var walk = state.reports.all_by(it => it.waiting).under((priority, language))
@@ -55,15 +90,25 @@ fn lines_for(state: State, reviewer: Reviewer, priority: Int, now: Moment) -> Li
 // bookmark saves walking past those at each fetch. It hides nothing, since a report joins a line
 // only at the back, and someone who has been asked about it stays so.
 fn first_unasked(edit state: State, name: Name, line: Line) -> Candidate? {
+  claim if result is some(candidate) {
+    state.reports.row(candidate.id) is some(report)
+      and stands_in(report, line)
+      and not report.knows(name)
+  }
+
   (priority, language, category) = line
   key = (name, priority, language, category)
   bookmark = state.bookmarks.get(key) else 0
   var last_asked = bookmark, found: Candidate? = none
   for row in state.reports
       .all_by(it => it.waiting)
-      .under(line)
+      .under((priority, language, category))
       .after((priority, language, category, bookmark)) {
     report = row.value()
+    prove report.status is :waiting(_)
+    prove report.category == category
+    prove report.language == language
+    prove stands_in(report, line)
     if not report.has_asked(name) {
       found = Candidate { id: row.key(), spot: spot_of(report) }
       break
@@ -74,6 +119,13 @@ fn first_unasked(edit state: State, name: Name, line: Line) -> Candidate? {
 
   if last_asked != bookmark { state.bookmarks.put(key, last_asked) }
   found
+}
+
+spec fn stands_in(report: Report, line: Line) -> Bool {
+  report.status is :waiting(_)
+    and line.0 == lines.priority(report.urgency, lines.stage_of(report))
+    and line.1 == report.language
+    and line.2 == report.category
 }
 
 fn spot_of(report: Report) -> Spot {

@@ -33,6 +33,7 @@ pub fn Exposure.has_room(self, cost: Points, allowance: Points, now: Moment) -> 
 
 pub fn Exposure.charge(edit self, cost: Points, allowance: Points, now: Moment) {
   require @has_room(cost, allowance, now)
+  proved require cost == 0 or @spent(now) + cost <= allowance
 
   // The whole cost counts for the next 24 hours, and nothing earlier is forgotten in that time.
   claim every time: Moment {

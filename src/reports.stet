@@ -102,6 +102,7 @@ pub fn Report.opinions_if_closed(self) -> List<Opinion>? {
 
 pub fn Report.hand_to(edit self, reviewer: Name) {
   require @status is :waiting(_), not @has_asked(reviewer)
+  proved require @status is :waiting(_), not @knows(reviewer)
   claim identical(self, Report { ..old self, status: :held(reviewer) })
 
   @status = :held(reviewer)
