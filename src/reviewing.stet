@@ -1,6 +1,7 @@
 // Hands cases to reviewers, and takes their answers.
 import ./agreement { Opinion }
 import ./dispatch
+import ./endings { Ending, has_ended, is_returned, touches_only }
 import ./rejection { Rejection }
 import ./reviewers { Hold, Profile, Reviewer, Subject }
 import ./state { State }
@@ -60,15 +61,27 @@ pub fn fetch(edit state: State, name: Name, offer: Offer, now: Moment) -> Hold? 
   hold
 }
 
-// The ways that a hold can end.
-type Ending = verdict(Verdict) | passed | put_back
+// Whether this reviewer has a case in hand under this ticket.
+pub spec fn has_ticket(state: State, name: Name, ticket: Str) -> Bool {
+  state.reviewers.row(name)?.hold is some(hold) and hold.ticket == ticket
+}
 
 pub fn answer(edit state: State, name: Name, ticket: Str, verdict: Verdict, now: Moment) {
+  claim succeeds == has_ticket(old state, name, ticket)
+  claim if succeeds {
+    has_ended(old state, state, name, :verdict(verdict)) and touches_only(old state, state, name)
+  }
+
   check_ticket(state, name, ticket)
   end_hold(edit state, name, :verdict(verdict), now)
 }
 
 pub fn pass(edit state: State, name: Name, ticket: Str, now: Moment) {
+  claim succeeds == has_ticket(old state, name, ticket)
+  claim if succeeds {
+    has_ended(old state, state, name, :passed) and touches_only(old state, state, name)
+  }
+
   check_ticket(state, name, ticket)
   end_hold(edit state, name, :passed, now)
 }
@@ -88,6 +101,11 @@ fn check_ticket(state: State, name: Name, ticket: Str) {
 }
 
 fn end_hold(edit state: State, name: Name, ending: Ending, now: Moment) {
+  claim succeeds == ((old state).reviewers.row(name) is not none)
+  claim if succeeds {
+    has_ended(old state, state, name, ending) and touches_only(old state, state, name)
+  }
+
   var reviewer = state.reviewer(name)
   hold = reviewer.hold else panic("the caller found a hold")
 
@@ -108,6 +126,12 @@ fn return_report(
   ending: Ending,
   now: Moment,
 ) {
+  claim state.reports.differs_only_at((old state).reports, id)
+  claim (old state).reports.row(id) is some(held)
+    and state.reports.row(id) is some(returned)
+    and state.categories.row(held.category) is some(rules)
+    and is_returned(held, returned, name, reviewer, ending, rules)
+
   var report = state.report(id)
   category = state.category(report.category)
   spot = state.next_spot(now)
