@@ -6,6 +6,7 @@ import ./rejection { Rejection }
 import ./reviewing { Offer }
 import ./state { State }
 import ./terms { Case, Name }
+import ./validity { is_valid }
 
 const max_categories = 100
 
@@ -19,6 +20,8 @@ pub data Context {
 
 // Returns the reply.
 pub fn run(edit state: State, command: Command, context: Context) -> Text {
+  claim if is_valid(old state) and succeeds { is_valid(state) }
+
   Context { caller, now, offer, quota } = context
   reviewing.end_late_holds(edit state, now)
   match command {
@@ -48,6 +51,8 @@ fn describe(ticket: Str, case: Case) -> Text {
 }
 
 fn set_category(edit state: State, name: Name, category: Category) {
+  claim if is_valid(old state) and succeeds { is_valid(state) }
+
   if not state.categories.has(name) and state.categories.size() >= max_categories {
     fail Rejection.full
   }

@@ -3,11 +3,14 @@ import ./rejection { Rejection }
 import ./reports { Report }
 import ./state { State }
 import ./terms { Case, Name, ReportId }
+import ./validity { is_valid }
 
 const results_per_reply = 100
 
 // Sending the same report again changes nothing, so a producer that got no reply can retry.
 pub fn submit(edit state: State, id: ReportId, case: Case, now: Moment, quota: Size) {
+  claim if is_valid(old state) and succeeds { is_valid(state) }
+
   if state.reports.get(id) is some(report) {
     if state.case_of(id, report) != case { fail Rejection.conflict }
     return
@@ -31,6 +34,8 @@ pub fn results(state: State, producer: Name) -> List<Text> {
 }
 
 pub fn forget(edit state: State, id: ReportId) {
+  claim if is_valid(old state) and succeeds { is_valid(state) }
+
   report = state.reports.get(id) else fail Rejection.missing
   if report.status is not :closed(_) { fail Rejection.open }
   state.reports.remove(id)

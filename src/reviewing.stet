@@ -6,6 +6,7 @@ import ./rejection { Rejection }
 import ./reviewers { Hold, Profile, Reviewer, Subject }
 import ./state { State }
 import ./terms { Name, ReportId, Verdict }
+import ./validity { is_valid }
 
 const max_reviewers = 10_000
 
@@ -14,6 +15,8 @@ pub data Offer { ticket: Text, hold_time: Duration, is_practice_turn: Bool }
 
 // A case in hand is taken back if the new profile doesn't suit it.
 pub fn set_profile(edit state: State, name: Name, profile: Profile, now: Moment) {
+  claim if is_valid(old state) and succeeds { is_valid(state) }
+
   reviewer = state.reviewers.get(name) else {
     if state.reviewers.size() >= max_reviewers { fail Rejection.full }
     return state.reviewers.insert(name, Reviewer(profile))
@@ -35,6 +38,8 @@ fn may_keep(state: State, reviewer: Reviewer, hold: Hold, profile: Profile, now:
 
 // A reviewer who already has a case gets it again, at no cost, so a lost reply does no harm.
 pub fn fetch(edit state: State, name: Name, offer: Offer, now: Moment) -> Hold? {
+  claim if is_valid(old state) and succeeds { is_valid(state) }
+
   var reviewer = state.reviewer(name)
   if reviewer.hold is some(hold) { return hold }
 
@@ -67,6 +72,7 @@ pub spec fn has_ticket(state: State, name: Name, ticket: Str) -> Bool {
 }
 
 pub fn answer(edit state: State, name: Name, ticket: Str, verdict: Verdict, now: Moment) {
+  claim if is_valid(old state) and succeeds { is_valid(state) }
   claim succeeds == has_ticket(old state, name, ticket)
   claim if succeeds {
     has_ended(old state, state, name, :verdict(verdict)) and touches_only(old state, state, name)
@@ -77,6 +83,7 @@ pub fn answer(edit state: State, name: Name, ticket: Str, verdict: Verdict, now:
 }
 
 pub fn pass(edit state: State, name: Name, ticket: Str, now: Moment) {
+  claim if is_valid(old state) and succeeds { is_valid(state) }
   claim succeeds == has_ticket(old state, name, ticket)
   claim if succeeds {
     has_ended(old state, state, name, :passed) and touches_only(old state, state, name)
@@ -89,7 +96,11 @@ pub fn pass(edit state: State, name: Name, ticket: Str, now: Moment) {
 // Running out of time counts as a pass, so that a stuck client can't keep taking the same report. A
 // senior may get it again, since there may be nobody else to decide it.
 pub fn end_late_holds(edit state: State, now: Moment) {
+  claim if is_valid(old state) and succeeds { is_valid(state) }
+
   for name in state.reviewers.all_by(it => it.hold_ends).through(now).keys() {
+    invariant if is_valid(old state) { is_valid(state) }
+
     ending: Ending = if state.reviewer(name).profile.rank is :senior { :put_back } else { :passed }
     end_hold(edit state, name, ending, now)
   }
@@ -101,6 +112,7 @@ fn check_ticket(state: State, name: Name, ticket: Str) {
 }
 
 fn end_hold(edit state: State, name: Name, ending: Ending, now: Moment) {
+  claim if is_valid(old state) and succeeds { is_valid(state) }
   claim succeeds == ((old state).reviewers.row(name) is not none)
   claim if succeeds {
     has_ended(old state, state, name, ending) and touches_only(old state, state, name)

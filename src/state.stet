@@ -9,6 +9,7 @@ import ./rejection { Rejection }
 import ./reports { Report, Spot }
 import ./reviewers { Reviewer, ReviewerIndexes }
 import ./terms { Case, Name, Post, ReportId }
+import ./validity { is_valid }
 
 pub type State {
   pub categories: store.Table<Name, Category> = store.Table(),
@@ -50,6 +51,10 @@ pub State is saved_state.Stored {
 
     holds_match = holds.stay_matched(before, after)
     tx.guard_rule("a held report is its reviewer's case in hand", holds_match)
+    if not tx.skips_proof {
+      proved require if is_valid(before) { is_valid(after) }
+      proved require if is_valid(before) { holds_match }
+    }
   }
 }
 
