@@ -23,7 +23,7 @@ pub spec fn may_get(
     and not report.knows(name)
     and profile.languages.has(report.language)
     and (profile.rank is :senior or not report.is_escalated)
-    and (category.cost == 0 or reviewer.exposure.spent(now) + category.cost <= profile.allowance)
+    and (category.cost == 0 or reviewer.exposure.total(now) + category.cost <= profile.allowance)
 }
 
 // Whether the reviewer can read and afford the reports in this line.
@@ -31,7 +31,7 @@ spec fn suits(state: State, reviewer: Reviewer, line: Line, now: Moment) -> Bool
   category = state.categories.row(line.2) else return false
   reviewer.profile.languages.has(line.1)
     and (category.cost == 0
-      or reviewer.exposure.spent(now) + category.cost <= reviewer.profile.allowance)
+      or reviewer.exposure.total(now) + category.cost <= reviewer.profile.allowance)
 }
 
 // Of the reports that this reviewer may be handed, returns the one with the best priority that has

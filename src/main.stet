@@ -9,10 +9,9 @@ import tasks
 import server/listener
 import server/saved_state
 import ./access { Directory }
+import ./reviewing { HoldTime }
 import ./state { database }
 import ./talk
-
-type HoldTime = Duration where it > 0s
 
 data Options is cli.Cli {
   listen: net.Address,         // where clients connect

@@ -41,10 +41,10 @@ pub fn Reviewer.can_afford(self, cost: Points, now: Moment) -> Bool {
 
 pub fn Reviewer.take_case(edit self, hold: Hold, cost: Points, now: Moment) {
   require @hold is none, @can_afford(cost, now)
-  proved require @hold is none, cost == 0 or @exposure.spent(now) + cost <= @profile.allowance
+  proved require @hold is none, cost == 0 or @exposure.total(now) + cost <= @profile.allowance
   claim identical(self, Reviewer { ..old self, hold, exposure: @exposure })
   claim every time: Moment {
-    if now <= time < now + 24h { @exposure.spent(time) == (old @exposure).spent(time) + cost }
+    if now <= time < now + 24h { @exposure.total(time) == (old @exposure).total(time) + cost }
   }
 
   // allow(slow-guard): it adds up one day's charges, which are about a hundred at most.

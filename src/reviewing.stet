@@ -2,6 +2,7 @@
 import ./agreement { Opinion }
 import ./dispatch
 import ./endings { Ending, has_ended, is_returned, touches_only }
+import ./promises { exposes_nobody, is_charged, judges_nothing, only_expires }
 import ./rejection { Rejection }
 import ./reviewers { Hold, Profile, Reviewer, Subject }
 import ./state { State }
@@ -10,12 +11,17 @@ import ./validity { is_valid }
 
 const max_reviewers = 10_000
 
+pub type HoldTime = Duration where it > 0s
+
 // What a fetch needs from outside the State.
-pub data Offer { ticket: Text, hold_time: Duration, is_practice_turn: Bool }
+pub data Offer { ticket: Text, hold_time: HoldTime, is_practice_turn: Bool }
 
 // A case in hand is taken back if the new profile doesn't suit it.
 pub fn set_profile(edit state: State, name: Name, profile: Profile, now: Moment) {
   claim if is_valid(old state) and succeeds { is_valid(state) }
+  claim if succeeds {
+    judges_nothing(old state, state) and exposes_nobody(old state, state)
+  }
 
   reviewer = state.reviewers.get(name) else {
     if state.reviewers.size() >= max_reviewers { fail Rejection.full }
@@ -39,11 +45,36 @@ fn may_keep(state: State, reviewer: Reviewer, hold: Hold, profile: Profile, now:
 // A reviewer who already has a case gets it again, at no cost, so a lost reply does no harm.
 pub fn fetch(edit state: State, name: Name, offer: Offer, now: Moment) -> Hold? {
   claim if is_valid(old state) and succeeds { is_valid(state) }
+  claim if succeeds { judges_nothing(old state, state) }
+  claim if succeeds { state.reviewers.differs_only_at((old state).reviewers, name) }
+  claim if succeeds { state.reviewers.row(name)?.hold == result }
+  claim if succeeds {
+    exposes_nobody(old state, state) or is_charged(old state, state, name, now)
+  }
 
-  var reviewer = state.reviewer(name)
+  reviewer = state.reviewer(name)
   if reviewer.hold is some(hold) { return hold }
 
   id = try dispatch.next_report(edit state, name, reviewer, now)
+  hand_out(edit state, name, reviewer, id, offer, now)
+}
+
+// Gives the reviewer this report, or a practice case in its place, and charges them for it.
+fn hand_out(
+  edit state: State,
+  name: Name,
+  take reviewer: Reviewer,
+  id: ReportId,
+  offer: Offer,
+  now: Moment,
+) -> Hold {
+  proved require state.reviewers.row(name) == some(reviewer), reviewer.hold is none
+  proved require dispatch.may_get(state, name, reviewer, id, now)
+  claim if is_valid(old state) { is_valid(state) }
+  claim judges_nothing(old state, state), is_charged(old state, state, name, now)
+  claim state.reviewers.differs_only_at((old state).reviewers, name)
+  claim state.reviewers.row(name)?.hold == some(result)
+
   var report = state.report(id)
   var case = state.case_of(id, report), subject: Subject = :report(id)
 
@@ -97,9 +128,11 @@ pub fn pass(edit state: State, name: Name, ticket: Str, now: Moment) {
 // senior may get it again, since there may be nobody else to decide it.
 pub fn end_late_holds(edit state: State, now: Moment) {
   claim if is_valid(old state) and succeeds { is_valid(state) }
+  claim succeeds and only_expires(old state, state, now)
 
   for name in state.reviewers.all_by(it => it.hold_ends).through(now).keys() {
     invariant if is_valid(old state) { is_valid(state) }
+    invariant only_expires(old state, state, now)
 
     ending: Ending = if state.reviewer(name).profile.rank is :senior { :put_back } else { :passed }
     end_hold(edit state, name, ending, now)

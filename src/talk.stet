@@ -11,7 +11,7 @@ import ./commands { Context }
 import ./protocol
 import ./queries
 import ./rejection { Rejection }
-import ./reviewing { Offer }
+import ./reviewing { HoldTime, Offer }
 import ./state { database }
 
 const max_line_size = 8_192
@@ -28,7 +28,7 @@ pub const options: listener.Options = listener.Options {
 
 pub type Chance = Int where 0 <= it <= 100  // in percent
 
-pub data Settings { hold_time: Duration, practice: Chance }
+pub data Settings { hold_time: HoldTime, practice: Chance }
 
 pub fn handle_connection(
   edit connection: listener.Connection,

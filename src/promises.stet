@@ -1,0 +1,97 @@
+// What one request may do to a report and to a reviewer. `commands.run` proves these of every row.
+// Only claims use them, and they share no code with the commands or with `State.rules`.
+import ./reports { Report }
+import ./reviewers { Reviewer }
+import ./state { State }
+import ./terms { Name, ReportId }
+
+// Times are clamped at some 18,000 years from now, so the very last one has no next 24 hours.
+pub spec fn is_end_of_time(now: Moment) -> Bool { now + 24h == now }
+
+// ## Holds that end with no verdict
+
+// Whether all that happened is that some holds ran out.
+pub spec fn only_expires(before: State, after: State, now: Moment) -> Bool {
+  every id: ReportId {
+    is_same_or_requeued(before.reports.row(id), after.reports.row(id))
+  }
+    and every name: Name {
+      is_same_or_expired(before.reviewers.row(name), after.reviewers.row(name), now)
+    }
+}
+
+spec fn is_same_or_requeued(old_row: Report?, new_row: Report?) -> Bool {
+  earlier = old_row else return new_row is none
+  later = new_row else return false
+  later == earlier
+    or (earlier.status is :held(_) and later.status is :waiting(_) and stays_open(earlier, later))
+}
+
+spec fn is_same_or_expired(old_row: Reviewer?, new_row: Reviewer?, now: Moment) -> Bool {
+  earlier = old_row else return new_row is none
+  later = new_row else return false
+  later.profile == earlier.profile
+    and later.record == earlier.record
+    and later.exposure == earlier.exposure
+    and (later.hold == earlier.hold
+      or (later.hold is none and earlier.hold is some(hold) and hold.ends <= now))
+}
+
+// ## Reports
+
+// The report is still open, with the same verdicts, and no pass has been forgotten.
+spec fn stays_open(earlier: Report, later: Report) -> Bool {
+  earlier.status is not :closed(_)
+    and later.status is not :closed(_)
+    and later.continues(earlier)
+    and later.given() == earlier.given()
+    and earlier.passers().is_prefix_of(later.passers())
+}
+
+// No verdict was added, changed or lost, and the report didn't close. It may be new, and it may be
+// gone if it had closed.
+pub spec fn is_unjudged(old_row: Report?, new_row: Report?) -> Bool {
+  match (old_row, new_row) {
+    (none, none) => true
+    (none, some(later)) => later.status is :waiting(_) and later.given().is_empty()
+    (some(earlier), none) => earlier.status is :closed(_)
+    (some(earlier), some(later)) => later == earlier or stays_open(earlier, later)
+  }
+}
+
+pub spec fn judges_nothing(before: State, after: State) -> Bool {
+  every id: ReportId { is_unjudged(before.reports.row(id), after.reports.row(id)) }
+}
+
+// ## Reviewers
+
+// They were handed nothing new, and their exposure is as it was.
+pub spec fn is_unexposed(old_row: Reviewer?, new_row: Reviewer?) -> Bool {
+  later = new_row else return old_row is none
+  earlier = old_row else return later.hold is none
+  later.exposure == earlier.exposure and (later.hold is none or later.hold == earlier.hold)
+}
+
+pub spec fn exposes_nobody(before: State, after: State) -> Bool {
+  every name: Name {
+    is_unexposed(before.reviewers.row(name), after.reviewers.row(name))
+  }
+}
+
+// They have a new case, whose category's whole cost counts for the next 24 hours, on top of all
+// that already did. If it has a cost, the total is within their allowance.
+pub spec fn is_charged(before: State, after: State, name: Name, now: Moment) -> Bool {
+  earlier = before.reviewers.row(name) else return false
+  later = after.reviewers.row(name) else return false
+  hold = later.hold else return false
+  category = before.categories.row(hold.case.category) else return false
+  (now < hold.ends or is_end_of_time(now))
+    and if earlier.hold is some(last) { last.ends <= now }
+    and later.profile == earlier.profile
+    and (category.cost == 0 or later.exposure.total(now) <= earlier.profile.allowance)
+    and every time: Moment {
+      if now <= time < now + 24h {
+        later.exposure.total(time) == earlier.exposure.total(time) + category.cost
+      }
+    }
+}
