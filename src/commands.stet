@@ -1,6 +1,8 @@
 // The requests that write. Each edits a draft of the State, which is discarded if it's rejected.
 import ./categories { Category }
+import ./endings { has_ended }
 import ./producers
+import ./promises { is_charged, is_in_time, is_unexposed, judges_nothing, judges_only_own_case }
 import ./protocol { Command }
 import ./rejection { Rejection }
 import ./reviewing { Offer }
@@ -21,6 +23,33 @@ pub data Context {
 // Returns the reply.
 pub fn run(edit state: State, command: Command, context: Context) -> Text {
   claim if is_valid(old state) and succeeds { is_valid(state) }
+
+  // Only a FETCH hands out a case, and only to its caller, who is charged for it and can afford it.
+  claim if succeeds {
+    every name: Name {
+      is_unexposed((old state).reviewers.row(name), state.reviewers.row(name))
+        or (command is :fetch
+          and name == context.caller
+          and is_charged(old state, state, name, context.now))
+    }
+  }
+
+  // Only a VERDICT adds a verdict, closes a report or changes a record, and only for its own case.
+  claim if succeeds {
+    if command is :answer(_, verdict) {
+      has_ended(old state, state, context.caller, :verdict(verdict))
+        and judges_only_own_case(old state, state, context.caller)
+    } else {
+      judges_nothing(old state, state)
+    }
+  }
+
+  claim if succeeds and command is :pass(_) { has_ended(old state, state, context.caller, :passed) }
+
+  // An answer is accepted exactly when it has the ticket of a case in hand, and comes in time.
+  claim if command is :answer(ticket, _) | :pass(ticket) {
+    succeeds == is_in_time(old state, context.caller, ticket, context.now)
+  }
 
   Context { caller, now, offer, quota } = context
   reviewing.end_late_holds(edit state, now)

@@ -1,4 +1,5 @@
 // What a producer can do with its own reports.
+import ./promises { judges_nothing }
 import ./rejection { Rejection }
 import ./reports { Report }
 import ./state { State }
@@ -10,6 +11,7 @@ const results_per_reply = 100
 // Sending the same report again changes nothing, so a producer that got no reply can retry.
 pub fn submit(edit state: State, id: ReportId, case: Case, now: Moment, quota: Size) {
   claim if is_valid(old state) and succeeds { is_valid(state) }
+  claim judges_nothing(old state, state)
 
   if state.reports.get(id) is some(report) {
     if state.case_of(id, report) != case { fail Rejection.conflict }
@@ -35,6 +37,7 @@ pub fn results(state: State, producer: Name) -> List<Text> {
 
 pub fn forget(edit state: State, id: ReportId) {
   claim if is_valid(old state) and succeeds { is_valid(state) }
+  claim judges_nothing(old state, state)
 
   report = state.reports.get(id) else fail Rejection.missing
   if report.status is not :closed(_) { fail Rejection.open }

@@ -1,5 +1,6 @@
 // What one request may do to a report and to a reviewer. `commands.run` proves these of every row.
 // Only claims use them, and they share no code with the commands or with `State.rules`.
+import ./endings { has_ended }
 import ./reports { Report }
 import ./reviewers { Reviewer }
 import ./state { State }
@@ -9,6 +10,21 @@ import ./terms { Name, ReportId }
 pub spec fn is_end_of_time(now: Moment) -> Bool { now + 24h == now }
 
 // ## Holds that end with no verdict
+
+pub spec fn is_late(state: State, name: Name, now: Moment) -> Bool {
+  state.reviewers.row(name)?.hold is some(hold) and hold.ends <= now
+}
+
+// A regular reviewer who runs out of time has passed, and a senior hasn't.
+pub spec fn has_timed_out(before: State, after: State, name: Name) -> Bool {
+  reviewer = before.reviewers.row(name) else return false
+  has_ended(
+    before,
+    after,
+    name,
+    if reviewer.profile.rank is :regular { :passed } else { :put_back },
+  )
+}
 
 // Whether all that happened is that some holds ran out.
 pub spec fn only_expires(before: State, after: State, now: Moment) -> Bool {
@@ -37,7 +53,12 @@ spec fn is_same_or_expired(old_row: Reviewer?, new_row: Reviewer?, now: Moment) 
       or (later.hold is none and earlier.hold is some(hold) and hold.ends <= now))
 }
 
-// ## Reports
+// Whether this reviewer has a case in hand under this ticket, whose time hasn't run out.
+pub spec fn is_in_time(state: State, name: Name, ticket: Str, now: Moment) -> Bool {
+  state.reviewers.row(name)?.hold is some(hold) and hold.ticket == ticket and now < hold.ends
+}
+
+// ## Verdicts
 
 // The report is still open, with the same verdicts, and no pass has been forgotten.
 spec fn stays_open(earlier: Report, later: Report) -> Bool {
@@ -59,11 +80,32 @@ pub spec fn is_unjudged(old_row: Report?, new_row: Report?) -> Bool {
   }
 }
 
-pub spec fn judges_nothing(before: State, after: State) -> Bool {
-  every id: ReportId { is_unjudged(before.reports.row(id), after.reports.row(id)) }
+// Their record is as it was, or they're a newcomer.
+spec fn is_ungraded(old_row: Reviewer?, new_row: Reviewer?) -> Bool {
+  later = new_row else return old_row is none
+  earlier = old_row else return later.record.results.is_empty()
+  later.record == earlier.record
 }
 
-// ## Reviewers
+pub spec fn judges_nothing(before: State, after: State) -> Bool {
+  every id: ReportId { is_unjudged(before.reports.row(id), after.reports.row(id)) }
+    and every name: Name {
+      is_ungraded(before.reviewers.row(name), after.reviewers.row(name))
+    }
+}
+
+// The same, except for this reviewer's record and the report that they had in hand.
+pub spec fn judges_only_own_case(before: State, after: State, judge: Name) -> Bool {
+  hold = before.reviewers.row(judge)?.hold else return false
+  every id: ReportId {
+    hold.subject == :report(id) or is_unjudged(before.reports.row(id), after.reports.row(id))
+  }
+    and every name: Name {
+      name == judge or is_ungraded(before.reviewers.row(name), after.reviewers.row(name))
+    }
+}
+
+// ## Exposure
 
 // They were handed nothing new, and their exposure is as it was.
 pub spec fn is_unexposed(old_row: Reviewer?, new_row: Reviewer?) -> Bool {

@@ -2,7 +2,9 @@
 import ./agreement { Opinion }
 import ./dispatch
 import ./endings { Ending, has_ended, is_returned, touches_only }
-import ./promises { exposes_nobody, is_charged, judges_nothing, only_expires }
+import ./promises {
+  exposes_nobody, has_timed_out, is_charged, is_late, judges_nothing, only_expires,
+}
 import ./rejection { Rejection }
 import ./reviewers { Hold, Profile, Reviewer, Subject }
 import ./state { State }
@@ -129,8 +131,23 @@ pub fn pass(edit state: State, name: Name, ticket: Str, now: Moment) {
 pub fn end_late_holds(edit state: State, now: Moment) {
   claim if is_valid(old state) and succeeds { is_valid(state) }
   claim succeeds and only_expires(old state, state, now)
+  claim every name: Name { not is_late(state, name, now) }
+  claim every name: Name {
+    if is_late(old state, name, now) { has_timed_out(old state, state, name) }
+  }
 
-  for name in state.reviewers.all_by(it => it.hold_ends).through(now).keys() {
+  names = state.reviewers.all_by(it => it.hold_ends).through(now).keys()
+  for done, name in names {
+    invariant every late: Name {
+      if is_late(old state, late, now) {
+        if names[..done].has(late) {
+          has_timed_out(old state, state, late)
+        } else {
+          names[done..].has(late)
+        }
+      }
+    }
+
     invariant if is_valid(old state) { is_valid(state) }
     invariant only_expires(old state, state, now)
 
