@@ -188,6 +188,13 @@ fn return_report(
   ending: Ending,
   now: Moment,
 ) {
+  // So the `require` lines of Report's methods never stop a request.
+  proved require if is_valid(state) {
+    state.reports.row(id) is some(held)
+      and held.status == :held(name)
+      and (reviewer.profile.rank is :senior or not held.is_escalated)
+  }
+
   claim state.reports.differs_only_at((old state).reports, id)
   claim (old state).reports.row(id) is some(held)
     and state.reports.row(id) is some(returned)

@@ -5,6 +5,7 @@ import ./categories { Category }
 import ./holds
 import ./lines { ReportIndexes }
 import ./practice { PracticeSet }
+import ./promises { is_end_of_time }
 import ./rejection { Rejection }
 import ./reports { Report, Spot }
 import ./reviewers { Reviewer, ReviewerIndexes }
@@ -30,17 +31,24 @@ pub fn State.new() -> State { State {} }
 pub const database = saved_state.Database<State>.new()
 
 pub State is saved_state.Stored {
-  // This runs after every change, and nothing is saved if a rule is broken.
+  // This runs after every change, and nothing is saved if a rule is broken. Each `proved require`
+  // also has every change prove that it can't break the rule.
   fn rules(before: State, after: State, edit tx: saved_state.Tx) {
     loses_nothing = after.reports.all_changes(
       before.reports,
       (_, old_row, new_row) => keeps_work(old_row, new_row),
     )
-    tx.guard_rule("no open report or verdict is lost, and a closed report is final", loses_nothing)
+    kept_loses_nothing = tx.keeps_rule(
+      "no open report or verdict is lost, and a closed report is final",
+      loses_nothing,
+    )
+    proved require kept_loses_nothing
 
     closes_rightly =
       after.reports.all_changes(before.reports, (_, _, row) => may_close(before, row))
-    tx.guard_rule("a report closes by its category's threshold or by a senior", closes_rightly)
+    kept_closes_rightly =
+      tx.keeps_rule("a report closes by its category's threshold or by a senior", closes_rightly)
+    proved require kept_closes_rightly
 
     now = tx.now
     is_paid = after.reviewers.all_changes(
@@ -51,7 +59,10 @@ pub State is saved_state.Stored {
 
     holds_match = holds.stay_matched(before, after)
     tx.guard_rule("a held report is its reviewer's case in hand", holds_match)
+
+    // These are proved too, each on one condition. Only tests skip proofs, as package.stet says.
     if not tx.skips_proof {
+      proved require if not is_end_of_time(now) { is_paid }
       proved require if is_valid(before) { is_valid(after) }
       proved require if is_valid(before) { holds_match }
     }
