@@ -2,7 +2,9 @@
 import ./categories { Category }
 import ./endings { has_ended }
 import ./producers
-import ./promises { is_charged, is_in_time, is_unexposed, judges_nothing, judges_only_own_case }
+import ./promises {
+  is_charged, is_in_time, is_stored, is_unexposed, judges_nothing, judges_only_own_case,
+}
 import ./protocol { Command }
 import ./rejection { Rejection }
 import ./reviewing { Offer }
@@ -45,6 +47,10 @@ pub fn run(edit state: State, command: Command, context: Context) -> Text {
   }
 
   claim if succeeds and command is :pass(_) { has_ended(old state, state, context.caller, :passed) }
+
+  claim if succeeds and command is :submit(key, case) {
+    is_stored(state, (context.caller, key), case)
+  }
 
   // An answer is accepted exactly when it has the ticket of a case in hand, and comes in time.
   claim if command is :answer(ticket, _) | :pass(ticket) {

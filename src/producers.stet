@@ -1,5 +1,5 @@
 // What a producer can do with its own reports.
-import ./promises { judges_nothing }
+import ./promises { is_stored, judges_nothing }
 import ./rejection { Rejection }
 import ./reports { Report }
 import ./state { State }
@@ -12,6 +12,12 @@ const results_per_reply = 100
 pub fn submit(edit state: State, id: ReportId, case: Case, now: Moment, quota: Size) {
   claim if is_valid(old state) and succeeds { is_valid(state) }
   claim judges_nothing(old state, state)
+  claim if succeeds { is_stored(state, id, case) }
+  claim if (old state).reports.row(id) is none {
+    succeeds
+      == ((old state).categories.row(case.category) is not none
+        and (old state).reports.count_in(:under(id.0)) < quota)
+  }
 
   if state.reports.get(id) is some(report) {
     if state.case_of(id, report) != case { fail Rejection.conflict }

@@ -4,7 +4,7 @@ import ./endings { has_ended }
 import ./reports { Report }
 import ./reviewers { Reviewer }
 import ./state { State }
-import ./terms { Name, ReportId }
+import ./terms { Case, Name, ReportId }
 
 // Times are clamped at some 18,000 years from now, so the very last one has no next 24 hours.
 pub spec fn is_end_of_time(now: Moment) -> Bool { now + 24h == now }
@@ -56,6 +56,17 @@ spec fn is_same_or_expired(old_row: Reviewer?, new_row: Reviewer?, now: Moment) 
 // Whether this reviewer has a case in hand under this ticket, whose time hasn't run out.
 pub spec fn is_in_time(state: State, name: Name, ticket: Str, now: Moment) -> Bool {
   state.reviewers.row(name)?.hold is some(hold) and hold.ticket == ticket and now < hold.ends
+}
+
+// ## Submissions
+
+// Whether the report with this id is about this case, so that its category's rules apply to it.
+pub spec fn is_stored(state: State, id: ReportId, case: Case) -> Bool {
+  report = state.reports.row(id) else return false
+  report.language == case.language
+    and report.category == case.category
+    and report.urgency == case.urgency
+    and state.posts.row(id) == some(case.post)
 }
 
 // ## Verdicts
