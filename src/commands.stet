@@ -57,6 +57,34 @@ pub fn run(edit state: State, command: Command, context: Context) -> Text {
     succeeds == is_in_time(old state, context.caller, ticket, context.now)
   }
 
+  // These say exactly what a reviewer is told, which secrecy.stet relies on.
+  claim if command is :answer(_, _) | :pass(_) {
+    if (old state).reviewers.row(context.caller) is none {
+      fails Rejection.no_profile
+    } else {
+      fails Rejection.ticket or (succeeds and result == "OK")
+    }
+  }
+
+  claim if command is :fetch {
+    if (old state).reviewers.row(context.caller) is none {
+      fails Rejection.no_profile
+    } else {
+      succeeds
+        and if state.reviewers.row(context.caller)?.hold is some(hold) {
+          result == describe(hold.ticket, hold.case)
+        } else {
+          result == "OK none"
+        }
+    }
+  }
+
+  claim if command is :fetch
+      and (old state).reviewers.row(context.caller)?.hold is some(hold)
+      and context.now < hold.ends {
+    state.reviewers.row(context.caller)?.hold == some(hold)
+  }
+
   Context { caller, now, offer, quota } = context
   reviewing.end_late_holds(edit state, now)
   match command {

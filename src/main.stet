@@ -10,6 +10,7 @@ import server/listener
 import server/saved_state
 import ./access { Directory }
 import ./reviewing { HoldTime }
+import ./secrecy
 import ./state { database }
 import ./talk
 

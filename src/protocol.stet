@@ -52,6 +52,10 @@ table Verb   | role: Role | words: Size | ends_in_post: Bool {
 pub fn parse_sign_in(line: [u8]) -> Str? { (try line.utf8()).strip_prefix("AUTH ") }
 
 pub fn parse(role: Role, line: [u8]) -> Request {
+  claim if succeeds and role is :reviewer {
+    result is :query(:exposure) | :command(:fetch | :answer(_, _) | :pass(_))
+  }
+
   (first, rest) = line.cut(' ')
   verb = parse_verb(first) else fail Rejection.unknown
   if verb.role != role { fail Rejection.forbidden }
