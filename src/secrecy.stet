@@ -4,9 +4,9 @@ import ./commands { Context }
 import ./protocol { Request }
 import ./queries
 import ./rejection { Rejection }
-import ./reviewers { Hold }
+import ./reviewers { Hold, Reviewer }
 import ./state { State }
-import ./terms { Name }
+import ./terms { Case, Name }
 
 // A refusal could give a secret away too.
 type Reply = replied(Text) | refused(Rejection)
@@ -46,7 +46,7 @@ spec fn wants_new_case(state: State, request: Request, context: Context) -> Bool
 }
 
 // Any line that a reviewer sends gets the same reply in worlds that look alike, unless it asks for
-// a new case.
+// a new case. They still look alike afterwards, so the same goes for the line after it.
 pub fn reply_tells_nothing(
   edit one: State,
   edit other: State,
@@ -61,5 +61,41 @@ pub fn reply_tells_nothing(
     look_alike(one, other, context.caller) and not wants_new_case(one, request, context)
   here = reply(edit one, request, context)
   there = reply(edit other, request, context)
-  proof_only(if applies { here == there })
+  proof_only(if applies { here == there and look_alike(one, other, context.caller) })
+}
+
+// With or without a turn for practice, a FETCH leaves a reviewer with the same exposure, ticket and
+// deadline, and a case that differs only in its post. Its reply shows that case and nothing else,
+// as `commands.run` claims.
+pub fn practice_passes_for_real(
+  edit one: State,
+  edit other: State,
+  context: Context,
+) -> ProofOnly<Bool> fails nothing {
+  claim result
+
+  other = copy one
+  var practice_turn = copy context, real_turn = copy context
+  practice_turn.offer.is_practice_turn = true
+  real_turn.offer.is_practice_turn = false
+  here = reply(edit one, :command(:fetch), practice_turn)
+  there = reply(edit other, :command(:fetch), real_turn)
+  proof_only(
+    differ_in_post(one.reviewers.row(context.caller), other.reviewers.row(context.caller))
+      and if one.reviewers.row(context.caller)?.hold is none { here == there }
+  )
+}
+
+spec fn differ_in_post(one: Reviewer?, other: Reviewer?) -> Bool {
+  here = one else return other is none
+  there = other else return false
+  here.profile == there.profile
+    and here.exposure == there.exposure
+    and match (here.hold, there.hold) {
+      (some(first), some(second)) => first.ticket == second.ticket
+        and first.ends == second.ends
+        and first.case == Case { ..second.case, post: first.case.post }
+      (none, none) => true
+      (some(_), none) | (none, some(_)) => false
+    }
 }
