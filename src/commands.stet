@@ -85,6 +85,11 @@ pub fn run(edit state: State, command: Command, context: Context) -> Text {
     state.reviewers.row(context.caller)?.hold == some(hold)
   }
 
+  claim if command is :fetch and state.reviewers.row(context.caller)?.hold is some(hold) {
+    hold.ticket == context.offer.ticket
+      or is_in_time(old state, context.caller, hold.ticket, context.now)
+  }
+
   Context { caller, now, offer, quota } = context
   reviewing.end_late_holds(edit state, now)
   match command {

@@ -6,6 +6,7 @@ import ./promises {
   exposes_nobody, has_timed_out, is_charged, is_late, judges_nothing, only_expires,
 }
 import ./rejection { Rejection }
+import ./reports { Report }
 import ./reviewers { Hold, Profile, Reviewer, Subject }
 import ./state { State }
 import ./terms { Name, ReportId, Verdict }
@@ -46,6 +47,11 @@ fn may_keep(state: State, reviewer: Reviewer, hold: Hold, profile: Profile, now:
 
 // A reviewer who already has a case gets it again, at no cost, so a lost reply does no harm.
 pub fn fetch(edit state: State, name: Name, offer: Offer, now: Moment) -> Hold? {
+  // So the choice of a report can't depend on what its verdicts are. See secrecy.stet.
+  claim never uses Report.opinions_if_closed
+  claim never uses Report.keeps_opinions_of
+  claim never uses agreement.route
+
   claim if is_valid(old state) and succeeds { is_valid(state) }
   claim if succeeds { judges_nothing(old state, state) }
   claim if succeeds { state.reviewers.differs_only_at((old state).reviewers, name) }

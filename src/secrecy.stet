@@ -1,12 +1,17 @@
 // Proves that a reviewer's replies don't give away a verdict or mark a practice case. Each public
 // function makes a reply in two worlds, and claims that they agree. Nothing calls them.
+import ./agreement { Opinion, route }
+import ./categories { Category }
 import ./commands { Context }
+import ./promises { is_stored }
 import ./protocol { Request }
 import ./queries
 import ./rejection { Rejection }
+import ./reports { Report }
 import ./reviewers { Hold, Reviewer }
 import ./state { State }
-import ./terms { Case, Name }
+import ./terms { Case, Name, ReportId }
+import ./validity { is_valid }
 
 // A refusal could give a secret away too.
 type Reply = replied(Text) | refused(Rejection)
@@ -98,4 +103,58 @@ spec fn differ_in_post(one: Reviewer?, other: Reviewer?) -> Bool {
       (none, none) => true
       (some(_), none) | (none, some(_)) => false
     }
+}
+
+// A new report is shown in the same way whatever verdicts it has. This doesn't cover
+// which report is chosen, since a proof can't compare two walks of an index. The lemmas below do
+// part of that.
+pub fn new_report_tells_nothing(
+  edit one: State,
+  edit other: State,
+  id: ReportId,
+  context: Context,
+) -> ProofOnly<Bool> fails nothing {
+  claim result
+
+  spec applies = is_valid(one)
+    and is_valid(other)
+    and look_alike(one, other, context.caller)
+    and identical(one.categories, other.categories)
+    and any case: Case { is_stored(one, id, case) and is_stored(other, id, case) }
+  here = reply(edit one, :command(:fetch), context)
+  there = reply(edit other, :command(:fetch), context)
+  proof_only(
+    if applies and holds(one, context.caller, id) and holds(other, context.caller, id) {
+      here == there
+    }
+  )
+}
+
+spec fn holds(state: State, name: Name, id: ReportId) -> Bool {
+  state.reviewers.row(name)?.hold is some(hold) and hold.subject == :report(id)
+}
+
+// A report's verdicts are private to reports.stet, and `reviewing.fetch` claims not to use the
+// methods that give them out or add them up. These are the other methods that read them.
+pub proof fn queue_sees_no_verdict(one: Report, other: Report, name: Name) {
+  require one.passers() == other.passers(), one.given().size == other.given().size
+  require every i in 0..one.given().size { one.given()[i].reviewer == other.given()[i].reviewer }
+  claim one.has_asked(name) == other.has_asked(name), one.is_fresh() == other.is_fresh()
+}
+
+// The queue does show whether a report is still open or has been escalated. But it would be so too
+// if every verdict were the opposite, so that doesn't tell which way anyone voted.
+pub proof fn route_hides_which_way(
+  one: [Opinion],
+  other: [Opinion],
+  passes: Size,
+  rules: Category,
+) {
+  require one.size == other.size
+  require every i in 0..one.size {
+    one[i].weight == other[i].weight and one[i].verdict != other[i].verdict
+  }
+
+  claim (route(one, passes, rules) is :escalate) == (route(other, passes, rules) is :escalate)
+  claim (route(one, passes, rules) is :ask_another) == (route(other, passes, rules) is :ask_another)
 }

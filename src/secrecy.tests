@@ -1,0 +1,40 @@
+// The proofs leave out which report a FETCH chooses, so this runs whole days of work in two worlds.
+import random
+import ./driver { Driver }
+
+const names: List<Name> = ["ann", "bo", "cy", "di", "sam"]
+
+// In the second world, every verdict and every practice case's answer is the opposite.
+test "reviewers are told the same when every verdict is the opposite" (seed: u32) {
+  set_time_limit(120s)
+  var rng = random.new(seed), one = Driver(), other = Driver()
+  for step in 1..=150 {
+    name = names[rng.below(names.size)]
+    category = ["spam", "gore"][rng.below(2)]
+    urgency = ["high", "low"][rng.below(2)]
+    (verdict, opposite) = if rng.chance(0.7) { ("keep", "remove") } else { ("remove", "keep") }
+    one.is_practice_turn = rng.chance(0.2)
+    other.is_practice_turn = one.is_practice_turn
+
+    match rng.below(20) {
+      0 => {
+        one.setup("root", ["PRACTICE q{step} en {category} {verdict} post {step}"])
+        other.setup("root", ["PRACTICE q{step} en {category} {opposite} post {step}"])
+      }
+      1..=2 => {
+        one.setup("forum", ["SUBMIT p{step} en {category} {urgency} post {step}"])
+        other.setup("forum", ["SUBMIT p{step} en {category} {urgency} post {step}"])
+      }
+      3 => {
+        one.now += 6m
+        other.now = one.now
+      }
+      4 => expect one.send(name, "PASS {name}") == other.send(name, "PASS {name}")
+      5..=12 => expect one.send(name, "FETCH") == other.send(name, "FETCH")
+      else => expect one.send(name, "VERDICT {name} {verdict}")
+        == other.send(name, "VERDICT {name} {opposite}")
+    }
+
+    expect one.send(name, "EXPOSURE") == other.send(name, "EXPOSURE")
+  }
+}
