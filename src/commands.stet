@@ -52,6 +52,29 @@ pub fn run(edit state: State, command: Command, context: Context) -> Text {
     is_stored(state, (context.caller, key), case)
   }
 
+  // A threshold, a cost, a rank or an allowance changes only when it's set, and is saved as given.
+  claim if succeeds {
+    every name: Name {
+      state.categories.row(name)
+        == if command is :set_category(key, category) and key == name {
+          some(category)
+        } else {
+          (old state).categories.row(name)
+        }
+    }
+  }
+
+  claim if succeeds {
+    every name: Name {
+      state.reviewers.row(name)?.profile
+        == if command is :set_profile(key, profile) and key == name {
+          some(profile)
+        } else {
+          (old state).reviewers.row(name)?.profile
+        }
+    }
+  }
+
   // An answer is accepted exactly when it has the ticket of a case in hand, and comes in time.
   claim if command is :answer(ticket, _) | :pass(ticket) {
     succeeds == is_in_time(old state, context.caller, ticket, context.now)

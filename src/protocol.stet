@@ -52,6 +52,10 @@ table Verb   | role: Role | words: Size | ends_in_post: Bool {
 pub fn parse_sign_in(line: [u8]) -> Str? { (try line.utf8()).strip_prefix("AUTH ") }
 
 pub fn parse(role: Role, line: [u8]) -> Request {
+  claim if succeeds and result is :command(:set_category(_, _) | :set_profile(_, _)) {
+    role is :admin
+  }
+
   claim if succeeds and role is :reviewer {
     result is :query(:exposure) | :command(:fetch | :answer(_, _) | :pass(_))
   }
