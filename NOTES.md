@@ -5,6 +5,7 @@ SPEC.md is a brief, so these are decisions for the owner to confirm.
 - **What is an exposure allowance?** Here each category costs some points, and each reviewer may be handed so many points in any 24 hours. A case is paid for when it's handed out, whether or not it's answered, and practice cases cost the same as real ones.
 - **What is an agreement threshold?** Here it's two numbers: the share of the weight that one verdict needs, and the least weight that has to be behind it. Without the second, any first verdict would be unanimous.
 - **May a senior see the earlier verdicts?** Here they may not, since the spec says "no reviewer". Nor may someone who was promoted decide a report on which they already gave an opinion.
+- **Does being handed a report count as seeing its verdicts?** Here it doesn't, though it shows that they haven't settled it, and a senior may guess that they were split. It never shows which way they went.
 
 ## Rules that must always hold
 1. Nobody counts twice on one report.
@@ -13,6 +14,7 @@ SPEC.md is a brief, so these are decisions for the owner to confirm.
 4. A report closes only when it meets its category's agreement threshold or a senior reviewer decides it, and then it stays as it was decided.
 5. A verdict weighs what its reviewer's practice record has earned, and nothing in a reply marks a case as practice.
 6. Nothing that the server has confirmed is lost, and no open report drops out of the queue.
+7. A held report is its reviewer's case in hand, and that case shows the report's own post.
 
 ## Other rules
 - A person is their name in REVIEWERS, so a new token keeps their record and exposure. Tokens are read at startup. `REVIEWER name regular 0 -` stops someone's work at once.

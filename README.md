@@ -71,17 +71,41 @@ src/rejection.stet explains most `ERR` words. The server closes the connection a
 - **Practice.** A practice case stands in for the report that a regular reviewer would have got, and shows that report's language, category and urgency. Nobody gets the same one twice, so keep adding them for each language and category, or weights stop moving.
 
 ## What's proved
-- A report never holds two opinions from one person, and isn't decided by a senior whose opinion it holds. This rests on the first of the run-time checks below.
-- A report that closed by agreement has verdicts that meet the threshold recorded with it. An opinion closes a report exactly when the threshold is then met. It never closes on a tie or against the greater weight, nor on one opinion if the threshold is over 200.
-- The function that routes a report chooses a senior exactly when the rest of the panel couldn't settle it.
+Most of this is claimed on `commands.run`, which carries out every write, and in `State.rules`.
+
+**Counting once.** A report never holds two opinions from one person, and isn't decided by a senior whose opinion it holds. It's only handed to someone who hasn't answered or passed it and who reads its language, and to a senior if it's escalated.
+
+**Exposure.** Only a `FETCH` hands out a case, and only to its caller. Its category's whole cost then counts for the next 24 hours, on top of all that already did, and if it has a cost, the total fits in the allowance. Nothing else changes anyone's exposure.
+
+**Closing.** Only a `VERDICT` closes a report, and only the one in its caller's hand. A regular reviewer's closes it exactly when its own category's threshold is then met, and a senior's decides it as they said. It never closes by agreement on a tie or against the greater weight, nor on one opinion if the threshold is over 200. No open report is removed or loses a verdict, and a closed one doesn't change until it's forgotten.
+
+**Answers.** A `VERDICT` or `PASS` is accepted exactly when it has the ticket of the case in hand and comes in time. A verdict is recorded as given, with the weight that its reviewer's record had earned, and a pass is remembered. Before each write, every late hold ends, which counts as a pass for a regular reviewer.
+
+**Weight.** It follows the formula above, and stops at 0. Only a verdict on a practice case changes a record, by adding whether it was right. A result leaves only a full record, and it's the oldest. A right answer never lowers a weight, and a wrong one never raises it.
+
+**Holds.** A held report is its reviewer's case in hand, and a real case in hand is held by that reviewer and has that report's post, language, category and urgency.
+
+**Saving.** A report, a category and a profile are saved as they were given, and only an administrator's request changes the last two. The function that submits a new report accepts it exactly when its category exists and there's room in the quota.
+
+**Secrets,** in src/secrecy.stet, which compares refusals too:
+- Take any line from a reviewer but a `FETCH` for a new case. Its reply depends on nothing saved but their profile, their exposure, and the ticket, deadline and case in their hand. So it doesn't depend on any verdict or record, on whether the case is practice, or on its known answer.
+- A `FETCH` is refused only if the reviewer has no profile. Once a report is chosen, the reply is the same whatever its verdicts are.
+- A turn for practice changes nothing but the post: not whether a case is given, nor its ticket, deadline, language, category, urgency or cost.
 - The function that gives out a report's verdicts gives none while it's open.
-- A charge counts in full for the next 24 hours, and makes no earlier one end sooner.
-- A newcomer weighs 100, only 20 right answers weigh 200, and a full record weighs 0 exactly when half or more is wrong. A right answer never lowers a weight, and a wrong one never raises it.
-- A practice case that's drawn differs from the report that it stands in for only in its post.
 
-**Checked at run time,** on every change, which isn't saved if it fails: a report isn't handed to someone who has answered or passed it; each case that's handed out is charged at its category's cost and fits in the allowance; a report closes under its own category's threshold, or by someone who is a senior; no verdict or open report is removed, and a closed report doesn't change.
+**Routing.** The function that routes a report chooses a senior exactly when the rest of the panel couldn't settle it. It would escalate or ask again just the same if every verdict were the opposite.
 
-**Only tested:** which report is chosen, that a verdict gets its reviewer's weight, that no reply gives away a verdict or marks a practice case, holds that run out, sign-in and roles, the parser, races, and that confirmed writes survive a crash. src/model.tests compares the queue with a plain model, src/main.tests runs the server under simulated faults, and test/run.py runs the built program.
+### Where the proofs stop
+- **Which report a `FETCH` chooses is only tested:** that it finds one if there is one, that it's the first in order, and that the choice doesn't depend on which way anyone voted. The compiler does check that a fetch doesn't use the methods that give out or add up verdicts, and the two other methods that read them are proved to ignore what they say. A new method of Report would need the same.
+- A reviewer can tell that a report is still open, and a senior may guess that it was escalated. Nothing is proved about how long a reply takes, or whether a practice post reads like a real one.
+- The proofs start from a parsed request or a reviewer's line. They trust talk.stet to pass the real caller and role, and to send the reply as it is. The wording of a reply is only tested.
+- They trust the store, and say nothing of a request that panics, which saves nothing.
+- Those about holds and about showing a chosen report start from an empty server. Nothing scans rows that were saved earlier, though the checks below cover each one when it next changes.
+- The run-time check on exposure is proved to pass at every time but the clock's very last, some 18,000 years from now.
+
+**Checked at run time** as well as proved, on every change, which isn't saved if it fails: each case that's handed out is charged at its category's cost and fits in the allowance; a report closes under its own category's threshold, or by someone who is a senior; no open report or verdict is lost, and a closed report doesn't change; a held report is its reviewer's case in hand.
+
+**Only tested:** the choice of a report and of a practice case, when a new profile takes a case back, that points come back in time, what administrators and producers are told, sign-in and the other roles' limits, the parser's reading of arguments, races, and that confirmed writes survive a crash. src/model.tests compares the queue with a plain model, src/secrecy.tests runs it beside a world of opposite verdicts, src/main.tests runs the server under simulated faults, and test/run.py runs the built program.
 
 ## The code
-main, access, talk and protocol turn a line into a request. commands and queries carry it out, through producers, reviewing, practice and dispatch, and lines has the queue's order. agreement, reports, exposure and records hold the proved rules, and state has the saved tables and the checks on each change.
+main, access, talk and protocol turn a line into a request. commands and queries carry it out, through producers, reviewing, practice and dispatch, and lines has the queue's order. agreement, reports, exposure and records hold the rules, and state has the saved tables and, with holds, the checks on each change. promises, endings, validity and secrecy say what's proved, and none of their functions runs.
