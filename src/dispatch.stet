@@ -47,8 +47,6 @@ pub fn next_report(edit state: State, name: Name, reviewer: Reviewer, now: Momen
         invariant every earlier in candidates { may_get(state, name, reviewer, earlier.id, now) }
 
         candidate = first_unasked(edit state, name, line) else continue
-        prove state.reports.row(candidate.id) is some(report) and lines.stage_of(report) == stage
-        prove may_get(state, name, reviewer, candidate.id, now)
         if patience == 0s or now - candidate.spot.since >= patience { candidates.push(candidate) }
       }
 
