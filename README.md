@@ -79,7 +79,7 @@ Most of this is claimed on `commands.run`, which carries out every write, and in
 
 **Closing.** Only a `VERDICT` closes a report, and only the one in its caller's hand. A regular reviewer's closes it exactly when its own category's threshold is then met, and a senior's decides it as they said. It never closes by agreement on a tie or against the greater weight, nor on one opinion if the threshold is over 200. No open report is removed or loses a verdict, and a closed one doesn't change until it's forgotten.
 
-**Answers.** A `VERDICT` or `PASS` is accepted exactly when it has the ticket of the case in hand and comes in time. A verdict is recorded as given, with the weight that its reviewer's record had earned, and a pass is remembered. Before each write, every late hold ends, which counts as a pass for a regular reviewer.
+**Answers.** A `VERDICT` or `PASS` is accepted exactly when it has the ticket of the case in hand and comes in time. A verdict is recorded as given, with the weight that its reviewer's record had earned, and a pass is remembered. No write leaves a late hold in place, and the function that ends them counts each as a pass for a regular reviewer.
 
 **Weight.** It follows the formula above, and stops at 0. Only a verdict on a practice case changes a record, by adding whether it was right. A result leaves only a full record, and it's the oldest. A right answer never lowers a weight, and a wrong one never raises it.
 
@@ -89,18 +89,18 @@ Most of this is claimed on `commands.run`, which carries out every write, and in
 
 **Secrets,** in src/secrecy.stet, which compares refusals too:
 - Take any line from a reviewer but a `FETCH` for a new case. Its reply depends on nothing saved but their profile, their exposure, and the ticket, deadline and case in their hand. So it doesn't depend on any verdict or record, on whether the case is practice, or on its known answer.
-- A `FETCH` is refused only if the reviewer has no profile. Once a report is chosen, the reply is the same whatever its verdicts are.
+- A `FETCH` is refused only if the reviewer has no profile. When it hands out a report, the reply is the same whatever its verdicts are.
 - A turn for practice changes nothing but the post: not whether a case is given, nor its ticket, deadline, language, category, urgency or cost.
 - The function that gives out a report's verdicts gives none while it's open.
 
 **Routing.** The function that routes a report chooses a senior exactly when the rest of the panel couldn't settle it. It would escalate or ask again just the same if every verdict were the opposite.
 
 ### Where the proofs stop
-- **Which report a `FETCH` chooses is only tested:** that it finds one if there is one, that it's the first in order, and that the choice doesn't depend on which way anyone voted. The compiler does check that a fetch doesn't use the methods that give out or add up verdicts, and the two other methods that read them are proved to ignore what they say. A new method of Report would need the same.
+- **Which report or practice case a `FETCH` chooses is only tested:** that it finds one if there is one, that it's the first in order, and that the choice doesn't depend on which way anyone voted. The compiler does check that a fetch doesn't use the methods that give out or add up verdicts, and the two other methods that read them are proved to ignore what they say. A new method of Report would need the same.
 - A reviewer can tell that a report is still open, and a senior may guess that it was escalated. Nothing is proved about how long a reply takes, or whether a practice post reads like a real one.
 - The proofs start from a parsed request or a reviewer's line. They trust talk.stet to pass the real caller and role, and to send the reply as it is. The wording of a reply is only tested.
 - They trust the store, and say nothing of a request that panics, which saves nothing.
-- Those about holds and about showing a chosen report start from an empty server. Nothing scans rows that were saved earlier, though the checks below cover each one when it next changes.
+- Those about holds and about showing a chosen report start from an empty server. Nothing scans rows that were saved earlier, though the check on holds below looks at each one when it next changes.
 - The run-time check on exposure is proved to pass at every time but the clock's very last, some 18,000 years from now.
 
 **Checked at run time** as well as proved, on every change, which isn't saved if it fails: each case that's handed out is charged at its category's cost and fits in the allowance; a report closes under its own category's threshold, or by someone who is a senior; no open report or verdict is lost, and a closed report doesn't change; a held report is its reviewer's case in hand.

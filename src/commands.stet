@@ -3,7 +3,8 @@ import ./categories { Category }
 import ./endings { has_ended }
 import ./producers
 import ./promises {
-  is_charged, is_in_time, is_stored, is_unexposed, judges_nothing, judges_only_own_case,
+  is_charged, is_end_of_time, is_in_time, is_late, is_stored, is_unexposed, judges_nothing,
+  judges_only_own_case,
 }
 import ./protocol { Command }
 import ./rejection { Rejection }
@@ -73,6 +74,11 @@ pub fn run(edit state: State, command: Command, context: Context) -> Text {
           (old state).reviewers.row(name)?.profile
         }
     }
+  }
+
+  // No report is left with someone whose time has run out.
+  claim if succeeds and not is_end_of_time(context.now) {
+    every name: Name { not is_late(state, name, context.now) }
   }
 
   // An answer is accepted exactly when it has the ticket of a case in hand, and comes in time.
