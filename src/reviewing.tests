@@ -202,6 +202,22 @@ test "someone who passes has still been exposed, and isn't asked again" {
   expect server.send("forum", "STATUS p1") == "OK escalated"
 }
 
+test "a pass on the last seat escalates a report, even if its threshold has been lowered" {
+  var server = Driver()
+  server.setup("root", ["CATEGORY gore 10 75 300 3"])
+  server.setup("forum", ["SUBMIT p1 en gore low x"])
+  expect server.review("ann", "keep") == server.review("bo", "keep")
+
+  // The two verdicts would be enough now, but only another verdict can close the report.
+  server.setup("root", ["CATEGORY gore 10 75 200 3"])
+  expect server.send("cy", "FETCH").starts_with("OK case")
+  if each(true, false) { server.setup("cy", ["PASS cy"]) } else { server.now += 10m }
+
+  expect server.send("di", "FETCH") == "OK none"
+  expect server.send("forum", "STATUS p1") == "OK escalated"
+  expect server.review("sam", "keep") == "x"
+}
+
 test "a case that isn't answered in time goes to someone else" {
   var server = Driver()
   server.setup("forum", ["SUBMIT p1 en spam low x"])
