@@ -49,9 +49,11 @@ pub spec fn is_returned(
     :passed => later.status is :waiting(_)
       and later.given() == earlier.given()
       and later.passers() == earlier.passers() + [name]
+      and later.is_escalated == (earlier.is_escalated or later.needs_senior(rules))
     :put_back => later.status is :waiting(_)
       and later.given() == earlier.given()
       and later.passers() == earlier.passers()
+      and later.is_escalated == earlier.is_escalated
   }
 }
 
@@ -69,13 +71,15 @@ spec fn has_one_more(
     and last.weight == weight
 }
 
-// It has closed if one verdict meets the threshold, and is back in the queue if neither does.
+// It has closed if one verdict meets the threshold. If neither does, it's back in the queue, for a
+// senior if it needs one.
 spec fn closes_by_threshold(report: Report, rules: Category) -> Bool {
   match report.status {
     :closed(:agreed(verdict, under)) =>
       under == rules and meets_threshold(report.given(), verdict, rules)
     :waiting(_) => not meets_threshold(report.given(), :keep, rules)
       and not meets_threshold(report.given(), :remove, rules)
+      and report.is_escalated == report.needs_senior(rules)
     :held(_) | :closed(:decided(_, _)) => false
   }
 }

@@ -60,7 +60,7 @@ fn Item.escalate_if_hopeless(edit self, policy: Policy) {
   for verdict in ["keep", "remove"] {
     var votes = copy @votes
     for _ in @asked.size..policy.panel { votes.push(Vote { name: "", verdict, weight: 200 }) }
-    if wins(votes, verdict, policy) { return }
+    if @asked.size < policy.panel and wins(votes, verdict, policy) { return }
   }
 
   @status = "escalated"

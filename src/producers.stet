@@ -19,6 +19,12 @@ pub fn submit(edit state: State, id: ReportId, case: Case, now: Moment, quota: S
         and (old state).reports.count_in(:under(id.0)) < quota)
   }
 
+  claim if succeeds and (old state).reports.row(id) is none {
+    state.reports.row(id) is some(added)
+      and state.categories.row(case.category) is some(rules)
+      and added.is_escalated == added.needs_senior(rules)
+  }
+
   if state.reports.get(id) is some(report) {
     if state.case_of(id, report) != case { fail Rejection.conflict }
     return

@@ -1,9 +1,9 @@
 // One report, from its submission to its closing. Its verdicts are private to this module, which
 // gives them out only once it has closed.
 import server/store
-import ./agreement { meets_threshold, Opinion }
+import ./agreement { meets_threshold, Opinion, would_meet }
 import ./categories { Category }
-import ./terms { Name, Urgency, Verdict }
+import ./terms { max_weight, Name, Urgency, Verdict }
 
 // A waiting report's place in the queue, and the time that it got it. Places only grow.
 pub data Spot { place: Int, since: Moment }
@@ -58,6 +58,15 @@ pub spec fn Report.continues(self, earlier: Report) -> Bool {
     and (@is_escalated or not earlier.is_escalated)
 }
 
+// Whether regular reviewers can do no more: their panel has no seat left, or the seats that are
+// left couldn't settle it.
+pub spec fn Report.needs_senior(self, rules: Category) -> Bool {
+  seats = rules.panel - @opinions.size - @passed.size
+  seats <= 0
+    or not (would_meet(@opinions, :keep, rules, seats * max_weight)
+      or would_meet(@opinions, :remove, rules, seats * max_weight))
+}
+
 // `rules` are those of the category that's named.
 pub fn Report.new(
   language: Name,
@@ -68,6 +77,7 @@ pub fn Report.new(
 ) -> Report {
   claim result.status == :waiting(spot), result.opinions.is_empty(), result.passed.is_empty()
   claim result.language == language, result.category == category, result.urgency == urgency
+  claim result.is_escalated == result.needs_senior(rules)
 
   is_escalated = agreement.route([], 0, rules) is :escalate
   Report { language, category, urgency, status: :waiting(spot), is_escalated }
@@ -116,6 +126,7 @@ pub fn Report.add_opinion(edit self, opinion: Opinion, rules: Category, spot: Sp
   claim (@status is :closed(_))
     == (meets_threshold(@opinions, :keep, rules) or meets_threshold(@opinions, :remove, rules))
   claim @status == :waiting(spot) or (@status is :closed(:agreed(_, under)) and under == rules)
+  claim if @status is :waiting(_) { @is_escalated == @needs_senior(rules) }
 
   @status = :waiting(spot)
   @opinions.push(opinion)
@@ -138,6 +149,7 @@ pub fn Report.pass(edit self, reviewer: Name, rules: Category, spot: Spot) {
   require @status == :held(reviewer)
   claim @passed == old @passed + [reviewer], @opinions == old @opinions, @continues(old self)
   claim @status == :waiting(spot), @knows(reviewer)
+  claim @is_escalated == (old @is_escalated or @needs_senior(rules))
 
   @status = :waiting(spot)
   @passed.push(reviewer)
