@@ -153,7 +153,12 @@ pub fn Report.pass(edit self, reviewer: Name, rules: Category, spot: Spot) {
 
   @status = :waiting(spot)
   @passed.push(reviewer)
-  if agreement.route(@opinions, @passed.size, rules) is :escalate { @is_escalated = true }
+  match agreement.route(@opinions, @passed.size, rules) {
+    // Its threshold has been lowered. Only a verdict closes a report, and that takes a seat.
+    :close(_) => if @opinions.size + @passed.size >= rules.panel { @is_escalated = true }
+    :escalate => @is_escalated = true
+    :ask_another => {}
+  }
 }
 
 // It's as if the reviewer had never been asked.
