@@ -140,27 +140,44 @@ def the_largest_requests_work():
         assert [post for _, post in Client("r0").work(lambda _: "keep")] == [LONGEST_POST] * 100
 
 
+def fill(name, request):
+    """Sends `request(key)` with new keys until the server is full, and returns how many it took."""
+    def send(worker):
+        client = Client(name)
+        for n in range(20_000):
+            if (reply := client.ask(request(f"k{worker}-{n}"))) != "OK":
+                assert reply == "ERR full", reply
+                return n
+        raise AssertionError("the memory never filled")
+
+    return sum(together(send, range(8)))
+
+
 def a_full_server_can_be_emptied():
     with server("full", STET_MEMORY="64M"):
         root = Client("root")
         root.do("CATEGORY spam 0 51 100 1")
         root.do("REVIEWER r0 regular 0 en")
-
-        def fill(worker):
-            forum = Client("forum")
-            for n in range(10_000):
-                if (reply := forum.ask(f"SUBMIT p{worker}-{n} en spam low {LONGEST_POST}")) != "OK":
-                    assert reply == "ERR full", reply
-                    return n
-            raise AssertionError("the memory never filled")
-
-        count = sum(together(fill, range(8)))
+        count = fill("forum", lambda key: f"SUBMIT {key} en spam low {LONGEST_POST}")
         assert len(Client("r0").work(lambda _: "keep")) == count
         forum = Client("forum")
         while results := forum.listing("RESULTS"):
             for key, *_ in results:
                 forum.do(f"FORGET {key}")
         forum.do(f"SUBMIT again en spam low {LONGEST_POST}")
+
+
+def a_server_full_of_short_posts_has_room_for_their_verdicts():
+    team = [f"{n:064}" for n in range(3)]
+    with server("short", STET_MEMORY="32M", REVIEWERS=tokens(team)):
+        root = Client("root")
+        root.do("CATEGORY spam 0 75 300 3")
+        for name in team:
+            root.do(f"REVIEWER {name} regular 0 en")
+        count = fill("forum", lambda key: f"SUBMIT {key} en spam low {'x' * 200}")
+        for name in team:
+            assert len(Client(name).work(lambda _: "keep")) == count
+        assert root.ask("STATS") == f"OK 0 0 {count}"
 
 
 def bad_settings_are_refused():
@@ -173,3 +190,4 @@ a_team_settles_every_report()
 the_largest_requests_work()
 bad_settings_are_refused()
 a_full_server_can_be_emptied()
+a_server_full_of_short_posts_has_room_for_their_verdicts()
