@@ -180,6 +180,30 @@ def a_server_full_of_short_posts_has_room_for_their_verdicts():
         assert root.ask("STATS") == f"OK 0 0 {count}"
 
 
+def a_full_server_can_finish_what_it_accepted():
+    """Reviewing takes memory for each seat on a panel, and for each case in hand."""
+    for memory, post, panel, team_size in [
+        ("32M", "x", 20, 20),
+        ("32M", "x" * 1000, 5, 100),
+        ("64M", LONGEST_POST, 1, 800),
+    ]:
+        team = [f"{n:064}" for n in range(team_size)]
+        with server(f"finish-{panel}", STET_MEMORY=memory, REVIEWERS=tokens(team)):
+            root = Client("root")
+            root.do(f"CATEGORY gore 1 100 {100 * panel} {panel}")
+            for name in team:
+                root.do(f"REVIEWER {name} regular 1000000 en")
+            count = fill("forum", lambda key: f"SUBMIT {key} en gore low {post}")
+            assert count >= 1000, count
+
+            for name in team:
+                assert (reply := Client(name).ask("FETCH")).startswith("OK case "), reply
+            with ThreadPoolExecutor(20) as pool:
+                while any(list(pool.map(lambda name: Client(name).work(lambda _: "keep"), team))):
+                    pass
+            assert Client("root").ask("STATS") == f"OK 0 0 {count}"
+
+
 def bad_settings_are_refused():
     for flags, env in [(["--practice", "101"], {}), (["--hold", "0s"], {}),
                        ([], {"PRODUCERS": ENV["ADMINS"]}), ([], {"ADMINS": "a/b:0123456789abcdef"})]:
@@ -191,3 +215,4 @@ the_largest_requests_work()
 bad_settings_are_refused()
 a_full_server_can_be_emptied()
 a_server_full_of_short_posts_has_room_for_their_verdicts()
+a_full_server_can_finish_what_it_accepted()
