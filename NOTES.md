@@ -29,5 +29,5 @@ SPEC.md is a brief, so these are decisions for the owner to confirm.
 - A reviewer can't see their own weight, since a change in it would mark a practice case.
 - A verdict that weighs 0 still uses a seat on the panel, and so does a senior's pass on an overdue report.
 - Sending a report or a practice case again changes nothing, and reusing its key for something else gets `ERR conflict`. After `FORGET`, the key starts a new report.
-- While memory is short, new reports and practice cases get `ERR full`, so that there's room to review the rest.
+- While memory is short, new reports and practice cases get `ERR full`, so that there's room to review the rest. README.md says how much is kept back.
 - A connection is closed after 30 seconds of silence before it signs in, and after an hour once it has.

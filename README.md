@@ -60,6 +60,8 @@ A request is one line of UTF-8, with single spaces between its words. The first 
 
 A name, key or language is 1 to 64 letters, digits or `-_.@`, and case matters. A post is the rest of the line: up to 4,000 bytes, with no control characters. There's room for 100 categories, 10,000 reviewers with 20 languages each, 100,000 practice cases, and 100,000 reports from each producer.
 
+All of it is kept in memory, and new cases get `ERR full` once 70% of that is spoken for (`STET_MEMORY=2G` sets the limit). That counts 4 KB more for each open report and 20 KB for each reviewer, which is kept back for reviewing. 100,000 open reports with the longest posts need about 1.3 GB.
+
 src/rejection.stet explains most `ERR` words. The server closes the connection after `auth` (no valid token), `unknown`, `too_long` (over 8,192 bytes), `busy` (too many connections) and `down` (the change couldn't be saved for sure). A write is on disk before its reply is sent, and one that got no reply or `ERR down` is safe to send again. If the first try had worked, a repeated `FETCH` gives the same case at no cost, and a repeated `VERDICT` or `PASS` gets `ERR ticket`.
 
 ## How it decides
@@ -108,4 +110,4 @@ Most of this is claimed on `commands.run`, which carries out every write, and in
 **Only tested:** the choice of a report and of a practice case, when a new profile takes a case back, that points come back in time, what administrators and producers are told, sign-in and the other roles' limits, the parser's reading of arguments, races, and that confirmed writes survive a crash. src/model.tests compares the queue with a plain model, src/secrecy.tests runs it beside a world of opposite verdicts, src/main.tests runs the server under simulated faults, and test/run.py runs the built program.
 
 ## The code
-main, access, talk and protocol turn a line into a request. commands and queries carry it out, through producers, reviewing, practice and dispatch, and lines has the queue's order. agreement, reports, exposure and records hold the rules, and state has the saved tables and, with holds, the checks on each change. promises, endings, validity and secrecy say what's proved, and none of their functions runs.
+main, access, talk and protocol turn a line into a request. commands and queries carry it out, through producers, reviewing, practice and dispatch, lines has the queue's order, and headroom says how much memory to keep back. agreement, reports, exposure and records hold the rules, and state has the saved tables and, with holds, the checks on each change. promises, endings, validity and secrecy say what's proved, and none of their functions runs.

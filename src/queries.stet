@@ -2,7 +2,7 @@
 import ./producers
 import ./protocol { Query }
 import ./rejection { Rejection }
-import ./reports { Progress, Report }
+import ./reports { Report }
 import ./reviewers { Profile, Reviewer }
 import ./state { State }
 import ./terms { Name }
@@ -15,7 +15,7 @@ pub fn run(state: State, caller: Name, query: Query, now: Moment) -> Text {
     }))
     :record(name) => "OK {describe_reviewer(state.reviewer(name), now)}"
     :audit(id) => listing(audit(state.reports.get(id) else fail Rejection.missing))
-    :stats => "OK {count(state, :open)} {count(state, :escalated)} {count(state, :closed)}"
+    :stats => "OK {state.count(:open)} {state.count(:escalated)} {state.count(:closed)}"
     :status(key) => "OK {producers.status(state, (caller, key))}"
     :results => listing(producers.results(state, caller))
     :exposure => {
@@ -34,10 +34,6 @@ fn audit(report: Report) -> List<Text> {
   }
 
   lines
-}
-
-fn count(state: State, progress: Progress) -> Size {
-  state.reports.all_by(it => it.progress).under(progress.name).count()
 }
 
 fn describe_reviewer(reviewer: Reviewer, now: Moment) -> Text {

@@ -7,7 +7,7 @@ import ./lines { ReportIndexes }
 import ./practice { PracticeSet }
 import ./promises { is_end_of_time }
 import ./rejection { Rejection }
-import ./reports { Report, Spot }
+import ./reports { Progress, Report, Spot }
 import ./reviewers { Reviewer, ReviewerIndexes }
 import ./terms { Case, Name, Post, ReportId }
 import ./validity { is_valid }
@@ -102,6 +102,10 @@ fn is_paid_for(state: State, old_row: Reviewer?, new_row: Reviewer?, now: Moment
 pub fn State.next_spot(edit self, now: Moment) -> Spot {
   @last_place += 1
   Spot { place: @last_place, since: now }
+}
+
+pub fn State.count(self, progress: Progress) -> Size {
+  @reports.all_by(it => it.progress).under(progress.name).count()
 }
 
 pub fn State.reviewer(self, name: Name) -> Reviewer {

@@ -8,6 +8,7 @@ import server/listener
 import server/rules
 import ./access { Directory, User }
 import ./commands { Context }
+import ./headroom
 import ./protocol
 import ./queries
 import ./rejection { Rejection }
@@ -74,8 +75,8 @@ fn respond(user: User, line: [u8], settings: Settings) -> Text {
         is_practice_turn: Random.below(100) < settings.practice,
       }
 
-      // New cases are refused before the store is full, which leaves room to review the old ones.
-      quota = if config.has_memory_for_growth() { max_cases } else { 0 }
+      has_room = config.has_memory_for_growth(headroom.needed(database.state()))
+      quota = if has_room { max_cases } else { 0 }
       database.change(rules.no_caller(), (state, tx) => {
         if command is :forget(_) | :set_profile(_, _) { tx.allow_when_full() }
         commands.run(edit state, command, Context { caller: user.name, now: tx.now, offer, quota })

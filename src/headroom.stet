@@ -1,0 +1,18 @@
+// Only a closed report can be forgotten, so a server that had no memory left for reviewing would be
+// stuck. New cases are refused while there's still enough to finish the old ones.
+import ./state { State }
+
+// A full panel's verdicts under the longest names, with a little over for bookmarks.
+const per_open_report = 4 << 10
+
+// The longest case in hand, a day's charges and a connection.
+const per_reviewer = 20 << 10
+
+// Requests that are under way, and the store's buffers.
+const for_requests = 2 << 20
+
+// The bytes that reviewing may yet need.
+pub fn needed(state: State) -> Int {
+  open_reports = state.reports.size() - state.count(:closed)
+  open_reports * per_open_report + state.reviewers.size() * per_reviewer + for_requests
+}
