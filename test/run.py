@@ -8,6 +8,7 @@ import contextlib
 import os
 import socket
 import subprocess
+import time
 from concurrent.futures import ThreadPoolExecutor
 
 REGULARS = [f"r{n}" for n in range(12)]
@@ -204,6 +205,25 @@ def a_full_server_can_finish_what_it_accepted():
             assert Client("root").ask("STATS") == f"OK 0 0 {count}"
 
 
+def a_full_server_goes_on_after_a_crowd_runs_out_of_time():
+    """The crowd joins once the server is full, so no memory was kept back for them."""
+    crowd = [f"r{n}" for n in range(3000)]
+    with server("crowd", "--hold", "5s", STET_MEMORY="64M", REVIEWERS=tokens(crowd)):
+        root, forum = Client("root"), Client("forum")
+        root.do("CATEGORY spam 0 51 100 1")
+        for name in crowd:
+            forum.do(f"SUBMIT {name} en spam low {LONGEST_POST}")
+        fill("root", lambda key: f"PRACTICE {key} de spam keep {LONGEST_POST}")
+        for name in crowd:
+            root.do(f"REVIEWER {name} regular 0 en")
+        for name in crowd:
+            assert (reply := Client(name).ask("FETCH")).startswith("OK case "), reply
+
+        time.sleep(5.1)
+        assert Client("r0").ask("FETCH") == "OK none"
+        assert root.ask("STATS") == "OK 0 3000 0"
+
+
 def bad_settings_are_refused():
     for flags, env in [(["--practice", "101"], {}), (["--hold", "0s"], {}),
                        ([], {"PRODUCERS": ENV["ADMINS"]}), ([], {"ADMINS": "a/b:0123456789abcdef"})]:
@@ -216,3 +236,4 @@ bad_settings_are_refused()
 a_full_server_can_be_emptied()
 a_server_full_of_short_posts_has_room_for_their_verdicts()
 a_full_server_can_finish_what_it_accepted()
+a_full_server_goes_on_after_a_crowd_runs_out_of_time()
