@@ -6,6 +6,8 @@ The test runner starts this in an empty folder, with the program's path in PROGR
 import collections
 import contextlib
 import os
+import shutil
+import signal
 import socket
 import subprocess
 import time
@@ -208,7 +210,8 @@ def a_full_server_can_finish_what_it_accepted():
 def a_full_server_goes_on_after_a_crowd_runs_out_of_time():
     """The crowd joins once the server is full, so no memory was kept back for them."""
     crowd = [f"r{n}" for n in range(3000)]
-    with server("crowd", "--hold", "5s", STET_MEMORY="64M", REVIEWERS=tokens(crowd)):
+    env = dict(STET_MEMORY="64M", REVIEWERS=tokens(crowd))
+    with server("crowd", "--hold", "5s", **env) as process:
         root, forum = Client("root"), Client("forum")
         root.do("CATEGORY spam 0 51 100 1")
         for name in crowd:
@@ -219,9 +222,29 @@ def a_full_server_goes_on_after_a_crowd_runs_out_of_time():
         for name in crowd:
             assert (reply := Client(name).ask("FETCH")).startswith("OK case "), reply
 
+        process.send_signal(signal.SIGSTOP)  # so that the copy is what a crash would leave
+        shutil.copytree("crowd", "outage")
+        process.send_signal(signal.SIGCONT)
         time.sleep(5.1)
         assert Client("r0").ask("FETCH") == "OK none"
         assert root.ask("STATS") == "OK 0 3000 0"
+
+    # After an outage, any kind of write may be the first, and it gets its usual reply.
+    for name, line, reply in [
+        ("root", "CATEGORY spam 0 51 100 1", "OK"),
+        ("root", "REVIEWER r0 regular 0 -", "OK"),
+        ("root", f"PRACTICE k0-0 de spam keep {LONGEST_POST}", "OK"),
+        ("root", "RETIRE k0-0", "OK"),
+        ("forum", f"SUBMIT r0 en spam low {LONGEST_POST}", "OK"),
+        ("forum", "FORGET r0", "ERR open"),
+        ("r0", "FETCH", "OK none"),
+        ("r0", "VERDICT late keep", "ERR ticket"),
+        ("r0", "PASS late", "ERR ticket"),
+    ]:
+        shutil.rmtree("crowd")
+        shutil.copytree("outage", "crowd")
+        with server("crowd", **env):
+            assert Client(name).ask(line) == reply, line[:60]
 
 
 def bad_settings_are_refused():
