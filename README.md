@@ -73,7 +73,7 @@ src/rejection.stet explains most `ERR` words. The server closes the connection a
 - **Practice.** A practice case stands in for the report that a regular reviewer would have got, and shows that report's language, category and urgency. Nobody gets the same one twice, so keep adding them for each language and category, or weights stop moving.
 
 ## What's proved
-Most of this is claimed on `commands.run`, which carries out every write, and in `State.rules`.
+Most of this is claimed on `commands.run`, which carries out every request that writes, and in `State.rules`. The only other change is the one that ends a batch of late holds, and it's proved to do just that to reports and reviewers.
 
 **Counting once.** A report never holds two opinions from one person, and isn't decided by a senior whose opinion it holds. It's only handed to someone who hasn't answered or passed it and who reads its language, and to a senior if it's escalated.
 
@@ -107,7 +107,7 @@ Most of this is claimed on `commands.run`, which carries out every write, and in
 
 **Checked at run time** as well as proved, on every change, which isn't saved if it fails: each case that's handed out is charged at its category's cost and fits in the allowance; a report closes under its own category's threshold, or by someone who is a senior; no open report or verdict is lost, and a closed report doesn't change; a held report is its reviewer's case in hand.
 
-**Only tested:** the choice of a report and of a practice case, when a new profile takes a case back, that points come back in time, what administrators and producers are told, sign-in and the other roles' limits, the parser's reading of arguments, races, and that confirmed writes survive a crash. src/model.tests compares the queue with a plain model, src/secrecy.tests runs it beside a world of opposite verdicts, src/main.tests runs the server under simulated faults, and test/run.py runs the built program.
+**Only tested:** the choice of a report and of a practice case, when a new profile takes a case back, that points come back in time, what administrators and producers are told, sign-in and the other roles' limits, the parser's reading of arguments, races, that confirmed writes survive a crash, and that a full server can finish its work. src/model.tests compares the queue with a plain model, src/secrecy.tests runs it beside a world of opposite verdicts, src/main.tests runs the server under simulated faults, and test/run.py runs the built program.
 
 ## The code
 main, access, talk and protocol turn a line into a request. commands and queries carry it out, through producers, reviewing, practice and dispatch, lines has the queue's order, and headroom says how much memory to keep back. agreement, reports, exposure and records hold the rules, and state has the saved tables and, with holds, the checks on each change. promises, endings, validity and secrecy say what's proved, and none of their functions runs.

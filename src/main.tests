@@ -10,10 +10,12 @@ fn token(name: Str) -> Text { "{name}-0123456789abcdef" }
 
 fn tokens(names: [Str]) -> Text { names.map(name => "{name}:{token(name)}").join(",") }
 
-fn with_server(scenario: fn()) {
+fn with_server(scenario: fn()) { with_reviewers(["ann", "bo", "cy", "sam"], scenario) }
+
+fn with_reviewers(names: [Str], scenario: fn()) {
   admins = "ADMINS={tokens(["root"])}"
   producers = "PRODUCERS={tokens(["forum", "chat"])}"
-  reviewers = "REVIEWERS={tokens(["ann", "bo", "cy", "sam"])}"
+  reviewers = "REVIEWERS={tokens(names)}"
   scenarios.run(
     main,
     settings: ["--listen", "127.0.0.1:8090", admins, producers, reviewers],
@@ -179,6 +181,30 @@ test "a reviewer with two connections pays once and counts once" {
 
     expect send("ann", "EXPOSURE") == "OK 10 15"
     expect send("forum", "STATUS p1") == "OK open"
+  })
+}
+
+test "when a crowd has run out of time, those who write at once count each of them as one pass" {
+  set_time_limit(120s)
+  crowd = List.filled_by(70, n => "r{n}")
+  with_reviewers(crowd.map(name => name[..]), () => {
+    sign_in(["root", "forum"])
+    expect send("root", "CATEGORY spam 0 51 100 2") == "OK"
+    for name in crowd {
+      sign_in([name])
+      expect send("root", "REVIEWER {name} regular 0 en") == "OK"
+      expect send("forum", "SUBMIT {name} en spam low {name}") == "OK"
+      expect send(name, "FETCH").ends_with(" {name}")
+    }
+
+    // Every report is back, in the order that its time ran out, and has one seat left.
+    move_clock(10m)
+    replies = simulate(only: [], () => tasks.map(crowd[67..], name => send(name, "FETCH")))
+    expect replies.map(reply => reply.cut_last(' ').1 else "").sorted() == ["r0", "r1", "r2"]
+    expect send("root", "STATS") == "OK 70 0 0"
+    move_clock(10m)
+    expect send("r0", "FETCH").ends_with(" r3")
+    expect send("root", "STATS") == "OK 67 3 0"
   })
 }
 

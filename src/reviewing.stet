@@ -13,6 +13,7 @@ import ./terms { Name, ReportId, Verdict }
 import ./validity { is_valid }
 
 const max_reviewers = 10_000
+const late_holds_per_batch = 32  // Few enough to end when memory is short.
 
 pub type HoldTime = Duration where it > 0s
 
@@ -132,8 +133,6 @@ pub fn pass(edit state: State, name: Name, ticket: Str, now: Moment) {
   end_hold(edit state, name, :passed, now)
 }
 
-// Running out of time counts as a pass, so that a stuck client can't keep taking the same report. A
-// senior may get it again, since there may be nobody else to decide it.
 pub fn end_late_holds(edit state: State, now: Moment) {
   claim if is_valid(old state) and succeeds { is_valid(state) }
   claim succeeds and only_expires(old state, state, now)
@@ -157,9 +156,33 @@ pub fn end_late_holds(edit state: State, now: Moment) {
     invariant if is_valid(old state) { is_valid(state) }
     invariant only_expires(old state, state, now)
 
-    ending: Ending = if state.reviewer(name).profile.rank is :senior { :put_back } else { :passed }
-    end_hold(edit state, name, ending, now)
+    time_out(edit state, name, now)
   }
+}
+
+// Whether more holds are late than one change should end, as they are after an outage.
+pub fn has_many_late_holds(state: State, now: Moment) -> Bool {
+  state.reviewers.all_by(it => it.hold_ends).through(now).count() > late_holds_per_batch
+}
+
+// Ends the earliest of them.
+pub fn end_batch_of_late_holds(edit state: State, now: Moment) {
+  claim if is_valid(old state) and succeeds { is_valid(state) }
+  claim succeeds and only_expires(old state, state, now)
+  claim every name: Name {
+    state.reviewers.row(name) == (old state).reviewers.row(name)
+      or has_timed_out(old state, state, name)
+  }
+
+  late = state.reviewers.all_by(it => it.hold_ends).through(now)
+  for name in late.limit(late_holds_per_batch).keys() { time_out(edit state, name, now) }
+}
+
+// Running out of time counts as a pass, so that a stuck client can't keep taking the same report. A
+// senior may get it again, since there may be nobody else to decide it.
+fn time_out(edit state: State, name: Name, now: Moment) {
+  ending: Ending = if state.reviewer(name).profile.rank is :senior { :put_back } else { :passed }
+  end_hold(edit state, name, ending, now)
 }
 
 fn check_ticket(state: State, name: Name, ticket: Str) {

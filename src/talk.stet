@@ -69,6 +69,7 @@ fn respond(user: User, line: [u8], settings: Settings) -> Text {
   match protocol.parse(user.role, line) {
     :query(query) => queries.run(database.state(), user.name, query, Clock.now())
     :command(command) => {
+      catch_up()
       offer = Offer {
         ticket: codec.hex(Random.bytes(8)),
         hold_time: settings.hold_time,
@@ -82,6 +83,17 @@ fn respond(user: User, line: [u8], settings: Settings) -> Text {
         commands.run(edit state, command, Context { caller: user.name, now: tx.now, offer, quota })
       })
     }
+  }
+}
+
+// A command first ends every late hold. If that took more memory than there is, so would every
+// command after it, so most of a large number are ended beforehand, in changes of their own.
+fn catch_up() {
+  while reviewing.has_many_late_holds(database.state(), Clock.now()) {
+    database.change(rules.no_caller(), (state, tx) => {
+      tx.allow_when_full()
+      reviewing.end_batch_of_late_holds(edit state, tx.now)
+    })
   }
 }
 
