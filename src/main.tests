@@ -1,4 +1,5 @@
 // These tests run the real main on a simulated network, disk and clock.
+import net
 import tasks
 import server/scenarios {
   checkpoint, move_clock, power_loss, send_sigterm, set_disk_fault, start, write_bytes,
@@ -49,6 +50,31 @@ test "a token decides who a client is, and what it may do" {
     }
 
     expect send("a", "CATEGORIES") == "OK 0"
+  })
+}
+
+// Wrong tries are limited only for a short token from a public address. Each role's token here is
+// its name, and so is its owner's.
+fn with_public_clients(scenario: fn()) {
+  roles = ["ADMINS=admin:admin", "PRODUCERS=producer:producer", "REVIEWERS=reviewer:reviewer"]
+  scenarios.run(
+    main,
+    settings: ["--listen", "127.0.0.1:8090", roles[0], roles[1], roles[2]],
+    () => {
+      for _ in 0..1_000 {
+        Net.peer_key.answer_next(some(net.PeerKey { network: 1, subnet: 1, is_public: true }))
+      }
+
+      scenario()
+    },
+  )
+}
+
+test "a reviewer who signs in often isn't taken for a guesser" {
+  with_public_clients(() => {
+    for n in 0..40 {
+      expect send("c{n}", "AUTH reviewer") == "OK reviewer reviewer"
+    }
   })
 }
 
