@@ -53,21 +53,24 @@ test "a token decides who a client is, and what it may do" {
   })
 }
 
-// Wrong tries are limited only for a short token from a public address. Each role's token here is
-// its name, and so is its owner's.
+// Wrong tries are limited only for a short token from a public address. Here each role's name is
+// also a user's name and their token, and ann has a long one.
 fn with_public_clients(scenario: fn()) {
-  roles = ["ADMINS=admin:admin", "PRODUCERS=producer:producer", "REVIEWERS=reviewer:reviewer"]
-  scenarios.run(
-    main,
-    settings: ["--listen", "127.0.0.1:8090", roles[0], roles[1], roles[2]],
-    () => {
-      for _ in 0..1_000 {
-        Net.peer_key.answer_next(some(net.PeerKey { network: 1, subnet: 1, is_public: true }))
-      }
+  reviewers = "REVIEWERS=reviewer:reviewer,{tokens(["ann"])}"
+  settings: List<Str> = [
+    "--listen",
+    "127.0.0.1:8090",
+    "ADMINS=admin:admin",
+    "PRODUCERS=producer:producer",
+    reviewers,
+  ]
+  scenarios.run(main, settings: settings, () => {
+    for _ in 0..1_000 {
+      Net.peer_key.answer_next(some(net.PeerKey { network: 1, subnet: 1, is_public: true }))
+    }
 
-      scenario()
-    },
-  )
+    scenario()
+  })
 }
 
 test "a reviewer who signs in often isn't taken for a guesser" {
@@ -75,6 +78,18 @@ test "a reviewer who signs in often isn't taken for a guesser" {
     for n in 0..40 {
       expect send("c{n}", "AUTH reviewer") == "OK reviewer reviewer"
     }
+  })
+}
+
+test "a short token is refused exactly when its address has made 30 wrong tries, in any role" {
+  role = each("admin", "producer", "reviewer")
+  wrong_tries = each(0, 29, 30)
+  with_public_clients(() => {
+    for n in 0..40 { expect send("right{n}", "AUTH {role}") == "OK {role} {role}" }
+    refusals = tasks.map_index(wrong_tries, n => send("wrong{n}", "AUTH guess{n}"))
+    expect refusals.all(reply => reply == "ERR auth")
+    expect (send("last", "AUTH {role}") == "ERR auth") == (wrong_tries == 30)
+    sign_in(["ann"])
   })
 }
 
