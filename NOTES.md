@@ -30,4 +30,5 @@ SPEC.md is a brief, so these are decisions for the owner to confirm.
 - A verdict that weighs 0 still uses a seat on the panel, and so does a senior's pass on an overdue report.
 - Sending a report or a practice case again changes nothing, and reusing its key for something else gets `ERR conflict`. After `FORGET`, the key starts a new report.
 - While memory is short, new reports and practice cases get `ERR full`, so that there's room to review the rest. README.md says how much is kept back.
+- A token under 16 bytes gets `ERR auth`, even if it's right, while its public address has used up its 30 wrong tries. One comes back every 2 seconds. Longer tokens and local addresses, such as a proxy's, aren't limited.
 - A connection is closed after 30 seconds of silence before it signs in, and after an hour once it has.

@@ -1,5 +1,6 @@
 // Who a token belongs to. The tokens come from the environment, with a variable for each role.
 import net
+import server/auth
 import server/auth_throttle
 import server/config
 import ./terms { Name }
@@ -31,9 +32,16 @@ pub fn Directory.from_env() -> Directory {
 
 // Returns none if the token is wrong, or if the client's address has guessed too often.
 pub fn Directory.identify(self, socket: net.Conn, token: Str) -> User? {
+  // This is one try, however many roles it looks through.
+  source = auth_throttle.from_conn(socket).unless_long_token_text(token)
+  if auth_throttle.attempt(source, () => @owner_of(token)) is :valid(user) { user } else { none }
+}
+
+fn Directory.owner_of(self, token: Str) -> User? {
   for (role, tokens) in @roles {
-    if auth_throttle.verify_token_text(socket, token, tokens) is :valid(name) {
-      return User { role, name: Name.of(name) else panic("the names were checked at startup") }
+    if auth.verify_token_text(token, tokens) is some(owner) {
+      name = Name.of(owner.subject) else panic("the names were checked at startup")
+      return User { role, name }
     }
   }
 

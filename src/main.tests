@@ -65,6 +65,7 @@ fn with_public_clients(scenario: fn()) {
     reviewers,
   ]
   scenarios.run(main, settings: settings, () => {
+    // The listener asks too, as often as it likes, so some of these answers are left over.
     for _ in 0..1_000 {
       Net.peer_key.answer_next(some(net.PeerKey { network: 1, subnet: 1, is_public: true }))
     }
