@@ -87,7 +87,7 @@ Most of this is claimed on `commands.run`, which carries out every request that 
 
 **Holds.** A held report is its reviewer's case in hand, and a real case in hand is held by that reviewer and has that report's post, language, category and urgency.
 
-**Saving.** A report, a category and a profile are saved as they were given, and only an administrator's request changes the last two. The function that submits a new report accepts it exactly when its category exists and there's room in the quota.
+**Saving.** A report, a category and a profile are saved as they were given, and only an administrator's request changes the last two. Only its own producer adds or forgets a report, and its post never changes. The function that submits a new report accepts it exactly when its category exists and there's room in the quota.
 
 **Secrets,** in src/secrecy.stet, which compares refusals too:
 - Take any line from a reviewer but a `FETCH` for a new case. Its reply depends on nothing saved but their profile, their exposure, and the ticket, deadline and case in their hand. So it doesn't depend on any verdict or record, on whether the case is practice, or on its known answer.

@@ -3,14 +3,14 @@ import ./categories { Category }
 import ./endings { has_ended }
 import ./producers
 import ./promises {
-  is_charged, is_end_of_time, is_in_time, is_late, is_stored, is_unexposed, judges_nothing,
+  is_charged, is_end_of_time, is_in_time, is_kept, is_late, is_stored, is_unexposed, judges_nothing,
   judges_only_own_case,
 }
 import ./protocol { Command }
 import ./rejection { Rejection }
 import ./reviewing { Offer }
 import ./state { State }
-import ./terms { Case, Name }
+import ./terms { Case, Name, ReportId }
 import ./validity { is_valid }
 
 const max_categories = 100
@@ -51,6 +51,20 @@ pub fn run(edit state: State, command: Command, context: Context) -> Text {
 
   claim if succeeds and command is :submit(key, case) {
     is_stored(state, (context.caller, key), case)
+  }
+
+  // A report comes only with its producer's SUBMIT, and goes only with their FORGET.
+  claim if succeeds {
+    every id: ReportId {
+      if command is :forget(key) and id == (context.caller, key) {
+        state.reports.row(id) is none and state.posts.row(id) is none
+      } else {
+        is_kept(old state, state, id)
+          or (command is :submit(key, _)
+            and id == (context.caller, key)
+            and (old state).reports.row(id) is none)
+      }
+    }
   }
 
   // A threshold, a cost, a rank or an allowance changes only when it's set, and is saved as given.

@@ -69,6 +69,12 @@ pub spec fn is_stored(state: State, id: ReportId, case: Case) -> Bool {
     and state.posts.row(id) == some(case.post)
 }
 
+// The report wasn't added or removed, and its post is as it was.
+pub spec fn is_kept(before: State, after: State, id: ReportId) -> Bool {
+  (after.reports.row(id) is none) == (before.reports.row(id) is none)
+    and after.posts.row(id) == before.posts.row(id)
+}
+
 // ## Verdicts
 
 // The report is still open, with the same verdicts, and no pass has been forgotten.
