@@ -95,6 +95,23 @@ pub fn run(edit state: State, command: Command, context: Context) -> Text {
     every name: Name { not is_late(state, name, context.now) }
   }
 
+  // A new case comes with the whole of the time to answer it.
+  claim if succeeds and state.reviewers.row(context.caller)?.hold is some(hold) {
+    (old state).reviewers.row(context.caller)?.hold == some(hold)
+      or hold.ends == context.now + context.offer.hold_time
+  }
+
+  // Until that has run out, only its reviewer's answer or new profile takes it from them.
+  claim if succeeds {
+    every name: Name {
+      state.reviewers.row(name)?.hold == (old state).reviewers.row(name)?.hold
+        or (old state).reviewers.row(name)?.hold is none
+        or is_late(old state, name, context.now)
+        or (command is :answer(_, _) | :pass(_) and name == context.caller)
+        or (command is :set_profile(key, _) and name == key)
+    }
+  }
+
   // An answer is accepted exactly when it has the ticket of a case in hand, and comes in time.
   claim if command is :answer(ticket, _) | :pass(ticket) {
     succeeds == is_in_time(old state, context.caller, ticket, context.now)
