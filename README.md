@@ -83,7 +83,7 @@ Most of this is claimed on `commands.run`, which carries out every request that 
 
 **Answers.** A `VERDICT` or `PASS` is accepted exactly when it has the ticket of the case in hand and comes in time. A verdict is recorded as given, with the weight that its reviewer's record had earned, and a pass is remembered. No write leaves a late hold in place, and the function that ends them counts each as a pass for a regular reviewer.
 
-**Weight.** It follows the formula above, and stops at 0. Only a verdict on a practice case changes a record, by adding whether it was right. A result leaves only a full record, and it's the oldest. A right answer never lowers a weight, and a wrong one never raises it.
+**Weight.** It follows the formula above, and stops at 0. Only a verdict on a practice case changes a record, by adding whether it matched the answer that was saved with that post when it was handed out. A result leaves only a full record, and it's the oldest. A right answer never lowers a weight, and a wrong one never raises it.
 
 **Holds.** A held report is its reviewer's case in hand, and a real case in hand is held by that reviewer and has that report's post, language, category and urgency. A new case comes with the whole `--hold` time, and until that has run out, only its reviewer's answer or a new profile for them takes it away.
 

@@ -112,6 +112,14 @@ pub fn run(edit state: State, command: Command, context: Context) -> Text {
     }
   }
 
+  // A new practice case will be marked by the answer that's saved with its post.
+  claim if succeeds
+      and state.reviewers.row(context.caller)?.hold is some(hold)
+      and hold.subject is :practice(known) {
+    (old state).reviewers.row(context.caller)?.hold == some(hold)
+      or (old state).practice.has_case(hold.case, known)
+  }
+
   // An answer is accepted exactly when it has the ticket of a case in hand, and comes in time.
   claim if command is :answer(ticket, _) | :pass(ticket) {
     succeeds == is_in_time(old state, context.caller, ticket, context.now)

@@ -27,8 +27,18 @@ pub PracticeSet is store.Tables
 
 pub fn PracticeSet.new() -> PracticeSet { PracticeSet {} }
 
+// Whether there's a practice case with this post, language and category, and this answer.
+pub spec fn PracticeSet.has_case(self, case: Case, answer: Verdict) -> Bool {
+  Case { language, category, post, .. } = case
+  any key: Name {
+    @entries.row(key)?.practice == some(Practice { language, category, answer, post })
+  }
+}
+
 // Adding the same case again changes nothing.
 pub fn PracticeSet.add(edit self, key: Name, practice: Practice, quota: Size) {
+  claim if succeeds { @entries.row(key)?.practice == some(practice) }
+
   if @entries.get(key) is some(entry) {
     if entry.practice != practice { fail Rejection.conflict }
     return
@@ -48,6 +58,7 @@ pub fn PracticeSet.retire(edit self, key: Name) {
 pub fn PracticeSet.draw(edit self, reviewer: Name, real: Case) -> (Case, Verdict)? {
   // Only the post differs, so it costs the same, and nothing else gives it away.
   claim if result is some((case, _)) { case == Case { ..real, post: case.post } }
+  claim if result is some((case, answer)) { (old self).has_case(case, answer) }
 
   key = (reviewer, real.language, real.category)
   last = (real.language, real.category, @progress.get(key) else 0)

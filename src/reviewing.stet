@@ -83,6 +83,7 @@ fn hand_out(
   claim judges_nothing(old state, state), is_charged(old state, state, name, now)
   claim state.reviewers.differs_only_at((old state).reviewers, name)
   claim state.reviewers.row(name)?.hold == some(result)
+  claim if result.subject is :practice(known) { (old state).practice.has_case(result.case, known) }
 
   var report = state.report(id)
   var case = state.case_of(id, report), subject: Subject = :report(id)
