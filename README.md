@@ -58,7 +58,7 @@ A request is one line of UTF-8, with single spaces between its words. The first 
 | | `PASS ticket` | Declines it |
 | | `EXPOSURE` | `OK spent allowance` |
 
-A name, key or language is 1 to 64 letters, digits or `-_.@`, and case matters. A post is the rest of the line: up to 4,000 bytes, with no control characters. There's room for 100 categories, 10,000 reviewers with 20 languages each, 100,000 practice cases, and 100,000 reports from each producer.
+A name, key or language is 1 to 64 letters, digits or `-_.@`, and case matters. A post is the rest of the line: up to 4,000 bytes, with no control characters. It may hold Unicode's other line separators, so split replies only at LF. There's room for 100 categories, 10,000 reviewers with 20 languages each (though `REVIEWERS` holds only about 3,000 tokens), 100,000 practice cases, and 100,000 reports from each producer.
 
 All of it is kept in memory, and new cases get `ERR full` once 70% of that is spoken for (`STET_MEMORY=2G` sets the limit). That counts 4 KB more for each open report and 20 KB for each reviewer, which is kept back for reviewing. 100,000 open reports with the longest posts need about 1.3 GB.
 
@@ -67,7 +67,7 @@ src/rejection.stet explains most `ERR` words. The server closes the connection a
 ## How it decides
 - **Weight.** A reviewer starts at 100. Among their last 20 practice answers, each right one adds 5 and each wrong one takes 15, so a perfect record weighs 200 and guessing weighs 0. A verdict keeps the weight that it had when it was given.
 - **Closing.** A report closes when one verdict has at least the category's `weight` behind it (1 to 4,000), and at least `percent` of all the weight so far (51 to 100). So `CATEGORY spam 0 66 200 3` lets one perfect reviewer or two newcomers clear a report, and any `weight` over 200 needs several people.
-- **Seniors.** At most `panel` regular reviewers are asked (0 to 20), including those who pass or run out of time. A report is escalated as soon as the seats that are left couldn't settle it, and then only a senior gets it. Seniors are also offered a report that has waited 15 minutes for its next reviewer if it's `high`, 4 hours if `normal`, or 24 hours if `low`. A senior's verdict always decides.
+- **Seniors.** At most `panel` regular reviewers are asked (0 to 20), including those who pass or run out of time. If it's lowered, a report that's already open may go to one more. A report is escalated as soon as the seats that are left couldn't settle it, and then only a senior gets it. Seniors are also offered a report that has waited 15 minutes for its next reviewer if it's `high`, 4 hours if `normal`, or 24 hours if `low`. A senior's verdict always decides.
 - **Exposure.** Being handed a case spends its category's `cost`, out of an `allowance` for any 24 hours (both 0 to 1,000,000). A reviewer who can't afford a report gets the next one that they can.
 - **Order.** Reports go out by urgency, then escalated before started before fresh, and then by how long they've waited. A report is with one reviewer at a time, and a reviewer has one case at a time.
 - **Practice.** A practice case stands in for the report that a regular reviewer would have got, and shows that report's language, category and urgency. Nobody gets the same one twice, so keep adding them for each language and category, or weights stop moving.
@@ -95,7 +95,7 @@ Most of this is claimed on `commands.run`, which carries out every request that 
 - A turn for practice changes nothing but the post: not whether a case is given, nor its ticket, deadline, language, category, urgency or cost.
 - The function that gives out a report's verdicts gives none while it's open.
 
-**Routing.** The function that routes a report chooses a senior exactly when the rest of the panel couldn't settle it. It would escalate or ask again just the same if every verdict were the opposite.
+**Routing.** A verdict that doesn't close a report, or a pass, leaves it escalated exactly when it already was, its panel has no seat left, or the seats that are left couldn't settle it. The functions that submit a report and that end late holds follow the same rule. The function that routes a report would escalate or ask again just the same if every verdict were the opposite.
 
 ### Where the proofs stop
 - **Which report or practice case a `FETCH` chooses is only tested:** that it finds one if there is one, that it's the first in order, and that the choice doesn't depend on which way anyone voted. The compiler does check that a fetch doesn't use the methods that give out or add up verdicts, and the two other methods that read them are proved to ignore what they say. A new method of Report would need the same.

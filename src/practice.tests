@@ -59,6 +59,17 @@ test "a senior's verdict isn't weighed, so they're spared practice" {
   expect server.review("sam", "keep") == "real"
 }
 
+test "a retired case in hand is still marked, and its post is new if it's added again" {
+  var server = with_practice(1)
+  server.setup("forum", ["SUBMIT p1 en gore high real"])
+  expect server.send("ann", "FETCH").ends_with("practice 1")
+  server.setup("root", ["RETIRE q1", "PRACTICE q1 en gore keep practice 1"])
+  expect server.review("ann", "keep") == "practice 1"
+  expect server.send("root", "RECORD ann").starts_with("OK 85 0 1 ")
+  expect server.review("ann", "keep") == "practice 1"
+  expect server.send("root", "RECORD ann").starts_with("OK 90 1 1 ")
+}
+
 test "a practice case can be sent again, but not changed" {
   var server = with_practice(1)
   expect server.send("root", "PRACTICE q1 en gore remove practice 1") == "OK"
