@@ -62,7 +62,7 @@ A name, key or language is 1 to 64 letters, digits or `-_.@`, and case matters. 
 
 All of it is kept in memory, and new cases get `ERR full` once 70% of that is spoken for (`STET_MEMORY=2G` sets the limit). That counts 4 KB more for each open report and 20 KB for each reviewer, which is kept back for reviewing. 100,000 open reports with the longest posts need about 1.3 GB.
 
-src/rejection.stet explains most `ERR` words. The server closes the connection after `auth` (no valid token), `unknown`, `too_long` (over 8,192 bytes), `busy` (too many connections) and `down` (the change couldn't be saved for sure). A write is on disk before its reply is sent, and one that got no reply or `ERR down` is safe to send again. If the first try had worked, a repeated `FETCH` gives the same case at no cost, and a repeated `VERDICT` or `PASS` gets `ERR ticket`.
+src/rejection.stet explains most `ERR` words. The server closes the connection after `auth` (no valid token), `unknown`, `too_long` (over 8,192 bytes), `busy` (too many connections) and `down` (the change couldn't be saved for sure). A write is on disk before its reply is sent, and one that got no reply or `ERR down` is safe to send again. It may still be on its way to the disk, so a read can't tell whether it worked. If the first try had worked, a repeated `FETCH` gives the same case at no cost, and a repeated `VERDICT` or `PASS` gets `ERR ticket`.
 
 ## How it decides
 - **Weight.** A reviewer starts at 100. Among their last 20 practice answers, each right one adds 5 and each wrong one takes 15, so a perfect record weighs 200 and guessing weighs 0. A verdict keeps the weight that it had when it was given.

@@ -254,17 +254,35 @@ test "when a crowd has run out of time, those who write at once count each of th
 // full disk or a failed sync, at each write and sync in turn.
 test "whatever fails, a case that was shown is paid for once, and a confirmed verdict counts once" {
   set_time_limit(120s)
+  review_under_faults(replay: "")
+}
+
+test "a verdict counts once if it's sent again while the first try is still being saved" {
+  // The disk is slow, and then every connection is reset.
+  faults = "random_fault(step, 1), random_fault(step, 2), random_fault(step, 4)"
+  review_under_faults(replay: "{faults}, order(3818228000), dice(954557)")
+}
+
+fn review_under_faults(replay: Str) {
   with_report(() => {
     review("ann", "remove")
-    (case, reply) = simulate(() => {
+    (case, reply) = simulate(replay: replay, () => {
       shown = send("bo", "FETCH")
       if not shown.starts_with("OK case ") { return (shown, "") }
       (shown, send("bo", "VERDICT {ticket_in(shown)} remove"))
     })
 
-    reconnect(["root", "forum", "bo"])
+    reconnect(["root", "bo"])
     if case.starts_with("OK case ") { expect send("bo", "EXPOSURE") == "OK 10 15" }
-    if reply != "OK" and send("forum", "STATUS p1") == "OK open" { review("bo", "remove") }
+
+    // A write that got no reply may still be on its way to the disk, and only a write waits for it.
+    if reply != "OK" {
+      again = send("bo", "FETCH")
+      if again != "OK none" {
+        expect send("bo", "VERDICT {ticket_in(again)} remove") == "OK"
+      }
+    }
+
     expect send("root", "AUDIT forum p1") == "OK 2\nann remove 100\nbo remove 100"
     expect send("bo", "EXPOSURE") == "OK 10 15"
   })
