@@ -73,7 +73,7 @@ src/rejection.stet explains most `ERR` words. The server closes the connection a
 - **Practice.** A practice case stands in for the report that a regular reviewer would have got, and shows that report's language, category and urgency. Nobody gets the same one twice, so keep adding them for each language and category, or weights stop moving.
 
 ## What's proved
-Most of this is claimed on `commands.run`, which carries out every request that writes, and in `State.rules`. The only other change is the one that ends a batch of late holds, and it's proved to do just that to reports and reviewers.
+Most of this is claimed on `commands.run`, which carries out every request that writes, and in `State.rules`. The only other change is the one that ends a batch of late holds, and it's proved to do nothing else to a report, a post, a category or a reviewer.
 
 **Counting once.** A report never holds two opinions from one person, and isn't decided by a senior whose opinion it holds. It's only handed to someone who hasn't answered or passed it and who reads its language, and to a senior if it's escalated.
 

@@ -175,6 +175,9 @@ pub fn end_batch_of_late_holds(edit state: State, now: Moment) {
       or has_timed_out(old state, state, name)
   }
 
+  claim identical(state.posts, (old state).posts)
+  claim identical(state.categories, (old state).categories)
+
   late = state.reviewers.all_by(it => it.hold_ends).through(now)
   for name in late.limit(late_holds_per_batch).keys() { time_out(edit state, name, now) }
 }
