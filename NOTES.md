@@ -2,13 +2,7 @@
 
 ## Open questions about the spec
 SPEC.md is a brief, so these are decisions for the owner to confirm.
-- **What is an exposure allowance?** Here each category costs some points, and each reviewer may be handed so many points in any 24 hours. A case is paid for when it's handed out, whether or not it's answered, and practice cases cost the same as real ones.
-- **What is an agreement threshold?** Here it's two numbers: the share of the weight that one verdict needs, and the least weight that has to be behind it. Without the second, any first verdict would be unanimous.
-- **May a senior see the earlier verdicts?** Here they may not, since the spec says "no reviewer". Nor may someone who was promoted decide a report on which they already gave an opinion.
-- **Does being handed a report count as seeing its verdicts?** Here it doesn't, though it shows that they haven't settled it, and a senior may guess that they were split. It never shows which way they went.
 - **Should a smaller panel apply at once to reports that are waiting?** Here it applies at a report's next verdict or pass. So even after a panel is cut to 0, each waiting report may go to one more regular reviewer, whose verdict can close it. Raising the cost does apply at once. The alternative is for `CATEGORY` to escalate the whole backlog, which couldn't be undone.
-- **What should become of a report that nobody can take?** That's one whose seniors have all passed it, whose language nobody reads (`EN` isn't `en`), or that costs more than anyone's allowance. Here it stays open until someone suitable is added, and uses its producer's quota. It can't be withdrawn, and `STATS` doesn't say which it is. The alternatives are to list such reports, to let a producer withdraw one, or to ask a senior again.
-- **Are about 3,000 reviewers at a time enough?** There's room for 10,000 profiles, which are never removed, but Linux lets `REVIEWERS` hold only 128 KB of names and tokens. The alternative is a file of tokens, which could also change without a restart.
 
 ## Rules that must always hold
 1. Nobody counts twice on one report.
@@ -21,12 +15,15 @@ SPEC.md is a brief, so these are decisions for the owner to confirm.
 
 ## Other rules
 - A person is their name in REVIEWERS, so a new token keeps their record and exposure. Tokens are read at startup. `REVIEWER name regular 0 -` stops someone's work at once.
+- A case is paid for when it's handed out, whether or not it's answered, and a practice case costs the same as a real one.
 - Points come back between 24 hours and 24 hours 15 minutes after they were spent. They follow the machine's clock: setting it back frees none, and setting it forward frees them early.
 - A case that costs 0 can be handed out even to someone who is over a lowered allowance.
 - A changed category applies to open reports from their next step: its cost when they're next handed out, its threshold at their next verdict, and its panel at their next verdict or pass. An escalated report stays escalated. A category can't be removed.
 - A new profile takes back the case in hand if it changes the rank, drops that language, or (for a case with a cost) leaves the reviewer over their allowance. That uses no seat on the panel. Points are never refunded.
 - A hold outlasts its connection, and a restart. Running out of time counts as a pass, except that a senior may get the report again, and pays again. It takes effect at the next write by anyone.
 - A report that comes back to the queue waits behind the others of its kind, and its wait for a senior starts again.
+- A report that nobody can take stays in the queue until someone suitable is added, and uses its producer's quota. That's one whose seniors have all passed it, whose language nobody reads, or that costs more than anyone's allowance. Nobody who passed it is asked again, and it can't be withdrawn.
+- A senior sees no earlier verdicts either. Being handed a report shows only that they haven't settled it, and never which way they went.
 - Holds and the wait for a senior follow the machine's clock too, so setting it back makes them longer.
 - Passing a practice case, or running out of time on it, doesn't change the record. Seniors get no practice, and nobody does while there's no real report for them.
 - Retiring a practice case changes no record, and anyone who has it in hand is still marked by its answer. A post that's added again, under any key, is a new practice case for everyone.
