@@ -3,8 +3,8 @@ import ./categories { Category }
 import ./endings { has_ended }
 import ./producers
 import ./promises {
-  is_charged, is_end_of_time, is_in_time, is_kept, is_late, is_stored, is_unexposed, judges_nothing,
-  judges_only_own_case,
+  is_charged, is_end_of_time, is_for_panel, is_in_time, is_kept, is_late, is_stored, is_unexposed,
+  judges_nothing, judges_only_own_case,
 }
 import ./protocol { Command }
 import ./rejection { Rejection }
@@ -35,6 +35,15 @@ pub fn run(edit state: State, command: Command, context: Context) -> Text {
           and name == context.caller
           and is_charged(old state, state, name, context.now))
     }
+  }
+
+  // A regular reviewer is never handed a report that their panel can't settle by today's numbers.
+  claim if succeeds
+      and state.reviewers.row(context.caller) is some(reviewer)
+      and reviewer.profile.rank is :regular
+      and reviewer.hold is some(hold)
+      and hold.subject is :report(id) {
+    (old state).reviewers.row(context.caller)?.hold == some(hold) or is_for_panel(state, id)
   }
 
   // Only a VERDICT adds a verdict, closes a report or changes a record, and only for its own case.

@@ -56,14 +56,30 @@ fn wins(votes: [Vote], verdict: Str, policy: Policy) -> Bool {
   behind >= policy.weight and behind * 100 >= votes.sum(vote => vote.weight) * policy.percent
 }
 
-fn Item.escalate_if_hopeless(edit self, policy: Policy) {
+fn Item.status_under(self, policy: Policy) -> Text {
   for verdict in ["keep", "remove"] {
     var votes = copy @votes
     for _ in @asked.size..policy.panel { votes.push(Vote { name: "", verdict, weight: 200 }) }
-    if @asked.size < policy.panel and wins(votes, verdict, policy) { return }
+    if @asked.size < policy.panel and wins(votes, verdict, policy) { return "open" }
   }
 
-  @status = "escalated"
+  "escalated"
+}
+
+fn Model.set_policy(edit self, category: Str, policy: Policy) {
+  @policies[category] = policy
+  var stayed = List<Item>(), moved = List<Item>()
+  for item in @items {
+    is_waiting = not item.is_held and not item.status.starts_with("closed")
+    status = item.status_under(policy)
+    if item.category == category and is_waiting and status != item.status {
+      moved.push(Item { ..item, status, since: @now })
+    } else {
+      stayed.push(item)
+    }
+  }
+
+  @items = stayed + moved
 }
 
 // `how` is a verdict, "pass" or "back".
@@ -87,7 +103,7 @@ fn Model.release(edit self, name: Str, how: Str) {
   if is_verdict and person.is_senior {
     item.status = "closed {how} senior"
   } else if how != "back" {
-    item.escalate_if_hopeless(policy)
+    if item.status == "open" { item.status = item.status_under(policy) }
     for verdict in ["keep", "remove"] {
       if is_verdict and wins(item.votes, verdict, policy) {
         item.status = "closed {verdict} agreement"
@@ -181,7 +197,7 @@ fn Trial.set_category(edit self, name: Str) {
   percent = [51, 66, 75, 100][@rng.below(4)]
   weight = [1, 150, 200, 300][@rng.below(4)]
   panel = @rng.below(6)
-  @model.policies[name] = Policy { cost, percent, weight, panel }
+  @model.set_policy(name, Policy { cost, percent, weight, panel })
   @server.setup("root", ["CATEGORY {name} {cost} {percent} {weight} {panel}"])
 }
 
@@ -211,7 +227,7 @@ fn Trial.take_step(edit self, key: Str) {
     10..=21 => {
       urgency = @pick(["high", "normal", "low"])
       var item = Item { key, language, category, urgency, since: @model.now }
-      item.escalate_if_hopeless(@model.policy(category))
+      item.status = item.status_under(@model.policy(category))
       @model.items.push(item)
       @server.setup("forum", ["SUBMIT {key} {language} {category} {urgency} {key}"])
     }

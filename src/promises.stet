@@ -75,6 +75,15 @@ pub spec fn is_kept(before: State, after: State, id: ReportId) -> Bool {
     and after.posts.row(id) == before.posts.row(id)
 }
 
+// ## Panels
+
+// Whether regular reviewers could still settle this report, by its category's numbers in `state`.
+pub spec fn is_for_panel(state: State, id: ReportId) -> Bool {
+  report = state.reports.row(id) else return false
+  rules = state.categories.row(report.category) else return false
+  not report.needs_senior(rules)
+}
+
 // ## Verdicts
 
 // The report is still open, with the same verdicts, and no pass has been forgotten.
