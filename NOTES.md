@@ -1,8 +1,7 @@
 # Notes
 
 ## Open questions about the spec
-SPEC.md is a brief, so these are decisions for the owner to confirm.
-- **Should a smaller panel apply at once to reports that are waiting?** Here it applies at a report's next verdict or pass. So even after a panel is cut to 0, each waiting report may go to one more regular reviewer, whose verdict can close it. Raising the cost does apply at once. The alternative is for `CATEGORY` to escalate the whole backlog, which couldn't be undone.
+None.
 
 ## Rules that must always hold
 1. Nobody counts twice on one report.
@@ -18,7 +17,8 @@ SPEC.md is a brief, so these are decisions for the owner to confirm.
 - A case is paid for when it's handed out, whether or not it's answered, and a practice case costs the same as a real one.
 - Points come back between 24 hours and 24 hours 15 minutes after they were spent. They follow the machine's clock: setting it back frees none, and setting it forward frees them early.
 - A case that costs 0 can be handed out even to someone who is over a lowered allowance.
-- A changed category applies to open reports from their next step: its cost when they're next handed out, its threshold at their next verdict, and its panel at their next verdict or pass. An escalated report stays escalated. A category can't be removed.
+- A category's new cost applies when a report is next handed out, and its new threshold can close a report only at the next verdict. A category can't be removed.
+- A report that `CATEGORY` moves, either way, waits behind the others of its new kind, and its wait for a senior starts again. Those that move together keep their order. One that doesn't move keeps its place and its wait.
 - A new profile takes back the case in hand if it changes the rank, drops that language, or (for a case with a cost) leaves the reviewer over their allowance. That uses no seat on the panel. Points are never refunded.
 - A hold outlasts its connection, and a restart. Running out of time counts as a pass, except that a senior may get the report again, and pays again. It takes effect at the next write by anyone.
 - A report that comes back to the queue waits behind the others of its kind, and its wait for a senior starts again.

@@ -67,7 +67,8 @@ src/rejection.stet explains most `ERR` words. The server closes the connection a
 ## How it decides
 - **Weight.** A reviewer starts at 100. Among their last 20 practice answers, each right one adds 5 and each wrong one takes 15, so a perfect record weighs 200 and guessing weighs 0. A verdict keeps the weight that it had when it was given.
 - **Closing.** A report closes when one verdict has at least the category's `weight` behind it (1 to 4,000), and at least `percent` of all the weight so far (51 to 100). So `CATEGORY spam 0 66 200 3` lets one perfect reviewer or two newcomers clear a report, and any `weight` over 200 needs several people.
-- **Seniors.** At most `panel` regular reviewers are asked (0 to 20), including those who pass or run out of time. If it's lowered, a report that's already open may go to one more. A report is escalated as soon as the seats that are left couldn't settle it, and then only a senior gets it. Seniors are also offered a report that has waited 15 minutes for its next reviewer if it's `high`, 4 hours if `normal`, or 24 hours if `low`. A senior's verdict always decides.
+- **Seniors.** At most `panel` regular reviewers are asked (0 to 20), including those who pass or run out of time. A report is escalated as soon as the seats that are left couldn't settle it, and then only a senior gets it. Seniors are also offered a report that has waited 15 minutes for its next reviewer if it's `high`, 4 hours if `normal`, or 24 hours if `low`. A senior's verdict always decides.
+- **Changing a category.** By the time `CATEGORY` replies `OK`, each of its waiting reports is escalated exactly when the new numbers leave it no seat, or too few to settle it. That works both ways, and closes nothing.
 - **Exposure.** Being handed a case spends its category's `cost`, out of an `allowance` for any 24 hours (both 0 to 1,000,000). A reviewer who can't afford a report gets the next one that they can.
 - **Order.** Reports go out by urgency, then escalated before started before fresh, and then by how long they've waited. A report is with one reviewer at a time, and a reviewer has one case at a time.
 - **Practice.** A practice case stands in for the report that a regular reviewer would have got, and shows that report's language, category and urgency. Nobody gets the same one twice, so keep adding them for each language and category, or weights stop moving.

@@ -108,11 +108,11 @@ fn first_unasked(edit state: State, name: Name, line: Line) -> Candidate? {
     prove report.language == language
     prove stands_in(report, line)
     if not report.has_asked(name) {
-      found = Candidate { id: row.key(), spot: spot_of(report) }
+      found = Candidate { id: row.key(), spot: report.spot() }
       break
     }
 
-    last_asked = spot_of(report).place
+    last_asked = report.spot().place
   }
 
   if last_asked != bookmark { state.bookmarks.put(key, last_asked) }
@@ -124,9 +124,4 @@ spec fn stands_in(report: Report, line: Line) -> Bool {
     and line.0 == lines.priority(report.urgency, lines.stage_of(report))
     and line.1 == report.language
     and line.2 == report.category
-}
-
-fn spot_of(report: Report) -> Spot {
-  :waiting(spot) = report.status else panic("only waiting reports are in a line")
-  spot
 }

@@ -1,6 +1,7 @@
 // Runs requests as talk.stet does, but with no network or disk, and with a clock that tests set.
 import server/saved_state
 import ./access { Role, User }
+import ./backlog
 import ./commands { Context }
 import ./protocol
 import ./queries
@@ -50,8 +51,20 @@ pub fn Driver.send(edit self, name: Name, line: Str) -> Text {
 fn respond(edit state: State, user: User, line: Str, offer: Offer, now: Moment) -> Text {
   match protocol.parse(user.role, line) {
     :query(query) => queries.run(state, user.name, query, now)
-    :command(command) =>
-      commands.run(edit state, command, Context { caller: user.name, now, offer, quota: 1_000 })
+    :command(command) => {
+      context = Context { caller: user.name, now, offer, quota: 1_000 }
+      reply = commands.run(edit state, command, context)
+      if command is :set_category(name, _) { sort_backlog(edit state, name, now) }
+      reply
+    }
+  }
+}
+
+// The batches are small, so that a few reports need several.
+fn sort_backlog(edit state: State, category: Name, now: Moment) {
+  var done = 0
+  loop {
+    done = backlog.sort_batch(edit state, category, done, 2, now) else return
   }
 }
 

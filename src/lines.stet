@@ -22,6 +22,7 @@ pub type Line = (Int, Name, Name)
 
 pub data ReportIndexes {
   waiting: store.Index<(Int, Name, Name, Int)>,  // by line, and then by place
+  backlog: store.Index<(Name, Int)>,  // the same reports, by category and then by place
   progress: store.Index<(Text, Name)>,  // by the name of the Progress, and then by producer
 }
 
@@ -32,6 +33,7 @@ pub ReportIndexes is store.Indexes<ReportId, Report> {
       @waiting.add(
         (priority(report.urgency, stage_of(report)), report.language, report.category, spot.place)
       )
+      @backlog.add((report.category, spot.place))
     }
   }
 }

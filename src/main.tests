@@ -250,40 +250,60 @@ test "when a crowd has run out of time, those who write at once count each of th
   })
 }
 
+test "a cut panel has moved the backlog by the time it's confirmed, and that survives a power failure" {
+  with_report(() => {
+    expect send("forum", "SUBMIT p2 en gore high another") == "OK"
+    expect send("root", "CATEGORY gore 10 66 200 0") == "OK"
+    expect send("root", "STATS") == "OK 0 2 0"
+
+    power_loss()
+    start([])
+    reconnect(["root", "ann"])
+    expect send("root", "STATS") == "OK 0 2 0"
+    expect send("ann", "FETCH") == "OK none"
+  })
+}
+
 // This runs many times, each with a different fault inside `simulate`: a crash, a power loss, a
 // full disk or a failed sync, at each write and sync in turn.
 test "whatever fails, a case that was shown is paid for once, and a confirmed verdict counts once" {
   set_time_limit(120s)
-  review_under_faults(replay: "")
-}
-
-test "a verdict counts once if it's sent again while the first try is still being saved" {
-  // The disk is slow, and then every connection is reset.
-  faults = "random_fault(step, 1), random_fault(step, 2), random_fault(step, 4)"
-  review_under_faults(replay: "{faults}, order(3818228000), dice(954557)")
-}
-
-fn review_under_faults(replay: Str) {
   with_report(() => {
     review("ann", "remove")
-    (case, reply) = simulate(replay: replay, () => {
+    (case, reply) = simulate(() => {
       shown = send("bo", "FETCH")
       if not shown.starts_with("OK case ") { return (shown, "") }
       (shown, send("bo", "VERDICT {ticket_in(shown)} remove"))
     })
 
-    reconnect(["root", "bo"])
-    if case.starts_with("OK case ") { expect send("bo", "EXPOSURE") == "OK 10 15" }
-
-    // A write that got no reply may still be on its way to the disk, and only a write waits for it.
-    if reply != "OK" {
-      again = send("bo", "FETCH")
-      if again != "OK none" {
-        expect send("bo", "VERDICT {ticket_in(again)} remove") == "OK"
-      }
-    }
-
-    expect send("root", "AUDIT forum p1") == "OK 2\nann remove 100\nbo remove 100"
-    expect send("bo", "EXPOSURE") == "OK 10 15"
+    check_bo_counts_once(case, reply)
   })
+}
+
+test "a verdict counts once if it's sent again while the first try is still being saved" {
+  with_report(() => {
+    review("ann", "remove")
+    case = send("bo", "FETCH")
+    set_disk_fault(:slow(2s))
+    expect write_bytes("bo", "VERDICT {ticket_in(case)} remove\n", 100ms).bytes().is_empty()
+    expect send("forum", "STATUS p1") == "OK open"
+    check_bo_counts_once(case, "")
+  })
+}
+
+// `case` and `reply` are what bo was told for his FETCH and his VERDICT.
+fn check_bo_counts_once(case: Str, reply: Str) {
+  reconnect(["root", "bo"])
+  if case.starts_with("OK case ") { expect send("bo", "EXPOSURE") == "OK 10 15" }
+
+  // A write that got no reply may still be on its way to the disk, and only a write waits for it.
+  if reply != "OK" {
+    again = send("bo", "FETCH")
+    if again != "OK none" {
+      expect send("bo", "VERDICT {ticket_in(again)} remove") == "OK"
+    }
+  }
+
+  expect send("root", "AUDIT forum p1") == "OK 2\nann remove 100\nbo remove 100"
+  expect send("bo", "EXPOSURE") == "OK 10 15"
 }

@@ -90,6 +90,19 @@ pub fn Report.progress(self) -> Progress {
   if @status is :closed(_) { :closed } else if @is_escalated { :escalated } else { :open }
 }
 
+pub fn Report.spot(self) -> Spot {
+  :waiting(spot) = @status else panic("only waiting reports are in the queue")
+  spot
+}
+
+// Verdicts that meet a lowered threshold don't close a report. That takes another, and so a seat.
+pub fn Report.is_beyond_panel(self, rules: Category) -> Bool {
+  claim result == @needs_senior(rules)
+
+  @opinions.size + @passed.size >= rules.panel
+    or agreement.route(@opinions, @passed.size, rules) is :escalate
+}
+
 pub fn Report.is_fresh(self) -> Bool { @opinions.is_empty() and @passed.is_empty() }
 
 // Once this is true of a reviewer, it stays true.
@@ -116,6 +129,16 @@ pub fn Report.hand_to(edit self, reviewer: Name) {
   claim identical(self, Report { ..old self, status: :held(reviewer) })
 
   @status = :held(reviewer)
+}
+
+// Moves a waiting report to `spot`, to wait for a senior exactly if these rules need one.
+pub fn Report.requeue(edit self, rules: Category, spot: Spot) {
+  require @status is :waiting(_)
+  claim identical(self, Report { ..old self, status: :waiting(spot), is_escalated: @is_escalated })
+  claim @is_escalated == @needs_senior(rules)
+
+  @status = :waiting(spot)
+  @is_escalated = @is_beyond_panel(rules)
 }
 
 // The methods below each end a hold. A report that stays open goes back in the queue at `spot`.

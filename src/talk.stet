@@ -7,16 +7,19 @@ import server/config
 import server/listener
 import server/rules
 import ./access { Directory, User }
+import ./backlog
 import ./commands { Context }
 import ./headroom
-import ./protocol
+import ./protocol { Command }
 import ./queries
 import ./rejection { Rejection }
 import ./reviewing { HoldTime, Offer }
 import ./state { database }
+import ./terms { Name }
 
 const max_line_size = 8_192
 const max_cases = 100_000
+const reports_per_batch = 256      // Few enough to move when memory is short.
 const signed_in_idle_timeout = 1h  // A reviewer may think for a long time.
 
 pub const options: listener.Options = listener.Options {
@@ -69,20 +72,36 @@ fn respond(user: User, line: [u8], settings: Settings) -> Text {
   match protocol.parse(user.role, line) {
     :query(query) => queries.run(database.state(), user.name, query, Clock.now())
     :command(command) => {
-      catch_up()
-      offer = Offer {
-        ticket: codec.hex(Random.bytes(8)),
-        hold_time: settings.hold_time,
-        is_practice_turn: Random.below(100) < settings.practice,
-      }
-
-      has_room = config.has_memory_for_growth(headroom.needed(database.state()))
-      quota = if has_room { max_cases } else { 0 }
-      database.change(rules.no_caller(), (state, tx) => {
-        if command is :forget(_) | :set_profile(_, _) { tx.allow_when_full() }
-        commands.run(edit state, command, Context { caller: user.name, now: tx.now, offer, quota })
-      })
+      reply = write(user, command, settings)
+      if command is :set_category(name, _) { sort_backlog(name) }
+      reply
     }
+  }
+}
+
+fn write(user: User, command: Command, settings: Settings) -> Text {
+  catch_up()
+  offer = Offer {
+    ticket: codec.hex(Random.bytes(8)),
+    hold_time: settings.hold_time,
+    is_practice_turn: Random.below(100) < settings.practice,
+  }
+
+  has_room = config.has_memory_for_growth(headroom.needed(database.state()))
+  quota = if has_room { max_cases } else { 0 }
+  database.change(rules.no_caller(), (state, tx) => {
+    if command is :forget(_) | :set_profile(_, _) | :set_category(_, _) { tx.allow_when_full() }
+    commands.run(edit state, command, Context { caller: user.name, now: tx.now, offer, quota })
+  })
+}
+
+fn sort_backlog(category: Name) {
+  var done = 0
+  loop {
+    done = database.change(rules.no_caller(), (state, tx) => {
+      tx.allow_when_full()
+      backlog.sort_batch(edit state, category, done, reports_per_batch, tx.now)
+    }) else return
   }
 }
 

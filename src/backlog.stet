@@ -1,0 +1,25 @@
+// Applies a category's numbers to the reports that are waiting. There may be too many for one
+// change, so it's done in batches, from the one that has waited longest.
+import ./state { State }
+import ./terms { Name }
+
+// Looks at up to `size` of the category's waiting reports, from those whose place is later than
+// `after`. Returns the last one's place, or none if there were no more.
+//
+// A report that moves goes to the back, and one that's already right is left alone. So those that
+// move keep their order, even if the work is cut short and started again.
+pub fn sort_batch(edit state: State, category: Name, after: Int, size: Size, now: Moment) -> Int? {
+  rules = state.category(category)
+  rest = state.reports.all_by(it => it.backlog).under(category).after((category, after))
+  var last_place: Int? = none
+  for id in rest.limit(size).keys() {
+    var report = state.report(id)
+    last_place = report.spot().place
+    if report.is_escalated != report.is_beyond_panel(rules) {
+      report.requeue(rules, state.next_spot(now))
+      state.reports.put(id, report)
+    }
+  }
+
+  last_place
+}

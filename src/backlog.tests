@@ -1,0 +1,92 @@
+import ./driver { Driver }
+
+// Returns a server that has these reports in a category v with these numbers.
+fn with_reports(numbers: Str, keys: [Str]) -> Driver {
+  var server = Driver {}
+  for name in ["ann", "bo", "cy"] { server.setup("root", ["REVIEWER {name} regular 1000 en"]) }
+  server.setup("root", ["REVIEWER sam senior 1000 en", "CATEGORY v {numbers}"])
+  for key in keys { server.setup("forum", ["SUBMIT {key} en v normal {key}"]) }
+  server
+}
+
+test "a panel of 0 leaves the whole backlog to seniors" {
+  var server = with_reports("10 75 100 3", ["a", "b"])
+  server.setup("root", ["CATEGORY v 10 75 100 0"])
+  expect server.send("root", "STATS") == "OK 0 2 0"
+  expect server.send("ann", "FETCH") == "OK none"
+  expect server.send("ann", "EXPOSURE") == "OK 0 1000"
+  expect server.review("sam", "keep") == "a"
+}
+
+test "a mistyped panel can be put right" {
+  var server = with_reports("10 75 100 3", ["a", "b"])
+  server.setup("root", ["CATEGORY v 10 75 100 0", "CATEGORY v 10 75 100 3"])
+  expect server.send("root", "STATS") == "OK 2 0 0"
+  expect server.send("sam", "FETCH") == "OK none"
+  expect server.review("ann", "keep") == "a"
+  expect server.send("forum", "STATUS a") == "OK closed keep agreement"
+}
+
+test "a smaller panel escalates just the reports that have used it up" {
+  var server = with_reports("10 75 200 4", ["a", "b"])
+  expect server.review("ann", "keep") == "a"
+  server.setup("root", ["CATEGORY v 10 75 200 1"])
+  expect server.send("forum", "STATUS a") == "OK escalated"
+  expect server.send("forum", "STATUS b") == "OK open"
+  expect server.review("bo", "keep") == "b"
+}
+
+test "a threshold moves a report both ways, and nobody is asked about it twice" {
+  var server = with_reports("10 75 200 4", ["a"])
+  expect server.review("ann", "keep") == server.review("bo", "remove")
+  expect server.send("forum", "STATUS a") == "OK open"
+
+  server.setup("root", ["CATEGORY v 10 90 200 4"])
+  expect server.send("forum", "STATUS a") == "OK escalated"
+  expect server.send("cy", "FETCH") == "OK none"
+
+  server.setup("root", ["CATEGORY v 10 75 200 4"])
+  expect server.send("forum", "STATUS a") == "OK open"
+  for name in ["ann", "bo"] { expect server.send(name, "FETCH") == "OK none" }
+  expect server.review("cy", "keep") == "a"
+}
+
+test "a lowered threshold closes nothing" {
+  var server = with_reports("10 75 200 4", ["a"])
+  expect server.review("ann", "keep") == "a"
+  server.setup("root", ["CATEGORY v 10 75 100 4"])
+  expect server.send("forum", "STATUS a") == "OK open"
+  server.setup("root", ["CATEGORY v 10 75 100 1"])
+  expect server.send("forum", "STATUS a") == "OK escalated"
+}
+
+test "reports that move wait behind those that were there" {
+  var server = with_reports("10 75 200 4", ["a", "b"])
+  server.setup("root", ["CATEGORY w 10 75 200 0"])
+  server.setup("forum", ["SUBMIT c en w normal c"])
+  server.setup("root", ["CATEGORY v 10 75 200 0"])
+  for post in ["c", "a", "b"] { expect server.review("sam", "keep") == post }
+}
+
+test "reports that move together keep their order, whatever their key, language or stage" {
+  var server = with_reports("10 75 200 4", ["e", "d"])
+  server.setup("root", ["REVIEWER sam senior 1000 de,en"])
+  server.setup("chat", ["SUBMIT c de v normal c"])
+  expect server.review("ann", "keep") == "e"
+  server.setup("forum", ["SUBMIT b de v normal b", "SUBMIT a en v normal a"])
+  server.setup("root", ["CATEGORY v 10 75 200 0"])
+  for post in ["d", "c", "e", "b", "a"] { expect server.review("sam", "keep") == post }
+}
+
+test "the wait for a senior starts again only for a report that moves" {
+  var server = with_reports("10 75 200 4", ["a", "b"])
+  expect server.review("ann", "keep") == "a"
+  server.now += 1h
+  server.setup("root", ["CATEGORY v 10 75 200 1", "CATEGORY v 10 75 200 4"])
+  server.now += 3h
+  expect server.review("sam", "keep") == "b"
+  server.now += 1h - 1ms
+  expect server.send("sam", "FETCH") == "OK none"
+  server.now += 1ms
+  expect server.review("sam", "keep") == "a"
+}
