@@ -21,7 +21,8 @@ None.
 - A report that `CATEGORY` moves, either way, waits behind the others of its new kind, and its wait for a senior starts again. Those that move together keep their order. One that doesn't move keeps its place and its wait.
 - A new profile takes back the case in hand if it changes the rank, drops that language, or (for a case with a cost) leaves the reviewer over their allowance. That uses no seat on the panel. Points are never refunded.
 - A hold outlasts its connection, and a restart. Running out of time counts as a pass, except that a senior may get the report again, and pays again. It takes effect at the next write by anyone.
-- A report that comes back to the queue waits behind the others of its kind, and its wait for a senior starts again.
+- A case in hand keeps its status when its category changes, and its reviewer's verdict counts even if the panel has no seat left.
+- A report that comes back to the queue, in any way, is open or escalated by the numbers in force then. It waits behind the others of its kind, and its wait for a senior starts again.
 - A report that nobody can take stays in the queue until someone suitable is added, and uses its producer's quota. That's one whose seniors have all passed it, whose language nobody reads, or that costs more than anyone's allowance. Nobody who passed it is asked again, and it can't be withdrawn.
 - A senior sees no earlier verdicts either. Being handed a report shows only that they haven't settled it, and never which way they went.
 - Holds and the wait for a senior follow the machine's clock too, so setting it back makes them longer.

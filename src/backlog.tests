@@ -90,3 +90,52 @@ test "the wait for a senior starts again only for a report that moves" {
   server.now += 1ms
   expect server.review("sam", "keep") == "a"
 }
+
+// ## Cases in hand
+
+test "a case in hand stays with its reviewer, whose verdict can close it" {
+  var server = with_reports("10 75 100 3", ["a", "b"])
+  expect server.send("ann", "FETCH").ends_with(" a")
+  expect server.send("bo", "FETCH").ends_with(" b")
+  server.setup("root", ["CATEGORY v 10 75 100 0"])
+  expect server.send("root", "STATS") == "OK 2 0 0"
+  server.setup("ann", ["VERDICT ann keep"])
+  expect server.send("forum", "STATUS a") == "OK closed keep agreement"
+
+  server.setup("root", ["REVIEWER bo regular 1000 -"])
+  expect server.send("forum", "STATUS b") == "OK escalated"
+  expect server.send("cy", "FETCH") == "OK none"
+}
+
+test "a senior's pass uses a seat on a panel that has grown" {
+  var server = with_reports("10 75 100 0", ["a"])
+  expect server.send("sam", "FETCH").ends_with(" a")
+  server.setup("root", ["CATEGORY v 10 75 100 2"])
+  expect server.send("forum", "STATUS a") == "OK escalated"
+  server.setup("sam", ["PASS sam"])
+  expect server.send("forum", "STATUS a") == "OK open"
+
+  expect server.send("ann", "FETCH").ends_with(" a")
+  server.setup("ann", ["PASS ann"])
+  expect server.send("forum", "STATUS a") == "OK escalated"
+  for name in ["bo", "sam"] { expect server.send(name, "FETCH") == "OK none" }
+}
+
+test "however a report comes back, it's judged by the numbers in force then" {
+  (holder, rank, before, after, status) =
+    each(("ann", "regular", 3, 0, "escalated"), ("sam", "senior", 0, 3, "open"))
+  var server = with_reports("10 75 100 {before}", ["a"])
+  expect server.send(holder, "FETCH").ends_with(" a")
+  server.setup("root", ["CATEGORY v 10 75 100 {after}"])
+  match each("pass", "profile", "late") {
+    "pass" => server.setup(holder, ["PASS {holder}"])
+    "profile" => server.setup("root", ["REVIEWER {holder} {rank} 1000 -"])
+    else => {
+      server.now += 10m
+      server.setup("root", ["CATEGORY w 0 51 1 1"])  // Any write ends a late hold.
+    }
+  }
+
+  expect server.send("forum", "STATUS a") == "OK {status}"
+  expect (server.send("bo", "FETCH") == "OK none") == (status == "escalated")
+}

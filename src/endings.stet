@@ -49,11 +49,11 @@ pub spec fn is_returned(
     :passed => later.status is :waiting(_)
       and later.given() == earlier.given()
       and later.passers() == earlier.passers() + [name]
-      and later.is_escalated == (earlier.is_escalated or later.needs_senior(rules))
+      and later.is_escalated == later.needs_senior(rules)
     :put_back => later.status is :waiting(_)
       and later.given() == earlier.given()
       and later.passers() == earlier.passers()
-      and later.is_escalated == earlier.is_escalated
+      and later.is_escalated == later.needs_senior(rules)
   }
 }
 

@@ -26,7 +26,9 @@ fn mark_held(edit state: State, id: ReportId, name: Name) {
 }
 
 fn mark_waiting(edit state: State, id: ReportId, name: Name) {
-  _ = state.reports.update(id, report => report.put_back(name, Spot { place: 99, since: now }))
+  rules = state.category("spam")
+  spot = Spot { place: 99, since: now }
+  _ = state.reports.update(id, report => report.put_back(name, rules, spot))
 }
 
 fn empty_hand(edit state: State, name: Name) {

@@ -102,8 +102,8 @@ fn Model.release(edit self, name: Str, how: Str) {
 
   if is_verdict and person.is_senior {
     item.status = "closed {how} senior"
-  } else if how != "back" {
-    if item.status == "open" { item.status = item.status_under(policy) }
+  } else {
+    item.status = item.status_under(policy)
     for verdict in ["keep", "remove"] {
       if is_verdict and wins(item.votes, verdict, policy) {
         item.status = "closed {verdict} agreement"

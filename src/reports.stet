@@ -49,13 +49,9 @@ pub spec fn Report.knows(self, reviewer: Name) -> Bool {
     or any name in @passed { name == reviewer }
 }
 
-// Whether this is a later form of `earlier`: it's of the same kind, and is still escalated if that
-// was.
+// Whether this is a later form of `earlier`, and so of the same kind.
 pub spec fn Report.continues(self, earlier: Report) -> Bool {
-  @language == earlier.language
-    and @category == earlier.category
-    and @urgency == earlier.urgency
-    and (@is_escalated or not earlier.is_escalated)
+  @language == earlier.language and @category == earlier.category and @urgency == earlier.urgency
 }
 
 // Whether regular reviewers can do no more: their panel has no seat left, or the seats that are
@@ -141,7 +137,8 @@ pub fn Report.requeue(edit self, rules: Category, spot: Spot) {
   @is_escalated = @is_beyond_panel(rules)
 }
 
-// The methods below each end a hold. A report that stays open goes back in the queue at `spot`.
+// The methods below each end a hold. A report that stays open goes back in the queue at `spot`,
+// and is judged afresh by `rules`.
 
 pub fn Report.add_opinion(edit self, opinion: Opinion, rules: Category, spot: Spot) {
   require @status == :held(opinion.reviewer), not @is_escalated
@@ -172,22 +169,19 @@ pub fn Report.pass(edit self, reviewer: Name, rules: Category, spot: Spot) {
   require @status == :held(reviewer)
   claim @passed == old @passed + [reviewer], @opinions == old @opinions, @continues(old self)
   claim @status == :waiting(spot), @knows(reviewer)
-  claim @is_escalated == (old @is_escalated or @needs_senior(rules))
+  claim @is_escalated == @needs_senior(rules)
 
   @status = :waiting(spot)
   @passed.push(reviewer)
-  match agreement.route(@opinions, @passed.size, rules) {
-    // Its threshold has been lowered. Only a verdict closes a report, and that takes a seat.
-    :close(_) => if @opinions.size + @passed.size >= rules.panel { @is_escalated = true }
-    :escalate => @is_escalated = true
-    :ask_another => {}
-  }
+  @is_escalated = @is_beyond_panel(rules)
 }
 
 // It's as if the reviewer had never been asked.
-pub fn Report.put_back(edit self, reviewer: Name, spot: Spot) {
+pub fn Report.put_back(edit self, reviewer: Name, rules: Category, spot: Spot) {
   require @status == :held(reviewer)
-  claim identical(self, Report { ..old self, status: :waiting(spot) })
+  claim identical(self, Report { ..old self, status: :waiting(spot), is_escalated: @is_escalated })
+  claim @is_escalated == @needs_senior(rules)
 
   @status = :waiting(spot)
+  @is_escalated = @is_beyond_panel(rules)
 }

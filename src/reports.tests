@@ -36,7 +36,7 @@ test "a pass uses up a seat on the panel, and a senior then decides" {
 test "a report that's put back doesn't remember who had it" {
   var report = report_after([])
   report.hand_to("ann")
-  report.put_back("ann", spot)
+  report.put_back("ann", threshold, spot)
   expect report.is_fresh() and not report.has_asked("ann")
 }
 

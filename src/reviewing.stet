@@ -246,7 +246,7 @@ fn return_report(
       }
     }
     :passed => report.pass(name, category, spot)
-    :put_back => report.put_back(name, spot)
+    :put_back => report.put_back(name, category, spot)
   }
 
   state.reports.put(id, report)
