@@ -11,6 +11,8 @@ None.
 5. A verdict weighs what its reviewer's practice record has earned, and nothing in a reply marks a case as practice.
 6. Nothing that the server has confirmed is lost, and no open report drops out of the queue.
 7. A held report is its reviewer's case in hand, and that case shows the report's own post.
+8. A regular reviewer is never handed a report whose panel has no seat left, or that the seats left couldn't settle, under its category's numbers at that moment.
+9. However often a category changes, no report or verdict is lost or hidden from someone who may take it, and nobody is handed a report that they've already answered or passed.
 
 ## Other rules
 - A person is their name in REVIEWERS, so a new token keeps their record and exposure. Tokens are read at startup. `REVIEWER name regular 0 -` stops someone's work at once.
@@ -19,6 +21,7 @@ None.
 - A case that costs 0 can be handed out even to someone who is over a lowered allowance.
 - A category's new cost applies when a report is next handed out, and its new threshold can close a report only at the next verdict. A category can't be removed.
 - A report that `CATEGORY` moves, either way, waits behind the others of its new kind, and its wait for a senior starts again. Those that move together keep their order. One that doesn't move keeps its place and its wait.
+- After a `CATEGORY` that was cut short, or on data from a release that didn't sort backlogs, a waiting report keeps its old status until `CATEGORY` is sent again. Meanwhile, regular reviewers skip an `open` one that needs a senior, and seniors are offered it only once it's overdue.
 - A new profile takes back the case in hand if it changes the rank, drops that language, or (for a case with a cost) leaves the reviewer over their allowance. That uses no seat on the panel. Points are never refunded.
 - A hold outlasts its connection, and a restart. Running out of time counts as a pass, except that a senior may get the report again, and pays again. It takes effect at the next write by anyone.
 - A case in hand keeps its status when its category changes, and its reviewer's verdict counts even if the panel has no seat left.

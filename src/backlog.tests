@@ -139,3 +139,42 @@ test "however a report comes back, it's judged by the numbers in force then" {
   expect server.send("forum", "STATUS a") == "OK {status}"
   expect (server.send("bo", "FETCH") == "OK none") == (status == "escalated")
 }
+
+// ## A backlog that hasn't been sorted
+
+// With no batches, this leaves the rows that an earlier release would have saved.
+fn cut_short(edit server: Driver, line: Str, batches: Size) {
+  usual = replace(edit server.max_batches, batches)
+  server.setup("root", [line])
+  server.max_batches = usual
+}
+
+test "new numbers protect regular reviewers at once, and sending them again finishes the job" {
+  var server = with_reports("10 75 100 3", ["a", "b", "c", "d", "e"])
+  batches = each(0..=2)
+  cut_short(edit server, "CATEGORY v 10 75 100 0", batches)
+  expect server.send("root", "STATS") == "OK {5 - 2 * batches} {2 * batches} 0"
+
+  server.setup("root", ["PRACTICE q en v keep quiz"])
+  server.is_practice_turn = each(false, true)
+  expect server.send("ann", "FETCH") == "OK none"
+  expect server.send("ann", "EXPOSURE") == "OK 0 1000"
+
+  server.setup("root", ["CATEGORY v 10 75 100 0"])
+  expect server.send("root", "STATS") == "OK 0 5 0"
+  for post in ["a", "b", "c", "d", "e"] { expect server.review("sam", "keep") == post }
+}
+
+test "a skipped report hides none behind it, and isn't hidden once its panel has a seat again" {
+  var server = with_reports("10 75 300 4", ["a", "b", "c"])
+  expect server.review("ann", "keep") == server.review("bo", "remove")
+  for post in ["b", "c"] { expect server.review("ann", "keep") == post }
+  cut_short(edit server, "CATEGORY v 10 75 300 2", 0)
+  for post in ["b", "c"] { expect server.review("cy", "remove") == post }
+  server.setup("forum", ["SUBMIT d en v normal d"])
+  expect server.review("cy", "keep") == "d"
+  expect server.send("cy", "FETCH") == "OK none"
+
+  server.setup("root", ["CATEGORY v 10 75 300 4"])
+  expect server.review("cy", "keep") == "a"
+}

@@ -1,5 +1,6 @@
 // Chooses the report that a reviewer gets next.
 import ./lines { Line, Stage }
+import ./promises { is_for_panel }
 import ./reports { Report, Spot }
 import ./reviewers { Rank, Reviewer }
 import ./state { State }
@@ -22,7 +23,7 @@ pub spec fn may_get(
   report.status is :waiting(_)
     and not report.knows(name)
     and profile.languages.has(report.language)
-    and (profile.rank is :senior or not report.is_escalated)
+    and (profile.rank is :senior or not (report.is_escalated or report.needs_senior(category)))
     and (category.cost == 0 or reviewer.exposure.total(now) + category.cost <= profile.allowance)
 }
 
@@ -46,7 +47,7 @@ pub fn next_report(edit state: State, name: Name, reviewer: Reviewer, now: Momen
       for line in lines_for(state, reviewer, lines.priority(urgency, stage), now) {
         invariant every earlier in candidates { may_get(state, name, reviewer, earlier.id, now) }
 
-        candidate = first_unasked(edit state, name, line) else continue
+        candidate = first_unasked(edit state, name, reviewer.profile.rank, line) else continue
         if patience == 0s or now - candidate.spot.since >= patience { candidates.push(candidate) }
       }
 
@@ -87,17 +88,22 @@ fn lines_for(state: State, reviewer: Reviewer, priority: Int, now: Moment) -> Li
 // A reviewer who is ahead of the others leaves a long line of reports that they've answered. A
 // bookmark saves walking past those at each fetch. It hides nothing, since a report joins a line
 // only at the back, and someone who has been asked about it stays so.
-fn first_unasked(edit state: State, name: Name, line: Line) -> Candidate? {
+//
+// Until its category's backlog has been sorted, an open report may be beyond its panel. A regular
+// reviewer skips it, but their bookmark doesn't, since other numbers could make it theirs again.
+fn first_unasked(edit state: State, name: Name, rank: Rank, line: Line) -> Candidate? {
   claim if result is some(candidate) {
     state.reports.row(candidate.id) is some(report)
       and stands_in(report, line)
       and not report.knows(name)
+      and (rank is :senior or is_for_panel(state, candidate.id))
   }
 
   (priority, language, category) = line
   key = (name, priority, language, category)
   bookmark = state.bookmarks.get(key) else 0
-  var last_asked = bookmark, found: Candidate? = none
+  rules = state.category(category)
+  var last_asked = bookmark, has_skipped = false, found: Candidate? = none
   for row in state.reports
       .all_by(it => it.waiting)
       .under((priority, language, category))
@@ -107,12 +113,16 @@ fn first_unasked(edit state: State, name: Name, line: Line) -> Candidate? {
     prove report.category == category
     prove report.language == language
     prove stands_in(report, line)
-    if not report.has_asked(name) {
+    if report.has_asked(name) {
+      if not has_skipped { last_asked = report.spot().place }
+    } else if rank is :senior or not report.is_beyond_panel(rules) {
       found = Candidate { id: row.key(), spot: report.spot() }
       break
+    } else if report.is_fresh() {
+      break  // The rest of its line are fresh too, so they're just as far beyond it.
+    } else {
+      has_skipped = true
     }
-
-    last_asked = report.spot().place
   }
 
   if last_asked != bookmark { state.bookmarks.put(key, last_asked) }

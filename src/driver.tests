@@ -9,10 +9,13 @@ import ./reviewing { Offer }
 import ./state { State }
 import ./terms { Name }
 
+pub const reports_per_batch = 2  // so that a few reports need several
+
 pub type Driver {
   pub state: State = State.new(),
   pub now: Moment = Moment.from_seconds(1_800_000_000),
   pub is_practice_turn: Bool = false,
+  pub max_batches: Size = 1_000,  // With fewer, a CATEGORY is cut short, as by a crash.
 }
 
 // A spam report needs two newcomers who agree, and one of gore needs three.
@@ -34,9 +37,8 @@ fn role_of(name: Name) -> Role {
 
 // A reviewer's ticket is always their name.
 pub fn Driver.send(edit self, name: Name, line: Str) -> Text {
-  offer = Offer { ticket: name, hold_time: 10m, is_practice_turn: @is_practice_turn }
   var draft = copy @state
-  reply = respond(edit draft, User { role: role_of(name), name }, line, offer, @now) catch e {
+  reply = @respond(edit draft, User { role: role_of(name), name }, line) catch e {
     return "ERR {e.name}"
   }
 
@@ -48,23 +50,23 @@ pub fn Driver.send(edit self, name: Name, line: Str) -> Text {
   reply
 }
 
-fn respond(edit state: State, user: User, line: Str, offer: Offer, now: Moment) -> Text {
+fn Driver.respond(self, edit state: State, user: User, line: Str) -> Text {
   match protocol.parse(user.role, line) {
-    :query(query) => queries.run(state, user.name, query, now)
+    :query(query) => queries.run(state, user.name, query, @now)
     :command(command) => {
-      context = Context { caller: user.name, now, offer, quota: 1_000 }
+      offer = Offer { ticket: user.name, hold_time: 10m, is_practice_turn: @is_practice_turn }
+      context = Context { caller: user.name, now: @now, offer, quota: 1_000 }
       reply = commands.run(edit state, command, context)
-      if command is :set_category(name, _) { sort_backlog(edit state, name, now) }
+      if command is :set_category(name, _) { @sort_backlog(edit state, name) }
       reply
     }
   }
 }
 
-// The batches are small, so that a few reports need several.
-fn sort_backlog(edit state: State, category: Name, now: Moment) {
+fn Driver.sort_backlog(self, edit state: State, category: Name) {
   var done = 0
-  loop {
-    done = backlog.sort_batch(edit state, category, done, 2, now) else return
+  for _ in 0..@max_batches {
+    done = backlog.sort_batch(edit state, category, done, reports_per_batch, @now) else return
   }
 }
 

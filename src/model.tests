@@ -1,6 +1,6 @@
 // Compares the server with a slow, plain model of README.md, which shares no code with it.
 import random
-import ./driver { Driver }
+import ./driver { Driver, reports_per_batch }
 
 data Policy { cost: Int, percent: Int, weight: Int, panel: Int }
 data Vote { name: Text, verdict: Text, weight: Int }
@@ -66,13 +66,15 @@ fn Item.status_under(self, policy: Policy) -> Text {
   "escalated"
 }
 
-fn Model.set_policy(edit self, category: Str, policy: Policy) {
+// It's cut short once it has looked at `reach` reports.
+fn Model.set_policy(edit self, category: Str, policy: Policy, reach: Int) {
   @policies[category] = policy
-  var stayed = List<Item>(), moved = List<Item>()
+  var stayed = List<Item>(), moved = List<Item>(), seen = 0
   for item in @items {
-    is_waiting = not item.is_held and not item.status.starts_with("closed")
+    applies = item.category == category and not item.is_held and item.status is "open" | "escalated"
+    if applies { seen += 1 }
     status = item.status_under(policy)
-    if item.category == category and is_waiting and status != item.status {
+    if applies and seen <= reach and status != item.status {
       moved.push(Item { ..item, status, since: @now })
     } else {
       stayed.push(item)
@@ -127,10 +129,11 @@ fn Model.expire(edit self) {
 
 fn Model.may_hand(self, name: Str, item: Item) -> Bool {
   person = @person(name)
-  cost = @policy(item.category).cost
+  policy = @policy(item.category)
   patience = if item.urgency == "high" { 15m } else if item.urgency == "normal" { 4h } else { 24h }
   suits_rank = match item.status[..] {
-    "open" => not person.is_senior or @now - item.since >= patience
+    "open" if person.is_senior => @now - item.since >= patience
+    "open" => item.status_under(policy) == "open"
     "escalated" => person.is_senior
     else => false
   }
@@ -139,7 +142,7 @@ fn Model.may_hand(self, name: Str, item: Item) -> Bool {
     and not item.is_held
     and not item.asked.has(name)
     and person.languages.contains(item.language)
-    and (cost == 0 or person.spent(@now) + cost <= person.allowance)
+    and (policy.cost == 0 or person.spent(@now) + policy.cost <= person.allowance)
 }
 
 fn Model.fetch(edit self, name: Str, is_practice_turn: Bool) -> Text {
@@ -197,7 +200,9 @@ fn Trial.set_category(edit self, name: Str) {
   percent = [51, 66, 75, 100][@rng.below(4)]
   weight = [1, 150, 200, 300][@rng.below(4)]
   panel = @rng.below(6)
-  @model.set_policy(name, Policy { cost, percent, weight, panel })
+  @server.max_batches = if @rng.chance(0.6) { 1_000 } else { @rng.below(3) }
+  reach = @server.max_batches * reports_per_batch
+  @model.set_policy(name, Policy { cost, percent, weight, panel }, reach)
   @server.setup("root", ["CATEGORY {name} {cost} {percent} {weight} {panel}"])
 }
 
@@ -218,7 +223,7 @@ fn Trial.take_step(edit self, key: Str) {
   @model.expire()
 
   match @rng.below(100) {
-    0..=1 => @set_category(category)
+    0..=1 | 96..=99 => @set_category(category)
     2..=5 => @set_profile(name)
     6..=9 => {
       @model.quizzes.push(Quiz { language, category, answer: verdict, post: key })

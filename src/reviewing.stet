@@ -48,10 +48,10 @@ fn may_keep(state: State, reviewer: Reviewer, hold: Hold, profile: Profile, now:
 
 // A reviewer who already has a case gets it again, at no cost, so a lost reply does no harm.
 pub fn fetch(edit state: State, name: Name, offer: Offer, now: Moment) -> Hold? {
-  // So the choice of a report can't depend on what its verdicts are. See secrecy.stet.
+  // So the choice of a report can't depend on which way its verdicts went. See secrecy.stet.
   claim never uses Report.opinions_if_closed
   claim never uses Report.keeps_opinions_of
-  claim never uses agreement.route
+  claim never uses agreement.route except [Report.is_beyond_panel]
 
   claim if is_valid(old state) and succeeds { is_valid(state) }
   claim if succeeds { judges_nothing(old state, state) }

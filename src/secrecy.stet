@@ -135,7 +135,8 @@ spec fn holds(state: State, name: Name, id: ReportId) -> Bool {
 }
 
 // A report's verdicts are private to reports.stet, and `reviewing.fetch` claims not to use the
-// methods that give them out or add them up. These are the other methods that read them.
+// methods that give them out or add them up. These are the other methods that read them, apart
+// from `is_beyond_panel`, which is below.
 pub proof fn queue_sees_no_verdict(one: Report, other: Report, name: Name) {
   require one.passers() == other.passers(), one.given().size == other.given().size
   require every i in 0..one.given().size { one.given()[i].reviewer == other.given()[i].reviewer }
@@ -157,4 +158,15 @@ pub proof fn route_hides_which_way(
 
   claim (route(one, passes, rules) is :escalate) == (route(other, passes, rules) is :escalate)
   claim (route(one, passes, rules) is :ask_another) == (route(other, passes, rules) is :ask_another)
+}
+
+// The same goes for whether a regular reviewer's FETCH skips a report.
+pub proof fn skipping_hides_which_way(one: Report, other: Report, rules: Category) {
+  require one.passers().size == other.passers().size, one.given().size == other.given().size
+  require every i in 0..one.given().size {
+    one.given()[i].weight == other.given()[i].weight
+      and one.given()[i].verdict != other.given()[i].verdict
+  }
+
+  claim one.is_beyond_panel(rules) == other.is_beyond_panel(rules)
 }

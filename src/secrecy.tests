@@ -16,7 +16,7 @@ test "reviewers are told the same when every verdict is the opposite" (seed: u32
     one.is_practice_turn = rng.chance(0.2)
     other.is_practice_turn = one.is_practice_turn
 
-    match rng.below(20) {
+    match rng.below(21) {
       0 => {
         one.setup("root", ["PRACTICE q{step} en {category} {verdict} post {step}"])
         other.setup("root", ["PRACTICE q{step} en {category} {opposite} post {step}"])
@@ -30,7 +30,14 @@ test "reviewers are told the same when every verdict is the opposite" (seed: u32
         other.now = one.now
       }
       4 => expect one.send(name, "PASS {name}") == other.send(name, "PASS {name}")
-      5..=12 => expect one.send(name, "FETCH") == other.send(name, "FETCH")
+      5 => {
+        one.max_batches = rng.below(4)
+        other.max_batches = one.max_batches
+        line = "CATEGORY {category} 5 {51 + rng.below(50)} 200 {rng.below(6)}"
+        one.setup("root", [line])
+        other.setup("root", [line])
+      }
+      6..=13 => expect one.send(name, "FETCH") == other.send(name, "FETCH")
       else => expect one.send(name, "VERDICT {name} {verdict}")
         == other.send(name, "VERDICT {name} {opposite}")
     }
