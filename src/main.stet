@@ -4,6 +4,7 @@
 // README.md has the protocol, and the variables that hold the tokens.
 import cli
 import net
+import semaphore
 import system
 import tasks
 import server/listener
@@ -42,6 +43,8 @@ fn main() {
   settings = talk.Settings { hold_time: options.hold, practice: options.practice }
   data: Path = options.data?.path() else "data"
   with saved_state.Store = database.open_in(data, saved_state.Options {}) {
-    database.upkeep().run(() => serve(options.listen, directory, settings))
+    with talk.Sorting = semaphore.Semaphore.new(1) {
+      database.upkeep().run(() => serve(options.listen, directory, settings))
+    }
   }
 }

@@ -3,6 +3,8 @@
 import codec
 import error
 import net
+import semaphore
+import tasks
 import server/config
 import server/listener
 import server/rules
@@ -34,6 +36,10 @@ pub type Chance = Int where 0 <= it <= 100  // in percent
 
 pub data Settings { hold_time: HoldTime, practice: Chance }
 
+// Its one permit is held for the whole of a CATEGORY. If two were sorting at once, one could move a
+// report ahead of an older one that the other had yet to reach.
+pub shared port Sorting = semaphore.Semaphore
+
 pub fn handle_connection(
   edit connection: listener.Connection,
   directory: Directory,
@@ -55,6 +61,7 @@ pub fn handle_connection(
           Log.line("can't save a change: {failure}")
           return connection.send("ERR down\n")
         }
+        tasks.CancelReason(_) => return connection.send("ERR down\n")
       }
     }
 
@@ -71,10 +78,18 @@ fn sign_in(edit connection: listener.Connection, directory: Directory) -> User? 
 fn respond(user: User, line: [u8], settings: Settings) -> Text {
   match protocol.parse(user.role, line) {
     :query(query) => queries.run(database.state(), user.name, query, Clock.now())
-    :command(command) => {
-      reply = write(user, command, settings)
-      if command is :set_category(name, _) { sort_backlog(name) }
-      reply
+    :command(command) => match command {
+      :set_category(name, _) => semaphore.with_permit(Sorting, () => {
+        reply = write(user, command, settings)
+        sort_backlog(name)
+        reply
+      })
+      :fetch => {
+        // In a backlog that's half sorted, it would choose out of order, and after a long search.
+        semaphore.with_permit(Sorting, () => {})
+        write(user, command, settings)
+      }
+      else => write(user, command, settings)
     }
   }
 }
