@@ -1,5 +1,6 @@
 // Only a closed report can be forgotten, so a server that had no memory left for reviewing would be
 // stuck. New cases are refused while there's still enough to finish the old ones.
+import server/config
 import ./state { State }
 
 // A full panel's verdicts under the longest names, with a little over for bookmarks.
@@ -15,4 +16,16 @@ const for_requests = 2 << 20
 pub fn needed(state: State) -> Int {
   open_reports = state.reports.size() - state.count(:closed)
   open_reports * per_open_report + state.reviewers.size() * per_reviewer + for_requests
+}
+
+// Each batch of a backlog waits for the disk, so they're large unless memory is short.
+const large_batch = 512
+const small_batch = 32
+
+// The copies that a change makes of a report with a full panel, with plenty over.
+const per_moved_report = 32 << 10
+
+pub fn reports_per_batch() -> Size {
+  has_room = config.has_memory_for_growth(large_batch * per_moved_report)
+  if has_room { large_batch } else { small_batch }
 }

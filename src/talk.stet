@@ -21,7 +21,6 @@ import ./terms { Name }
 
 const max_line_size = 8_192
 const max_cases = 100_000
-const reports_per_batch = 256      // Few enough to move when memory is short.
 const signed_in_idle_timeout = 1h  // A reviewer may think for a long time.
 
 pub const options: listener.Options = listener.Options {
@@ -113,9 +112,10 @@ fn write(user: User, command: Command, settings: Settings) -> Text {
 fn sort_backlog(category: Name) {
   var done = 0
   loop {
+    size = headroom.reports_per_batch()
     done = database.change(rules.no_caller(), (state, tx) => {
       tx.allow_when_full()
-      backlog.sort_batch(edit state, category, done, reports_per_batch, tx.now)
+      backlog.sort_batch(edit state, category, done, size, tx.now)
     }) else return
   }
 }

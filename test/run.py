@@ -1,74 +1,13 @@
 #!/usr/bin/env python3
-"""Runs the built server, for what a simulation can't show: real sockets, a kill, size and memory.
-
-The test runner starts this in an empty folder, with the program's path in PROGRAM.
-"""
+"""Runs the built server, for what a simulation can't show: real sockets, a kill, size and memory."""
 import collections
-import contextlib
-import os
 import shutil
 import signal
-import socket
 import subprocess
 import time
 from concurrent.futures import ThreadPoolExecutor
 
-REGULARS = [f"r{n}" for n in range(12)]
-LONGEST_POST = "x" * 4000
-
-
-def tokens(names):
-    return ",".join(f"{name}:{name}-0123456789abcdef" for name in names)
-
-
-ENV = dict(os.environ, ADMINS=tokens(["root"]), PRODUCERS=tokens(["forum"]),
-           REVIEWERS=tokens(REGULARS + ["sam"]))
-COMMAND = [os.environ["PROGRAM"], "--listen", f"127.0.0.1:{os.environ['PORT']}"]
-
-
-@contextlib.contextmanager
-def server(data, *flags, **env):
-    """Runs the server for the length of a `with`, and then kills it."""
-    process = subprocess.Popen(COMMAND + ["--data", data, *flags], env=ENV | env, stdout=subprocess.PIPE)
-    try:
-        assert process.stdout.readline().startswith(b"listening on")
-        yield process
-    finally:
-        process.kill()
-        process.wait()
-
-
-class Client:
-    def __init__(self, name):
-        self.socket = socket.create_connection(("127.0.0.1", int(os.environ["PORT"])), timeout=60)
-        self.replies = self.socket.makefile(encoding="utf-8", newline="\n")
-        assert self.ask(f"AUTH {name}-0123456789abcdef").startswith("OK")
-
-    def ask(self, line):
-        self.socket.sendall(f"{line}\n".encode())
-        return self.replies.readline().rstrip("\n")
-
-    def do(self, line):
-        reply = self.ask(line)
-        assert reply == "OK", (line[:60], reply)
-
-    def listing(self, line):
-        return [self.replies.readline().split() for _ in range(int(self.ask(line).split()[1]))]
-
-    def work(self, judge):
-        """Answers cases until there's none, and returns the category and post of each."""
-        seen = []
-        while (reply := self.ask("FETCH")) != "OK none":
-            assert reply.startswith("OK case "), reply
-            _, _, ticket, _, category, _, post = reply.split(" ", 6)
-            self.do(f"VERDICT {ticket} {judge(post)}")
-            seen.append((category, post))
-        return seen
-
-
-def together(work, items):
-    with ThreadPoolExecutor(len(items)) as pool:
-        return list(pool.map(work, items))
+from harness import COMMAND, ENV, LONGEST_POST, REGULARS, Client, fill, server, together, tokens
 
 
 def a_team_settles_every_report():
@@ -141,19 +80,6 @@ def the_largest_requests_work():
         for n in range(2000):
             forum.do(f"SUBMIT {long_name(n)} {languages[n // 100]} {long_name(n % 100)} low {LONGEST_POST}")
         assert [post for _, post in Client("r0").work(lambda _: "keep")] == [LONGEST_POST] * 100
-
-
-def fill(name, request):
-    """Sends `request(key)` with new keys until the server is full, and returns how many it took."""
-    def send(worker):
-        client = Client(name)
-        for n in range(20_000):
-            if (reply := client.ask(request(f"k{worker}-{n}"))) != "OK":
-                assert reply == "ERR full", reply
-                return n
-        raise AssertionError("the memory never filled")
-
-    return sum(together(send, range(8)))
 
 
 def a_full_server_can_be_emptied():
@@ -232,6 +158,7 @@ def a_full_server_goes_on_after_a_crowd_runs_out_of_time():
     # After an outage, any kind of write may be the first, and it gets its usual reply.
     for name, line, reply in [
         ("root", "CATEGORY spam 0 51 100 1", "OK"),
+        ("root", "CATEGORY spam 0 51 100 2", "OK"),  # which opens all the crowd's reports again
         ("root", "REVIEWER r0 regular 0 -", "OK"),
         ("root", f"PRACTICE k0-0 de spam keep {LONGEST_POST}", "OK"),
         ("root", "RETIRE k0-0", "OK"),
