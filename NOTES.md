@@ -33,7 +33,7 @@ None.
 - Passing a practice case, or running out of time on it, doesn't change the record. Seniors get no practice, and nobody does while there's no real report for them.
 - Retiring a practice case changes no record, and anyone who has it in hand is still marked by its answer. A post that's added again, under any key, is a new practice case for everyone.
 - A reviewer can't see their own weight, since a change in it would mark a practice case.
-- A verdict that weighs 0 still uses a seat on the panel, and so does a senior's pass on an overdue report.
+- A verdict that weighs 0 still uses a seat on the panel, and so does a senior's pass.
 - Sending a report or a practice case again changes nothing, and reusing its key for something else gets `ERR conflict`. After `FORGET`, the key starts a new report.
 - While memory is short, new reports and practice cases get `ERR full`, so that there's room to review the rest. README.md says how much is kept back.
 - A token under 16 bytes gets `ERR auth`, even if it's right, while its public address has used up its 30 wrong tries. One comes back every 2 seconds. Longer tokens and local addresses, such as a proxy's, aren't limited.

@@ -67,14 +67,14 @@ src/rejection.stet explains most `ERR` words. The server closes the connection a
 ## How it decides
 - **Weight.** A reviewer starts at 100. Among their last 20 practice answers, each right one adds 5 and each wrong one takes 15, so a perfect record weighs 200 and guessing weighs 0. A verdict keeps the weight that it had when it was given.
 - **Closing.** A report closes when one verdict has at least the category's `weight` behind it (1 to 4,000), and at least `percent` of all the weight so far (51 to 100). So `CATEGORY spam 0 66 200 3` lets one perfect reviewer or two newcomers clear a report, and any `weight` over 200 needs several people.
-- **Seniors.** At most `panel` regular reviewers are asked (0 to 20), including those who pass or run out of time. A report is escalated as soon as the seats that are left couldn't settle it, and then only a senior gets it. Seniors are also offered a report that has waited 15 minutes for its next reviewer if it's `high`, 4 hours if `normal`, or 24 hours if `low`. A senior's verdict always decides.
-- **Changing a category.** By the time `CATEGORY` replies `OK`, each of its waiting reports is escalated exactly when the new numbers leave it no seat, or too few to settle it. That works both ways, and closes nothing.
+- **Seniors.** A `panel` has 0 to 20 seats. Each verdict or pass uses one, and so does a regular reviewer who runs out of time. A report is escalated as soon as the seats that are left couldn't settle it, and then only a senior gets it. Seniors are also offered a report that has waited 15 minutes for its next reviewer if it's `high`, 4 hours if `normal`, or 24 hours if `low`. A senior's verdict always decides.
+- **Changing a category.** By the time `CATEGORY` replies `OK`, each of its waiting reports is escalated exactly when the new numbers leave it no seat, or too few to settle it. That works both ways, and closes nothing. A case in hand is judged when it comes back. Moving 100,000 reports takes a few seconds, and `FETCH` waits meanwhile. If it gets no reply or `ERR down`, send it again to finish the job. Sending the same numbers also sorts a backlog that an earlier release left, so do that for each category after upgrading.
 - **Exposure.** Being handed a case spends its category's `cost`, out of an `allowance` for any 24 hours (both 0 to 1,000,000). A reviewer who can't afford a report gets the next one that they can.
 - **Order.** Reports go out by urgency, then escalated before started before fresh, and then by how long they've waited. A report is with one reviewer at a time, and a reviewer has one case at a time.
 - **Practice.** A practice case stands in for the report that a regular reviewer would have got, and shows that report's language, category and urgency. Nobody gets the same one twice, so keep adding them for each language and category, or weights stop moving.
 
 ## What's proved
-Most of this is claimed on `commands.run`, which carries out every request that writes, and in `State.rules`. The only other change is the one that ends a batch of late holds, and it's proved to do nothing else to a report, a post, a category or a reviewer.
+Most of this is claimed on `commands.run`, which carries out every request that writes, and in `State.rules`. The only other changes are those that end a batch of late holds and that sort a batch of a backlog, and each is proved to do nothing else to a report, a post, a category or a reviewer.
 
 **Counting once.** A report never holds two opinions from one person, and isn't decided by a senior whose opinion it holds. It's only handed to someone who hasn't answered or passed it and who reads its language, and to a senior if it's escalated.
 
@@ -96,10 +96,11 @@ Most of this is claimed on `commands.run`, which carries out every request that 
 - A turn for practice changes nothing but the post: not whether a case is given, nor its ticket, deadline, language, category, urgency or cost.
 - The function that gives out a report's verdicts gives none while it's open.
 
-**Routing.** A verdict that doesn't close a report, or a pass, leaves it escalated exactly when it already was, its panel has no seat left, or the seats that are left couldn't settle it. The functions that submit a report and that end late holds follow the same rule. The function that routes a report would escalate or ask again just the same if every verdict were the opposite.
+**Routing.** A regular reviewer is never handed a report whose panel has no seat left, or that the seats left couldn't settle, by its category's numbers at that moment. A report that joins the queue, whether it's new or comes back in any way, is escalated exactly when that's so of it. Sorting a backlog only changes waiting reports of that category whose status is wrong by this rule: each gets the right one, keeps its verdicts and passes, takes a new place in the queue, and starts its wait again. The function that routes a report would escalate or ask again just the same if every verdict were the opposite.
 
 ### Where the proofs stop
-- **Which report or practice case a `FETCH` chooses is only tested:** that it finds one if there is one, that it's the first in order, and that the choice doesn't depend on which way anyone voted. The compiler does check that a fetch doesn't use the methods that give out or add up verdicts, and the two other methods that read them are proved to ignore what they say. A new method of Report would need the same.
+- **Which report or practice case a `FETCH` chooses is only tested:** that it finds one if there is one, that it's the first in order, and that the choice doesn't depend on which way anyone voted. The compiler does check that a fetch doesn't use the methods that give out or add up verdicts, except to ask whether a report needs a senior. That's proved to be the same if every verdict is the opposite, and the two other methods that read them are proved to ignore what they say. A new method of Report would need the same.
+- **That `CATEGORY` reaches every waiting report is only tested,** and so are the order of those that move, and that no bookmark hides one.
 - A reviewer can tell that a report is still open, and a senior may guess that it was escalated. Nothing is proved about how long a reply takes, or whether a practice post reads like a real one.
 - The proofs start from a parsed request or a reviewer's line. They trust talk.stet to pass the real caller and role, and to send the reply as it is. The wording of a reply is only tested.
 - They trust the store, and say nothing of a request that panics, which saves nothing.
@@ -108,7 +109,7 @@ Most of this is claimed on `commands.run`, which carries out every request that 
 
 **Checked at run time** as well as proved, on every change, which isn't saved if it fails: each case that's handed out is charged at its category's cost and fits in the allowance; a report closes under its own category's threshold, or by someone who is a senior; no open report or verdict is lost, and a closed report doesn't change; a held report is its reviewer's case in hand.
 
-**Only tested:** the choice of a report and of a practice case, when a new profile takes a case back, that points come back in time, what administrators and producers are told, sign-in and the other roles' limits, the parser's reading of arguments, races, that confirmed writes survive a crash, and that a full server can finish its work. src/model.tests compares the queue with a plain model, src/secrecy.tests runs it beside a world of opposite verdicts, src/main.tests runs the server under simulated faults, and test/run.py runs the built program.
+**Only tested:** the choice of a report and of a practice case, when a new profile takes a case back, that points come back in time, what administrators and producers are told, sign-in and the other roles' limits, the parser's reading of arguments, races, that confirmed writes survive a crash, and that a full server can finish its work. src/model.tests compares the queue with a plain model, src/secrecy.tests runs it beside a world of opposite verdicts, src/main.tests runs the server under simulated faults, and test/run.py and test/backlog.py run the built program.
 
 ## The code
-main, access, talk and protocol turn a line into a request. commands and queries carry it out, through producers, reviewing, practice and dispatch, lines has the queue's order, and headroom says how much memory to keep back. agreement, reports, exposure and records hold the rules, and state has the saved tables and, with holds, the checks on each change. promises, endings, validity and secrecy say what's proved, and none of their functions runs.
+main, access, talk and protocol turn a line into a request. commands and queries carry it out, through producers, reviewing, practice and dispatch, backlog applies a changed category, lines has the queue's order, and headroom says how much memory to keep back. agreement, reports, exposure and records hold the rules, and state has the saved tables and, with holds, the checks on each change. promises, endings, validity and secrecy say what's proved, and none of their functions runs.

@@ -1,7 +1,9 @@
 // Applies a category's numbers to the reports that are waiting. There may be too many for one
 // change, so it's done in batches, from the one that has waited longest.
+import ./promises { has_moved }
 import ./state { State }
-import ./terms { Name }
+import ./terms { Name, ReportId }
+import ./validity { is_valid }
 
 // Looks at up to `size` of the category's waiting reports, from those whose place is later than
 // `after`. Returns the last one's place, or none if there were no more.
@@ -9,10 +11,33 @@ import ./terms { Name }
 // A report that moves goes to the back, and one that's already right is left alone. So those that
 // move keep their order, even if the work is cut short and started again.
 pub fn sort_batch(edit state: State, category: Name, after: Int, size: Size, now: Moment) -> Int? {
+  claim if is_valid(old state) { is_valid(state) }
+  claim every id: ReportId {
+    state.reports.row(id) == (old state).reports.row(id)
+      or has_moved(old state, state, id, category, now)
+  }
+
+  claim identical(state.posts, (old state).posts)
+  claim identical(state.categories, (old state).categories)
+  claim identical(state.reviewers, (old state).reviewers)
+
   rules = state.category(category)
   rest = state.reports.all_by(it => it.backlog).under(category).after((category, after))
   var last_place: Int? = none
-  for id in rest.limit(size).keys() {
+  ids = rest.limit(size).keys()
+  prove every id in ids {
+    state.reports.row(id) is some(listed)
+      and listed.status is :waiting(_)
+      and listed.category == category
+  }
+
+  for id in ids {
+    invariant state.last_place >= (old state).last_place
+    invariant every other: ReportId {
+      state.reports.row(other) == (old state).reports.row(other)
+        or has_moved(old state, state, other, category, now)
+    }
+
     var report = state.report(id)
     last_place = report.spot().place
     if report.is_escalated != report.is_beyond_panel(rules) {

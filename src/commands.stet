@@ -4,7 +4,7 @@ import ./endings { has_ended }
 import ./producers
 import ./promises {
   is_charged, is_end_of_time, is_for_panel, is_in_time, is_kept, is_late, is_stored, is_unexposed,
-  judges_nothing, judges_only_own_case,
+  judges_nothing, judges_only_own_case, sorts_arrivals,
 }
 import ./protocol { Command }
 import ./rejection { Rejection }
@@ -45,6 +45,8 @@ pub fn run(edit state: State, command: Command, context: Context) -> Text {
       and hold.subject is :report(id) {
     (old state).reviewers.row(context.caller)?.hold == some(hold) or is_for_panel(state, id)
   }
+
+  claim if succeeds { sorts_arrivals(old state, state) }
 
   // Only a VERDICT adds a verdict, closes a report or changes a record, and only for its own case.
   claim if succeeds {

@@ -1,5 +1,7 @@
 // What one request may do to a report and to a reviewer. `commands.run` proves these of every row.
 // Only claims use them, and they share no code with the commands or with `State.rules`.
+import server/store
+import ./categories { Category }
 import ./endings { has_ended }
 import ./reports { Report }
 import ./reviewers { Reviewer }
@@ -82,6 +84,41 @@ pub spec fn is_for_panel(state: State, id: ReportId) -> Bool {
   report = state.reports.row(id) else return false
   rules = state.categories.row(report.category) else return false
   not report.needs_senior(rules)
+}
+
+// The report, if it's waiting, is escalated exactly when these categories say that it needs a
+// senior.
+pub spec fn is_sorted(row: Report?, categories: store.Table<Name, Category>) -> Bool {
+  report = row else return true
+  if report.status is :waiting(_) {
+    categories.row(report.category) is some(rules)
+      and report.is_escalated == report.needs_senior(rules)
+  }
+}
+
+// Each report that has joined the queue was judged by the numbers in force.
+pub spec fn sorts_arrivals(before: State, after: State) -> Bool {
+  every id: ReportId {
+    after.reports.row(id) == before.reports.row(id)
+      or is_sorted(after.reports.row(id), before.categories)
+  }
+}
+
+// A waiting report of this category went from open to escalated or back, and to the end of the
+// queue.
+pub spec fn has_moved(before: State, after: State, id: ReportId, name: Name, now: Moment) -> Bool {
+  earlier = before.reports.row(id) else return false
+  later = after.reports.row(id) else return false
+  :waiting(spot) = later.status else return false
+  earlier.status is :waiting(_)
+    and earlier.category == name
+    and later.continues(earlier)
+    and later.given() == earlier.given()
+    and later.passers() == earlier.passers()
+    and later.is_escalated != earlier.is_escalated
+    and is_sorted(later, before.categories)
+    and spot.since == now
+    and spot.place > before.last_place
 }
 
 // ## Verdicts

@@ -3,7 +3,7 @@ import ./agreement { Opinion }
 import ./dispatch
 import ./endings { Ending, has_ended, is_returned, touches_only }
 import ./promises {
-  exposes_nobody, has_timed_out, is_charged, is_late, judges_nothing, only_expires,
+  exposes_nobody, has_timed_out, is_charged, is_late, judges_nothing, only_expires, sorts_arrivals,
 }
 import ./rejection { Rejection }
 import ./reports { Report }
@@ -137,6 +137,7 @@ pub fn pass(edit state: State, name: Name, ticket: Str, now: Moment) {
 pub fn end_late_holds(edit state: State, now: Moment) {
   claim if is_valid(old state) and succeeds { is_valid(state) }
   claim succeeds and only_expires(old state, state, now)
+  claim sorts_arrivals(old state, state)
   claim every name: Name { not is_late(state, name, now) }
   claim every name: Name {
     if is_late(old state, name, now) { has_timed_out(old state, state, name) }
@@ -156,6 +157,7 @@ pub fn end_late_holds(edit state: State, now: Moment) {
 
     invariant if is_valid(old state) { is_valid(state) }
     invariant only_expires(old state, state, now)
+    invariant sorts_arrivals(old state, state)
 
     time_out(edit state, name, now)
   }
@@ -170,6 +172,7 @@ pub fn has_many_late_holds(state: State, now: Moment) -> Bool {
 pub fn end_batch_of_late_holds(edit state: State, now: Moment) {
   claim if is_valid(old state) and succeeds { is_valid(state) }
   claim succeeds and only_expires(old state, state, now)
+  claim sorts_arrivals(old state, state)
   claim every name: Name {
     state.reviewers.row(name) == (old state).reviewers.row(name)
       or has_timed_out(old state, state, name)

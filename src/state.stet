@@ -21,7 +21,7 @@ pub type State {
   // For a reviewer and a line, the place up to which they've been asked about every report.
   pub bookmarks: store.Table<(Name, Int, Name, Name), Int> = store.Table(),
   pub practice: PracticeSet = PracticeSet(),
-  last_place: Int = 0,
+  pub readonly last_place: Int = 0,
 }
 
 pub State is store.Tables
