@@ -5,14 +5,17 @@ None.
 
 ## Rules that must always hold
 1. Nobody counts twice on one report.
-2. Nobody sees another reviewer's verdict before answering.
+2. Nobody sees another reviewer's verdict before answering, though someone who is also an administrator may have read a report's audit before it was appealed.
 3. Nobody is handed a case that would take them over their exposure allowance.
-4. A report closes only when it meets its category's agreement threshold or a senior reviewer decides it, and then it stays as it was decided.
+4. A report closes only when it meets its category's agreement threshold or a senior reviewer decides it, and then it stays as it was decided. An appeal is the one exception.
 5. A verdict weighs what its reviewer's practice record has earned, and nothing in a reply marks a case as practice.
 6. Nothing that the server has confirmed is lost, and no open report drops out of the queue.
 7. A held report is its reviewer's case in hand, and that case shows the report's own post.
 8. A regular reviewer is never handed a report whose panel has no seat left, or that the seats left couldn't settle, under its category's numbers at that moment.
 9. However often a category changes, no report or verdict is lost or hidden from someone who may take it, and nobody is handed a report that they've already answered or passed.
+10. An appeal is decided only by a senior who had neither judged nor passed that report, and no reply to a reviewer shows that a case is an appeal or how it was first decided.
+11. An outcome changes only through its own producer's appeal, once at most, and the first decision and its verdicts are kept unchanged until the report is forgotten.
+12. No decision is missed: each stays among its producer's results until that very decision is acknowledged, appealed or forgotten.
 
 ## Other rules
 - A person is their name in REVIEWERS, so a new token keeps their record and exposure. Tokens are read at startup. `REVIEWER name regular 0 -` stops someone's work at once.
@@ -26,8 +29,9 @@ None.
 - A new profile takes back the case in hand if it changes the rank, drops that language, or (for a case with a cost) leaves the reviewer over their allowance. That uses no seat on the panel. Points are never refunded.
 - A hold outlasts its connection, and a restart. Running out of time counts as a pass, except that a senior may get the report again, and pays again. It takes effect at the next write by anyone.
 - A case in hand keeps its status when its category changes, and its reviewer's verdict counts even if the panel has no seat left.
-- A report that comes back to the queue, in any way, is open or escalated by the numbers in force then. It waits behind the others of its kind, and its wait for a senior starts again.
-- A report that nobody can take stays in the queue until someone suitable is added, and uses its producer's quota. That's one whose seniors have all passed it, whose language nobody reads, or that costs more than anyone's allowance. Nobody who passed it is asked again, and it can't be withdrawn.
+- A report that comes back to the queue, in any way, is open or escalated by the numbers in force then, unless it's an appeal, which is always for a senior. It waits behind the others of its kind, and its wait for a senior starts again.
+- A report or an appeal that nobody can take stays in the queue until someone suitable is added, and uses its producer's quota. That's one whose seniors have all judged or passed it, whose language nobody reads, or that costs more than anyone's allowance. Nobody who passed it is asked again, and it can't be withdrawn.
+- Someone who ran out of time on a report as a regular reviewer has passed it, and so can't hear its appeal. A senior who ran out of time can, and so can anyone whose new profile took it back.
 - A senior sees no earlier verdicts either. Being handed a report shows only that they haven't settled it, and never which way they went.
 - Holds and the wait for a senior follow the machine's clock too, so setting it back makes them longer.
 - Passing a practice case, or running out of time on it, doesn't change the record. Seniors get no practice, and nobody does while there's no real report for them.
@@ -35,6 +39,6 @@ None.
 - A reviewer can't see their own weight, since a change in it would mark a practice case.
 - A verdict that weighs 0 still uses a seat on the panel, and so does a senior's pass.
 - Sending a report or a practice case again changes nothing, and reusing its key for something else gets `ERR conflict`. After `FORGET`, the key starts a new report.
-- While memory is short, new reports and practice cases get `ERR full`, so that there's room to review the rest. README.md says how much is kept back.
+- While memory is short, new reports, appeals and practice cases get `ERR full`, so that there's room to review the rest. `ACK` still works, and an `APPEAL` that starts nothing new gets its usual reply. README.md says how much is kept back.
 - A token under 16 bytes gets `ERR auth`, even if it's right, while its public address has used up its 30 wrong tries. One comes back every 2 seconds. Longer tokens and local addresses, such as a proxy's, aren't limited.
 - A connection is closed after 30 seconds of silence before it signs in, and after an hour once it has.
