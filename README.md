@@ -47,11 +47,12 @@ A request is one line of UTF-8, with single spaces between its words. The first 
 | | `RECORD name` | `OK weight right wrong spent rank allowance languages` |
 | | `PRACTICE key language category keep\|remove post` | Adds a practice case |
 | | `RETIRE key` | Removes one |
-| | `AUDIT producer key` | Lists a closed report's verdicts, as `name verdict weight` or `name verdict senior` |
+| | `AUDIT producer key` | Lists a closed report's verdicts, as `name verdict weight`, `name verdict senior` or `name verdict appeal` |
 | | `STATS` | `OK open escalated closed`, which are counts of reports |
 | producer | `SUBMIT key language category high\|normal\|low post` | Queues a report |
-| | `STATUS key` | `OK open`, `OK escalated` or `OK closed keep\|remove agreement\|senior` |
+| | `STATUS key` | `OK open`, `OK escalated`, `OK appealed` or `OK closed keep\|remove how`, where `how` is `agreement`, `senior`, `upheld` or `overturned` |
 | | `RESULTS` | Lists up to 100 of its closed reports, each as its key and its status |
+| | `APPEAL key` | Sends a closed report to a senior who hasn't judged it, as explained below |
 | | `FORGET key` | Deletes a closed report and its verdicts, which makes room in `RESULTS` and the quota |
 | reviewer | `FETCH` | `OK case ticket language category urgency post`, or `OK none`, and then try again later |
 | | `VERDICT ticket keep\|remove` | Answers the case in hand |
@@ -60,7 +61,7 @@ A request is one line of UTF-8, with single spaces between its words. The first 
 
 A name, key or language is 1 to 64 letters, digits or `-_.@`, and case matters. A post is the rest of the line: up to 4,000 bytes, with no control characters. It may hold Unicode's other line separators, so split replies only at LF. There's room for 100 categories, 10,000 reviewers with 20 languages each (though `REVIEWERS` holds only about 3,000 tokens), 100,000 practice cases, and 100,000 reports from each producer.
 
-All of it is kept in memory, and new cases get `ERR full` once 70% of that is spoken for (`STET_MEMORY=2G` sets the limit). That counts 4 KB more for each open report and 20 KB for each reviewer, which is kept back for reviewing. It doesn't cover reviewers who are added after the server has filled, or dozens of seniors passing the same reports. 100,000 open reports with the longest posts need about 1.3 GB.
+All of it is kept in memory, and new cases and appeals get `ERR full` once 70% of that is spoken for (`STET_MEMORY=2G` sets the limit). That counts 4 KB more for each open report or undecided appeal and 20 KB for each reviewer, which is kept back for reviewing. It doesn't cover reviewers who are added after the server has filled, or dozens of seniors passing the same reports. 100,000 open reports with the longest posts need about 1.3 GB.
 
 src/rejection.stet explains most `ERR` words. The server closes the connection after `auth` (no valid token), `unknown`, `too_long` (over 8,192 bytes), `busy` (too many connections) and `down` (the change couldn't be saved for sure). A write is on disk before its reply is sent, and one that got no reply or `ERR down` is safe to send again. It may still be on its way to the disk, so a read can't tell whether it worked. If the first try had worked, a repeated `FETCH` gives the same case at no cost, and a repeated `VERDICT` or `PASS` gets `ERR ticket`.
 
@@ -69,6 +70,7 @@ src/rejection.stet explains most `ERR` words. The server closes the connection a
 - **Closing.** A report closes when one verdict has at least the category's `weight` behind it (1 to 4,000), and at least `percent` of all the weight so far (51 to 100). So `CATEGORY spam 0 66 200 3` lets one perfect reviewer or two newcomers clear a report, and any `weight` over 200 needs several people.
 - **Seniors.** A `panel` has 0 to 20 seats. Each verdict or pass uses one, and so does a regular reviewer who runs out of time. A report is escalated as soon as the seats that are left couldn't settle it, and then only a senior gets it. Seniors are also offered a report that has waited 15 minutes for its next reviewer if it's `high`, 4 hours if `normal`, or 24 hours if `low`. A senior's verdict always decides.
 - **Changing a category.** By the time `CATEGORY` replies `OK`, each of its waiting reports is escalated exactly when the new numbers leave it no seat, or too few to settle it. That works both ways, and closes nothing. A case in hand is judged when it comes back. Moving 100,000 reports takes a few seconds, and `FETCH` waits meanwhile. If it gets no reply or `ERR down`, send it again to finish the job. Sending the same numbers also sorts a backlog that an earlier release left, so do that for each category after upgrading.
+- **Appeals.** A producer may appeal each closed report once, which uses no more quota. It joins the back of the escalated reports of its urgency, and `CATEGORY` never moves it. It goes only to a senior who has never given a verdict on it or passed it, in any rank, and looks like any other case. If there's no such senior, it waits. Meanwhile it's `appealed`, `STATS` counts it as escalated, it isn't in `RESULTS`, `FORGET` and `AUDIT` get `ERR open`, and another `APPEAL` changes nothing. The senior's verdict is `upheld` if it matches the first decision and `overturned` if not, and from then on `APPEAL` gets `ERR final`. The audit keeps its lines and gains that senior's, and no weight or record changes. **A senior who is also an administrator may have read the audit before the appeal,** and the server can't tell.
 - **Exposure.** Being handed a case spends its category's `cost`, out of an `allowance` for any 24 hours (both 0 to 1,000,000). A reviewer who can't afford a report gets the next one that they can.
 - **Order.** Reports go out by urgency, then escalated before started before fresh, and then by how long they've waited. A report is with one reviewer at a time, and a reviewer has one case at a time.
 - **Practice.** A practice case stands in for the report that a regular reviewer would have got, and shows that report's language, category and urgency. Nobody gets the same one twice, so keep adding them for each language and category, or weights stop moving.

@@ -20,7 +20,8 @@ pub data Context {
   caller: Name,
   now: Moment,
   offer: Offer,
-  quota: Size,  // The most reports that one producer may have, and the most practice cases.
+  quota: Size,     // The most reports that one producer may have, and the most practice cases.
+  has_room: Bool,  // Whether there's memory for an appeal, which uses no quota.
 }
 
 // Returns the reply.
@@ -169,7 +170,7 @@ pub fn run(edit state: State, command: Command, context: Context) -> Text {
       or is_in_time(old state, context.caller, hold.ticket, context.now)
   }
 
-  Context { caller, now, offer, quota } = context
+  Context { caller, now, offer, quota, has_room } = context
   reviewing.end_late_holds(edit state, now)
   match command {
     :set_category(name, category) => set_category(edit state, name, category)
@@ -180,6 +181,7 @@ pub fn run(edit state: State, command: Command, context: Context) -> Text {
     }
     :retire_practice(key) => state.practice.retire(key)
     :submit(key, case) => producers.submit(edit state, (caller, key), case, now, quota)
+    :appeal(key) => producers.appeal(edit state, (caller, key), now, has_room)
     :forget(key) => producers.forget(edit state, (caller, key))
     :fetch => {
       hold = reviewing.fetch(edit state, caller, offer, now) else return "OK none"

@@ -15,6 +15,7 @@ pub type Driver {
   pub state: State = State.new(),
   pub now: Moment = Moment.from_seconds(1_800_000_000),
   pub is_practice_turn: Bool = false,
+  pub has_room: Bool = true,
   pub max_batches: Size = 1_000,  // With fewer, a CATEGORY is cut short, as by a crash.
 }
 
@@ -55,7 +56,8 @@ fn Driver.respond(self, edit state: State, user: User, line: Str) -> Text {
     :query(query) => queries.run(state, user.name, query, @now)
     :command(command) => {
       offer = Offer { ticket: user.name, hold_time: 10m, is_practice_turn: @is_practice_turn }
-      context = Context { caller: user.name, now: @now, offer, quota: 1_000 }
+      quota = if @has_room { 1_000 } else { 0 }
+      context = Context { caller: user.name, now: @now, offer, quota, has_room: @has_room }
       reply = commands.run(edit state, command, context)
       if command is :set_category(name, _) { @sort_backlog(edit state, name) }
       reply

@@ -47,6 +47,20 @@ pub fn results(state: State, producer: Name) -> List<Text> {
   closed.limit(results_per_reply).to_list().map(((id, report)) => "{id.1} {describe(report)}")
 }
 
+// Appealing again changes nothing until it's decided, so a producer that got no reply can retry.
+pub fn appeal(edit state: State, id: ReportId, now: Moment, has_room: Bool) {
+  var report = state.reports.get(id) else fail Rejection.missing
+  if report.status is not :closed(_) {
+    if report.is_appealed() { return }
+    fail Rejection.open
+  }
+
+  if report.is_appealed() { fail Rejection.final }
+  if not has_room { fail Rejection.full }
+  report.appeal(state.next_spot(now))
+  state.reports.put(id, report)
+}
+
 pub fn forget(edit state: State, id: ReportId) {
   claim if is_valid(old state) and succeeds { is_valid(state) }
   claim judges_nothing(old state, state)
@@ -58,9 +72,8 @@ pub fn forget(edit state: State, id: ReportId) {
 }
 
 fn describe(report: Report) -> Text {
-  match report.status {
-    :waiting(_) | :held(_) => report.progress().name
-    :closed(:agreed(verdict, _)) => "closed {verdict.name} agreement"
-    :closed(:decided(verdict, _)) => "closed {verdict.name} senior"
+  match report.decision() {
+    some(decision) => "closed {decision.verdict.name} {decision.how.name}"
+    none => if report.is_appealed() { "appealed" } else { report.progress().name }
   }
 }

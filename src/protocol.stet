@@ -23,6 +23,7 @@ pub type Command =
   | add_practice(key: Name, practice: Practice)
   | retire_practice(key: Name)
   | submit(key: Name, case: Case)
+  | appeal(key: Name)
   | forget(key: Name)
   | fetch
   | answer(ticket: Text, verdict: Verdict)
@@ -41,6 +42,7 @@ table Verb   | role: Role | words: Size | ends_in_post: Bool {
   submit     | :producer  | 5           | true
   status     | :producer  | 1           | false
   results    | :producer  | 0           | false
+  appeal     | :producer  | 1           | false
   forget     | :producer  | 1           | false
   fetch      | :reviewer  | 0           | false
   verdict    | :reviewer  | 2           | false
@@ -79,6 +81,7 @@ pub fn parse(role: Role, line: [u8]) -> Request {
     :submit => :command(:submit(parse_name(words[0]), parse_case(words[1..])))
     :status => :query(:status(parse_name(words[0])))
     :results => :query(:results)
+    :appeal => :command(:appeal(parse_name(words[0])))
     :forget => :command(:forget(parse_name(words[0])))
     :fetch => :command(:fetch)
     :verdict => :command(:answer(words[0], parse_verdict(words[1])))

@@ -1,11 +1,12 @@
 test "each request is for just one role" {
   role = each(Role.all)
-  for (owner, lines) in [
-    (Role.admin, ["CATEGORY a 0 51 1 0", "CATEGORIES", "REVIEWER a senior 0 -", "RECORD a"]),
-    (Role.admin, ["PRACTICE a en a keep x", "RETIRE a", "AUDIT a a", "STATS"]),
-    (Role.producer, ["SUBMIT a en a low x", "STATUS a", "RESULTS", "FORGET a"]),
-    (Role.reviewer, ["FETCH", "VERDICT a keep", "PASS a", "EXPOSURE"]),
-  ] {
+  requests: List<(Role, List<Str>)> = [
+    (:admin, ["CATEGORY a 0 51 1 0", "CATEGORIES", "REVIEWER a senior 0 -", "RECORD a"]),
+    (:admin, ["PRACTICE a en a keep x", "RETIRE a", "AUDIT a a", "STATS"]),
+    (:producer, ["SUBMIT a en a low x", "STATUS a", "RESULTS", "APPEAL a", "FORGET a"]),
+    (:reviewer, ["FETCH", "VERDICT a keep", "PASS a", "EXPOSURE"]),
+  ]
+  for (owner, lines) in requests {
     for line in lines {
       if role == owner { _ = parse(role, line) } else { expect parse(role, line) fails :forbidden }
     }

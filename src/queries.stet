@@ -29,8 +29,13 @@ pub fn run(state: State, caller: Name, query: Query, now: Moment) -> Text {
 fn audit(report: Report) -> List<Text> {
   opinions = report.opinions_if_closed() else fail Rejection.open
   var lines = opinions.map(opinion => "{opinion.reviewer} {opinion.verdict.name} {opinion.weight}")
-  if report.status is :closed(:decided(verdict, senior)) {
+  if report.appealed_if_closed() is some(:decided(verdict, senior)) {
     lines.push("{senior} {verdict.name} senior")
+  }
+
+  if report.status is :closed(:decided(verdict, senior)) {
+    hearing = if report.is_appealed() { "appeal" } else { "senior" }
+    lines.push("{senior} {verdict.name} {hearing}")
   }
 
   lines

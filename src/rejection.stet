@@ -9,5 +9,6 @@ pub type Rejection =
   | ticket       // The reviewer has no case in hand with that ticket.
   | missing      // Nothing has that key or name.
   | conflict     // The key is in use for something different.
-  | open         // The report hasn't closed yet.
-  | full         // A quota has been reached.
+  | open         // The report hasn't closed yet, or its appeal is undecided.
+  | final        // The report's one appeal has been decided.
+  | full         // A quota has been reached, or memory is short.

@@ -1,5 +1,5 @@
-// One report, from its submission to its closing. Its verdicts are private to this module, which
-// gives them out only once it has closed.
+// One report, from its submission to its closing, and through any appeal. Its verdicts are private
+// to this module, which gives them out only while it's closed.
 import server/store
 import ./agreement { meets_threshold, Opinion, would_meet }
 import ./categories { Category }
@@ -12,6 +12,18 @@ pub type Outcome =
   | agreed(verdict: Verdict, under: Category)
   | decided(verdict: Verdict, senior: Name)
 
+pub fn Outcome.verdict(self) -> Verdict {
+  match self {
+    :agreed(verdict, _) | :decided(verdict, _) => verdict
+  }
+}
+
+// How a report closed, which is the last word of its status.
+pub type How = agreement | senior | upheld | overturned
+
+// All that a producer is told of a closed report.
+pub data Decision { verdict: Verdict, how: How }
+
 // Only one reviewer has a report at a time, so nobody sees one that turns out not to need them.
 pub type Status = waiting(Spot) | held(reviewer: Name) | closed(Outcome)
 
@@ -22,7 +34,8 @@ pub type Report {
   pub readonly status: Status,
   pub readonly is_escalated: Bool = false,
   opinions: List<Opinion> = [],
-  passed: List<Name> = [],  // those who were asked, and gave no verdict
+  passed: List<Name> = [],    // those who were asked, and gave no verdict
+  appealed: Outcome? = none,  // the first outcome, once its producer has appealed against it
 }
   // Nobody counts twice: not with two opinions, nor with an opinion and then a senior's decision.
   // allow(slow-guard): a panel has at most 20 seats.
@@ -43,10 +56,11 @@ pub Report is store.Row
 pub spec fn Report.given(self) -> [Opinion] { @opinions }
 pub spec fn Report.passers(self) -> [Name] { @passed }
 
-// Whether this reviewer has given an opinion or passed.
+// Whether this reviewer has given an opinion, passed, or made the decision that was appealed.
 pub spec fn Report.knows(self, reviewer: Name) -> Bool {
   any opinion in @opinions { opinion.reviewer == reviewer }
     or any name in @passed { name == reviewer }
+    or (@appealed is some(:decided(_, senior)) and senior == reviewer)
 }
 
 // Whether this is a later form of `earlier`, and so of the same kind.
@@ -54,11 +68,12 @@ pub spec fn Report.continues(self, earlier: Report) -> Bool {
   @language == earlier.language and @category == earlier.category and @urgency == earlier.urgency
 }
 
-// Whether regular reviewers can do no more: their panel has no seat left, or the seats that are
-// left couldn't settle it.
+// Whether regular reviewers can do no more: it has been appealed, their panel has no seat left, or
+// the seats that are left couldn't settle it.
 pub spec fn Report.needs_senior(self, rules: Category) -> Bool {
   seats = rules.panel - @opinions.size - @passed.size
-  seats <= 0
+  @appealed is not none
+    or seats <= 0
     or not (would_meet(@opinions, :keep, rules, seats * max_weight)
       or would_meet(@opinions, :remove, rules, seats * max_weight))
 }
@@ -79,11 +94,26 @@ pub fn Report.new(
   Report { language, category, urgency, status: :waiting(spot), is_escalated }
 }
 
-// All that a producer is told of a report until it closes.
+// How STATS counts a report. An undecided appeal is escalated.
 pub type Progress = open | escalated | closed
 
 pub fn Report.progress(self) -> Progress {
   if @status is :closed(_) { :closed } else if @is_escalated { :escalated } else { :open }
+}
+
+// This stays true once the appeal has been decided.
+pub fn Report.is_appealed(self) -> Bool { @appealed is not none }
+
+// It has none while it's open, or while its appeal is undecided.
+pub fn Report.decision(self) -> Decision? {
+  :closed(outcome) = @status else return none
+  how: How = match (@appealed, outcome) {
+    (some(first), _) => if first.verdict() == outcome.verdict() { :upheld } else { :overturned }
+    (none, :agreed(_, _)) => :agreement
+    (none, :decided(_, _)) => :senior
+  }
+
+  Decision { verdict: outcome.verdict(), how }
 }
 
 pub fn Report.spot(self) -> Spot {
@@ -95,7 +125,8 @@ pub fn Report.spot(self) -> Spot {
 pub fn Report.is_beyond_panel(self, rules: Category) -> Bool {
   claim result == @needs_senior(rules)
 
-  @opinions.size + @passed.size >= rules.panel
+  @is_appealed()
+    or @opinions.size + @passed.size >= rules.panel
     or agreement.route(@opinions, @passed.size, rules) is :escalate
 }
 
@@ -105,11 +136,23 @@ pub fn Report.is_fresh(self) -> Bool { @opinions.is_empty() and @passed.is_empty
 pub fn Report.has_asked(self, reviewer: Name) -> Bool {
   claim result == @knows(reviewer)
 
-  @opinions.any(opinion => opinion.reviewer == reviewer) or @passed.has(reviewer)
+  @opinions.any(opinion => opinion.reviewer == reviewer)
+    or @passed.has(reviewer)
+    or (@appealed is some(:decided(_, senior)) and senior == reviewer)
 }
 
 pub fn Report.keeps_opinions_of(self, earlier: Report) -> Bool {
-  earlier.opinions.size <= @opinions.size and @opinions[..earlier.opinions.size] == earlier.opinions
+  earlier.opinions.size <= @opinions.size
+    and @opinions[..earlier.opinions.size] == earlier.opinions
+    and @appealed == earlier.appealed
+}
+
+// Whether this is what a first appeal makes of `earlier`.
+pub fn Report.is_appeal_of(self, earlier: Report) -> Bool {
+  :closed(outcome) = earlier.status else return false
+  earlier.appealed is none
+    and @status is :waiting(_)
+    and self == Report { ..earlier, status: @status, is_escalated: true, appealed: outcome }
 }
 
 // The verdicts so far, which nobody may see while the report is open.
@@ -117,6 +160,21 @@ pub fn Report.opinions_if_closed(self) -> List<Opinion>? {
   claim (result is not none) == (@status is :closed(_))
 
   if @status is :closed(_) { @opinions } else { none }
+}
+
+// The outcome that was appealed, which nobody may see until the appeal has been decided.
+pub fn Report.appealed_if_closed(self) -> Outcome? {
+  if @status is :closed(_) { @appealed } else { none }
+}
+
+// Sets a closed report's outcome aside, and has it wait at `spot` for a senior.
+pub fn Report.appeal(edit self, spot: Spot) {
+  require not @is_appealed()
+
+  :closed(outcome) = @status else panic("only a closed report is appealed")
+  @appealed = outcome
+  @status = :waiting(spot)
+  @is_escalated = true
 }
 
 pub fn Report.hand_to(edit self, reviewer: Name) {

@@ -39,7 +39,7 @@ pub State is saved_state.Stored {
       (_, old_row, new_row) => keeps_work(old_row, new_row),
     )
     kept_loses_nothing = tx.keeps_rule(
-      "no open report or verdict is lost, and a closed report is final",
+      "no open report or verdict is lost, and only an appeal changes a closed report",
       loses_nothing,
     )
     proved require kept_loses_nothing
@@ -72,7 +72,8 @@ pub State is saved_state.Stored {
 fn keeps_work(old_row: Report?, new_row: Report?) -> Bool {
   earlier = old_row else return true
   later = new_row else return earlier.status is :closed(_)
-  if earlier.status is :closed(_) { later == earlier } else { later.keeps_opinions_of(earlier) }
+  if earlier.status is not :closed(_) { return later.keeps_opinions_of(earlier) }
+  later == earlier or later.is_appeal_of(earlier)
 }
 
 // A Report can only close by meeting some threshold or in someone's name. This tests which.

@@ -44,6 +44,23 @@ test "only a senior can decide a report" {
   expect not is_allowed(state => answer_as(edit state, "bo", report => report.decide("bo", :keep)))
 }
 
+test "an appeal can't be undone, and can't come with its verdict" {
+  var server = Driver(), stages = List<State>()
+  server.setup("forum", ["SUBMIT closed en spam high x"])
+  for name in ["ann", "bo"] { _ = server.review(name, "keep") }
+  stages.push(copy server.state)
+  server.setup("forum", ["APPEAL closed"])
+  stages.push(copy server.state)
+  _ = server.review("sam", "remove")
+  stages.push(copy server.state)
+
+  (from, to) = (each(0..3), each(0..3))
+  var after = copy stages[from], tx = saved_state.fake_tx("", now)
+  after.reports.put(closed_id, stages[to].report(closed_id))
+  saved_state.run_rules(stages[from], after, edit tx)
+  expect (tx.broken_rule is none) == (to == from or to == from + 1)
+}
+
 test "a report can't close under another category's threshold" {
   opinion = Opinion { reviewer: "bo", verdict: :keep, weight: 200 }
   category: Name = each("gore", "spam")

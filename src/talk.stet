@@ -105,7 +105,8 @@ fn write(user: User, command: Command, settings: Settings) -> Text {
   quota = if has_room { max_cases } else { 0 }
   database.change(rules.no_caller(), (state, tx) => {
     if command is :forget(_) | :set_profile(_, _) | :set_category(_, _) { tx.allow_when_full() }
-    commands.run(edit state, command, Context { caller: user.name, now: tx.now, offer, quota })
+    context = Context { caller: user.name, now: tx.now, offer, quota, has_room }
+    commands.run(edit state, command, context)
   })
 }
 

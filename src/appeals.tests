@@ -1,0 +1,137 @@
+import ./driver { Driver }
+
+// Returns a server with these reports in a category v, where one newcomer's verdict closes each.
+fn with_reports(keys: [Str]) -> Driver {
+  var server = Driver {}
+  server.setup("root", ["CATEGORY v 10 75 100 3"])
+  for name in ["ann", "bo"] { server.setup("root", ["REVIEWER {name} regular 1000 en"]) }
+  for name in ["sam", "tia"] { server.setup("root", ["REVIEWER {name} senior 1000 en"]) }
+  for key in keys { server.setup("forum", ["SUBMIT {key} en v normal {key}"]) }
+  server
+}
+
+// The same, once ann has said `keep` on each.
+fn with_kept(keys: [Str]) -> Driver {
+  var server = with_reports(keys)
+  for key in keys { expect server.review("ann", "keep") == key }
+  server
+}
+
+test "a senior who hasn't judged a report can overturn it, once" {
+  var server = with_reports(["a"])
+  expect server.review("ann", "remove") == "a"
+  server.setup("forum", ["APPEAL a", "APPEAL a"])
+  for _ in ["waiting", "in hand"] {
+    expect server.send("forum", "STATUS a") == "OK appealed"
+    expect server.send("root", "STATS") == "OK 0 1 0"
+    expect server.send("forum", "RESULTS") == "OK 0"
+    expect server.send("forum", "FORGET a") == "ERR open"
+    expect server.send("root", "AUDIT forum a") == "ERR open"
+    expect server.send("bo", "FETCH") == "OK none"
+    expect server.send("sam", "FETCH") == "OK case sam en v normal a"
+    server.setup("forum", ["APPEAL a", "SUBMIT a en v normal a"])
+  }
+
+  expect server.send("sam", "EXPOSURE") == "OK 10 1000"
+  server.setup("sam", ["VERDICT sam keep"])
+  expect server.send("forum", "STATUS a") == "OK closed keep overturned"
+  expect server.send("root", "AUDIT forum a") == "OK 2\nann remove 100\nsam keep appeal"
+  expect server.send("forum", "APPEAL a") == "ERR final"
+  expect server.send("root", "RECORD ann") == "OK 100 0 0 10 regular 1000 en"
+}
+
+test "a senior doesn't hear an appeal against their own decision" {
+  var server = with_reports([])
+  server.setup("root", ["CATEGORY v 10 75 100 0"])
+  server.setup("forum", ["SUBMIT a en v normal a"])
+  expect server.review("sam", "remove") == "a"
+  server.setup("forum", ["APPEAL a"])
+  expect server.send("sam", "FETCH") == "OK none"
+  expect server.review("tia", "remove") == "a"
+  expect server.send("forum", "STATUS a") == "OK closed remove upheld"
+  expect server.send("root", "AUDIT forum a") == "OK 2\nsam remove senior\ntia remove appeal"
+}
+
+test "nobody who judged or passed a report hears its appeal, in any rank" {
+  var server = with_reports(["a"])
+  expect server.send("ann", "FETCH").ends_with(" a")
+  if each(true, false) { server.setup("ann", ["PASS ann"]) } else { server.now += 10m }
+  expect server.review("bo", "keep") == "a"
+  server.setup("root", ["REVIEWER ann senior 1000 en", "REVIEWER bo senior 1000 en"])
+  server.setup("forum", ["APPEAL a"])
+  for name in ["ann", "bo"] { expect server.send(name, "FETCH") == "OK none" }
+
+  expect server.send("sam", "FETCH").ends_with(" a")
+  server.setup("sam", ["PASS sam"])
+  expect server.send("forum", "STATUS a") == "OK appealed"
+  expect server.send("sam", "FETCH") == "OK none"
+  expect server.review("tia", "keep") == "a"
+}
+
+test "an appeal joins the back of the escalated reports, and CATEGORY doesn't move it" {
+  var server = with_kept(["a", "b"])
+  server.setup("root", ["CATEGORY w 10 75 100 0"])
+  server.setup("forum", [
+    "SUBMIT c en w normal c",
+    "APPEAL b",
+    "SUBMIT d en w normal d",
+    "APPEAL a",
+    "APPEAL b",
+  ])
+  server.setup("root", ["CATEGORY v 30 75 100 20"])
+  expect server.send("bo", "FETCH") == "OK none"
+  for post in ["c", "b", "d", "a"] { expect server.review("sam", "keep") == post }
+  expect server.send("sam", "EXPOSURE") == "OK 80 1000"
+}
+
+test "only its own producer appeals a closed report, and only a senior who can afford it hears it" {
+  var server = with_reports(["a"])
+  expect server.send("forum", "APPEAL a") == "ERR open"
+  expect server.send("forum", "APPEAL b") == "ERR missing"
+  expect server.review("ann", "keep") == "a"
+  expect server.send("chat", "APPEAL a") == "ERR missing"
+  expect server.send("ann", "APPEAL a") == "ERR forbidden"
+
+  server.setup("root", ["REVIEWER sam senior 9 en"])
+  server.setup("forum", ["APPEAL a"])
+  expect server.send("sam", "FETCH") == "OK none"
+  expect server.send("tia", "FETCH").ends_with(" a")
+  server.setup("root", ["REVIEWER tia regular 1000 en"])
+  expect server.send("tia", "VERDICT tia remove") == "ERR ticket"
+  expect server.send("tia", "FETCH") == "OK none"
+  expect server.send("forum", "STATUS a") == "OK appealed"
+}
+
+test "an appeal whose time runs out goes to the back, and its senior may get it again" {
+  var server = with_kept(["a", "b"])
+  server.setup("forum", ["APPEAL a", "APPEAL b"])
+  expect server.send("sam", "FETCH").ends_with(" a")
+  server.now += 10m
+  expect server.send("bo", "FETCH") == "OK none"
+  for post in ["b", "a"] { expect server.review("sam", "keep") == post }
+  expect server.send("sam", "EXPOSURE") == "OK 30 1000"
+}
+
+test "while memory is short, only a new appeal is refused for it" {
+  var server = with_kept(["a", "b"])
+  server.setup("forum", ["APPEAL a", "SUBMIT c en v normal c"])
+  server.has_room = false
+  for (key, reply) in [("a", "OK"), ("b", "ERR full"), ("c", "ERR open"), ("d", "ERR missing")] {
+    expect server.send("forum", "APPEAL {key}") == reply
+  }
+
+  expect server.review("sam", "keep") == "a"
+  expect server.send("forum", "APPEAL a") == "ERR final"
+  expect server.send("forum", "STATUS b") == "OK closed keep agreement"
+}
+
+test "a key that was forgotten after its appeal starts a report with an appeal of its own" {
+  var server = with_kept(["a"])
+  server.setup("forum", ["APPEAL a"])
+  expect server.review("sam", "remove") == "a"
+  server.setup("forum", ["FORGET a", "SUBMIT a en v normal new"])
+  expect server.review("ann", "keep") == "new"
+  server.setup("forum", ["APPEAL a"])
+  expect server.review("sam", "keep") == "new"
+  expect server.send("forum", "STATUS a") == "OK closed keep upheld"
+}
