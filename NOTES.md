@@ -38,7 +38,7 @@ None.
 - Retiring a practice case changes no record, and anyone who has it in hand is still marked by its answer. A post that's added again, under any key, is a new practice case for everyone.
 - A reviewer can't see their own weight, since a change in it would mark a practice case.
 - A verdict that weighs 0 still uses a seat on the panel, and so does a senior's pass.
-- Sending a report or a practice case again changes nothing, and reusing its key for something else gets `ERR conflict`. After `FORGET`, the key starts a new report.
+- Sending a report or a practice case again changes nothing, and reusing its key for something else gets `ERR conflict`. After `FORGET`, the key starts a new report, with an appeal of its own. An `ACK` or `APPEAL` that was meant for the old one can't be told from one for the new, so a producer shouldn't reuse a key while it may still retry those.
 - While memory is short, new reports, appeals and practice cases get `ERR full`, so that there's room to review the rest. `ACK` still works, and an `APPEAL` that starts nothing new gets its usual reply. README.md says how much is kept back.
 - A token under 16 bytes gets `ERR auth`, even if it's right, while its public address has used up its 30 wrong tries. One comes back every 2 seconds. Longer tokens and local addresses, such as a proxy's, aren't limited.
 - A connection is closed after 30 seconds of silence before it signs in, and after an hour once it has.

@@ -135,3 +135,75 @@ test "a key that was forgotten after its appeal starts a report with an appeal o
   expect server.review("sam", "keep") == "new"
   expect server.send("forum", "STATUS a") == "OK closed keep upheld"
 }
+
+// ## Acknowledging
+
+test "an acknowledgement is for one decision, so it can't hide the result of an appeal" {
+  var server = with_reports(["a"])
+  expect server.review("ann", "remove") == "a"
+  expect server.send("forum", "ACK a senior") == "ERR conflict"
+  expect server.send("forum", "RESULTS") == "OK 1\na closed remove agreement"
+  server.setup("forum", ["ACK a agreement", "ACK a agreement"])
+  expect server.send("forum", "ACK a senior") == "ERR conflict"
+  expect server.send("forum", "RESULTS") == "OK 0"
+  expect server.send("root", "STATS") == "OK 0 0 1"
+
+  server.setup("forum", ["APPEAL a"])
+  expect server.send("forum", "ACK a agreement") == "ERR open"
+  expect server.review("sam", "keep") == "a"
+  expect server.send("forum", "ACK a {each("agreement", "senior", "upheld")}") == "ERR conflict"
+  expect server.send("forum", "RESULTS") == "OK 1\na closed keep overturned"
+  server.setup("forum", ["ACK a overturned"])
+  expect server.send("forum", "RESULTS") == "OK 0"
+  expect server.send("forum", "APPEAL a") == "ERR final"
+}
+
+test "a producer gets past its first hundred results without forgetting them" {
+  set_time_limit(120s)
+  var server = with_reports([])
+  server.setup("root", ["CATEGORY v 0 75 100 3"])
+  for n in 0..150 { server.setup("forum", ["SUBMIT p{n} en v normal p{n}"]) }
+  for n in 0..150 { expect server.review("ann", "keep") == "p{n}" }
+  for count in [100, 50, 0] {
+    reply = server.send("forum", "RESULTS")
+    expect reply.lines()[0] == "OK {count}"
+    for line in reply.lines()[1..] { server.setup("forum", ["ACK {line.cut(' ').0} agreement"]) }
+  }
+
+  expect server.send("root", "STATS") == "OK 0 0 150"
+  server.setup("forum", ["APPEAL p7"])
+}
+
+test "only its own producer acknowledges a closed report, by one of four words" {
+  var server = with_kept(["a"])
+  server.setup("root", ["CATEGORY w 10 75 100 0"])
+  server.setup("forum", ["SUBMIT b en v normal b", "SUBMIT c en w normal c"])
+  for (request, reply) in [
+    ("a keep", "ERR bad"),
+    ("a appealed", "ERR bad"),
+    ("a", "ERR args"),
+    ("b agreement", "ERR open"),
+    ("c senior", "ERR open"),
+    ("d agreement", "ERR missing"),
+  ] {
+    expect server.send("forum", "ACK {request}") == reply
+  }
+
+  expect server.send("chat", "ACK a agreement") == "ERR missing"
+  expect server.send("forum", "RESULTS") == "OK 1\na closed keep agreement"
+}
+
+test "an acknowledged report is kept, even if what closed it has changed and memory is short" {
+  var server = with_kept(["a"])
+  server.setup("root", ["CATEGORY v 10 75 100 0"])
+  server.setup("forum", ["SUBMIT b en v normal b"])
+  expect server.review("sam", "remove") == "b"
+  server.setup("root", ["REVIEWER sam regular 0 -"])
+  server.has_room = false
+  server.setup("forum", ["ACK a agreement", "ACK b senior", "SUBMIT a en v normal a"])
+  expect server.send("forum", "RESULTS") == "OK 0"
+  expect server.send("forum", "STATUS b") == "OK closed remove senior"
+  expect server.send("root", "AUDIT forum a") == "OK 1\nann keep 100"
+  server.setup("forum", ["FORGET a"])
+  expect server.send("root", "STATS") == "OK 0 0 1"
+}

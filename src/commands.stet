@@ -181,6 +181,7 @@ pub fn run(edit state: State, command: Command, context: Context) -> Text {
     }
     :retire_practice(key) => state.practice.retire(key)
     :submit(key, case) => producers.submit(edit state, (caller, key), case, now, quota)
+    :acknowledge(key, how) => producers.acknowledge(edit state, (caller, key), how)
     :appeal(key) => producers.appeal(edit state, (caller, key), now, has_room)
     :forget(key) => producers.forget(edit state, (caller, key))
     :fetch => {

@@ -22,13 +22,14 @@ pub type Line = (Int, Name, Name)
 
 pub data ReportIndexes {
   waiting: store.Index<(Int, Name, Name, Int)>,  // by line, and then by place
-  backlog: store.Index<(Name, Int)>,  // the same reports, by category and then by place
-  progress: store.Index<(Text, Name)>,  // by the name of the Progress, and then by producer
+  backlog: store.Index<(Name, Int)>,             // the same reports, by category and then by place
+  // by the name of the Progress, then by whether it's acknowledged, and then by producer
+  progress: store.Index<(Text, Bool, Name)>,
 }
 
 pub ReportIndexes is store.Indexes<ReportId, Report> {
   fn add_keys(edit self, id: ReportId, report: Report) {
-    @progress.add((report.progress().name, id.0))
+    @progress.add((report.progress().name, report.is_acknowledged, id.0))
     if report.status is :waiting(spot) {
       @waiting.add(
         (priority(report.urgency, stage_of(report)), report.language, report.category, spot.place)

@@ -1,7 +1,7 @@
 // What a producer can do with its own reports.
 import ./promises { is_stored, judges_nothing }
 import ./rejection { Rejection }
-import ./reports { Report }
+import ./reports { How, Report }
 import ./state { State }
 import ./terms { Case, Name, ReportId }
 import ./validity { is_valid }
@@ -41,10 +41,20 @@ pub fn status(state: State, id: ReportId) -> Text {
   describe(state.reports.get(id) else fail Rejection.missing)
 }
 
-// Some of the producer's closed reports. It gets to the others by forgetting these.
+// Some of the closed reports that the producer hasn't acknowledged. It gets to the others by
+// acknowledging or forgetting these.
 pub fn results(state: State, producer: Name) -> List<Text> {
-  closed = state.reports.all_with_key(it => it.progress, ("closed", producer))
+  closed = state.reports.all_with_key(it => it.progress, ("closed", false, producer))
   closed.limit(results_per_reply).to_list().map(((id, report)) => "{id.1} {describe(report)}")
+}
+
+// `how` says which decision was read, so that a late request can't hide the result of an appeal.
+pub fn acknowledge(edit state: State, id: ReportId, how: How) {
+  var report = state.reports.get(id) else fail Rejection.missing
+  decision = report.decision() else fail Rejection.open
+  if decision.how != how { fail Rejection.conflict }
+  report.acknowledge()
+  state.reports.put(id, report)
 }
 
 // Appealing again changes nothing until it's decided, so a producer that got no reply can retry.

@@ -3,6 +3,7 @@ import ./access { Role }
 import ./categories { Category, PanelSize, Percent, TotalWeight }
 import ./practice { Practice }
 import ./rejection { Rejection }
+import ./reports { How }
 import ./reviewers { Languages, Profile, Rank }
 import ./terms { Case, Name, Points, Post, ReportId, Urgency, Verdict }
 
@@ -23,6 +24,7 @@ pub type Command =
   | add_practice(key: Name, practice: Practice)
   | retire_practice(key: Name)
   | submit(key: Name, case: Case)
+  | acknowledge(key: Name, how: How)
   | appeal(key: Name)
   | forget(key: Name)
   | fetch
@@ -42,6 +44,7 @@ table Verb   | role: Role | words: Size | ends_in_post: Bool {
   submit     | :producer  | 5           | true
   status     | :producer  | 1           | false
   results    | :producer  | 0           | false
+  ack        | :producer  | 2           | false
   appeal     | :producer  | 1           | false
   forget     | :producer  | 1           | false
   fetch      | :reviewer  | 0           | false
@@ -81,6 +84,7 @@ pub fn parse(role: Role, line: [u8]) -> Request {
     :submit => :command(:submit(parse_name(words[0]), parse_case(words[1..])))
     :status => :query(:status(parse_name(words[0])))
     :results => :query(:results)
+    :ack => :command(:acknowledge(parse_name(words[0]), parse_how(words[1])))
     :appeal => :command(:appeal(parse_name(words[0])))
     :forget => :command(:forget(parse_name(words[0])))
     :fetch => :command(:fetch)
@@ -150,6 +154,7 @@ fn parse_case(words: [Str]) -> Case {
 }
 
 fn parse_verdict(word: Str) -> Verdict { Verdict.from_name(word) else fail Rejection.bad }
+fn parse_how(word: Str) -> How { How.from_name(word) else fail Rejection.bad }
 fn parse_post(text: Str) -> Post { Post.of(text) else fail Rejection.bad }
 fn parse_name(word: Str) -> Name { Name.of(word) else fail Rejection.bad }
 fn parse_number(word: Str) -> Int { word.parse_digits(10) else fail Rejection.bad }

@@ -3,7 +3,10 @@ test "each request is for just one role" {
   requests: List<(Role, List<Str>)> = [
     (:admin, ["CATEGORY a 0 51 1 0", "CATEGORIES", "REVIEWER a senior 0 -", "RECORD a"]),
     (:admin, ["PRACTICE a en a keep x", "RETIRE a", "AUDIT a a", "STATS"]),
-    (:producer, ["SUBMIT a en a low x", "STATUS a", "RESULTS", "APPEAL a", "FORGET a"]),
+    (
+      :producer,
+      ["SUBMIT a en a low x", "STATUS a", "RESULTS", "ACK a senior", "APPEAL a", "FORGET a"],
+    ),
     (:reviewer, ["FETCH", "VERDICT a keep", "PASS a", "EXPOSURE"]),
   ]
   for (owner, lines) in requests {

@@ -33,6 +33,7 @@ pub type Report {
   pub readonly urgency: Urgency,
   pub readonly status: Status,
   pub readonly is_escalated: Bool = false,
+  pub readonly is_acknowledged: Bool = false,  // whether its producer has read its latest decision
   opinions: List<Opinion> = [],
   passed: List<Name> = [],    // those who were asked, and gave no verdict
   appealed: Outcome? = none,  // the first outcome, once its producer has appealed against it
@@ -152,7 +153,17 @@ pub fn Report.is_appeal_of(self, earlier: Report) -> Bool {
   :closed(outcome) = earlier.status else return false
   earlier.appealed is none
     and @status is :waiting(_)
-    and self == Report { ..earlier, status: @status, is_escalated: true, appealed: outcome }
+    and self == Report {
+      ..earlier,
+      status: @status,
+      is_escalated: true,
+      is_acknowledged: false,
+      appealed: outcome,
+    }
+}
+
+pub fn Report.is_acknowledgement_of(self, earlier: Report) -> Bool {
+  earlier.status is :closed(_) and self == Report { ..earlier, is_acknowledged: true }
 }
 
 // The verdicts so far, which nobody may see while the report is open.
@@ -175,6 +186,13 @@ pub fn Report.appeal(edit self, spot: Spot) {
   @appealed = outcome
   @status = :waiting(spot)
   @is_escalated = true
+  @is_acknowledged = false
+}
+
+pub fn Report.acknowledge(edit self) {
+  require @status is :closed(_)
+
+  @is_acknowledged = true
 }
 
 pub fn Report.hand_to(edit self, reviewer: Name) {

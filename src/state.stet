@@ -39,13 +39,15 @@ pub State is saved_state.Stored {
       (_, old_row, new_row) => keeps_work(old_row, new_row),
     )
     kept_loses_nothing = tx.keeps_rule(
-      "no open report or verdict is lost, and only an appeal changes a closed report",
+      "no open report or verdict is lost, and only an appeal changes a decision",
       loses_nothing,
     )
     proved require kept_loses_nothing
 
-    closes_rightly =
-      after.reports.all_changes(before.reports, (_, _, row) => may_close(before, row))
+    closes_rightly = after.reports.all_changes(
+      before.reports,
+      (_, old_row, new_row) => may_close(before, old_row, new_row),
+    )
     kept_closes_rightly =
       tx.keeps_rule("a report closes by its category's threshold or by a senior", closes_rightly)
     proved require kept_closes_rightly
@@ -73,12 +75,14 @@ fn keeps_work(old_row: Report?, new_row: Report?) -> Bool {
   earlier = old_row else return true
   later = new_row else return earlier.status is :closed(_)
   if earlier.status is not :closed(_) { return later.keeps_opinions_of(earlier) }
-  later == earlier or later.is_appeal_of(earlier)
+  later == earlier or later.is_appeal_of(earlier) or later.is_acknowledgement_of(earlier)
 }
 
-// A Report can only close by meeting some threshold or in someone's name. This tests which.
-fn may_close(state: State, row: Report?) -> Bool {
-  report = row else return true
+// A Report can only close by meeting some threshold or in someone's name. This tests which, as it
+// closes. By the time that it's acknowledged, the threshold or the rank may have changed.
+fn may_close(state: State, old_row: Report?, new_row: Report?) -> Bool {
+  report = new_row else return true
+  if old_row?.status == some(report.status) { return true }
   match report.status {
     :waiting(_) | :held(_) => true
     :closed(:agreed(_, under)) => state.categories.get(report.category) == some(under)

@@ -44,6 +44,20 @@ test "only a senior can decide a report" {
   expect not is_allowed(state => answer_as(edit state, "bo", report => report.decide("bo", :keep)))
 }
 
+test "acknowledging a report can't bring in another outcome" {
+  expect is_allowed(state => {
+    _ = state.reports.update(closed_id, report => report.acknowledge())
+  })
+
+  expect not is_allowed(state => {
+    var report = Report("en", "spam", :high, state.category("spam"), spot)
+    report.hand_to("sam")
+    report.decide("sam", :remove)
+    report.acknowledge()
+    state.reports.put(closed_id, report)
+  })
+}
+
 test "an appeal can't be undone, and can't come with its verdict" {
   var server = Driver(), stages = List<State>()
   server.setup("forum", ["SUBMIT closed en spam high x"])

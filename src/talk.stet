@@ -104,7 +104,10 @@ fn write(user: User, command: Command, settings: Settings) -> Text {
   has_room = config.has_memory_for_growth(headroom.needed(database.state()))
   quota = if has_room { max_cases } else { 0 }
   database.change(rules.no_caller(), (state, tx) => {
-    if command is :forget(_) | :set_profile(_, _) | :set_category(_, _) { tx.allow_when_full() }
+    if command is :acknowledge(_, _) | :forget(_) | :set_profile(_, _) | :set_category(_, _) {
+      tx.allow_when_full()
+    }
+
     context = Context { caller: user.name, now: tx.now, offer, quota, has_room }
     commands.run(edit state, command, context)
   })
