@@ -49,6 +49,7 @@ A request is one line of UTF-8, with single spaces between its words. The first 
 | | `RETIRE key` | Removes one |
 | | `AUDIT producer key` | Lists a closed report's verdicts, as `name verdict weight`, `name verdict senior` or `name verdict appeal` |
 | | `STATS` | `OK open escalated closed`, which are counts of reports |
+| | `APPEALS` | Lists each category as `name pending upheld overturned`. The last two are running totals, which `FORGET` doesn't lower |
 | producer | `SUBMIT key language category high\|normal\|low post` | Queues a report |
 | | `STATUS key` | `OK open`, `OK escalated`, `OK appealed` or `OK closed keep\|remove how`, where `how` is `agreement`, `senior`, `upheld` or `overturned` |
 | | `RESULTS` | Lists up to 100 of its closed reports that it hasn't acknowledged, each as its key and its status |

@@ -207,3 +207,21 @@ test "an acknowledged report is kept, even if what closed it has changed and mem
   server.setup("forum", ["FORGET a"])
   expect server.send("root", "STATS") == "OK 0 0 1"
 }
+
+// ## Watching
+
+test "each category's appeals are counted, and forgetting them lowers no total" {
+  var server = with_kept(["a", "b", "c"])
+  server.setup("root", ["CATEGORY w 10 75 100 3"])
+  server.setup("forum", ["APPEAL a", "APPEAL b", "APPEAL c", "APPEAL c"])
+  expect server.send("root", "APPEALS") == "OK 2\nv 3 0 0\nw 0 0 0"
+  expect server.review("sam", "keep") == "a"
+  expect server.send("root", "APPEALS") == "OK 2\nv 2 1 0\nw 0 0 0"
+  expect server.review("sam", "remove") == "b"
+  expect server.send("sam", "FETCH").ends_with(" c")
+  expect server.send("root", "APPEALS") == "OK 2\nv 1 1 1\nw 0 0 0"
+
+  server.setup("forum", ["ACK a upheld", "FORGET a", "FORGET b"])
+  server.setup("root", ["CATEGORY v 0 51 1 1"])
+  expect server.send("root", "APPEALS") == "OK 2\nv 1 1 1\nw 0 0 0"
+}

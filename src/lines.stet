@@ -25,11 +25,13 @@ pub data ReportIndexes {
   backlog: store.Index<(Name, Int)>,             // the same reports, by category and then by place
   // by the name of the Progress, then by whether it's acknowledged, and then by producer
   progress: store.Index<(Text, Bool, Name)>,
+  appeals: store.Index<Name>,  // those whose appeal is undecided, by category
 }
 
 pub ReportIndexes is store.Indexes<ReportId, Report> {
   fn add_keys(edit self, id: ReportId, report: Report) {
     @progress.add((report.progress().name, report.is_acknowledged, id.0))
+    if report.is_appealed() and report.status is not :closed(_) { @appeals.add(report.category) }
     if report.status is :waiting(spot) {
       @waiting.add(
         (priority(report.urgency, stage_of(report)), report.language, report.category, spot.place)

@@ -14,6 +14,7 @@ pub type Query =
   | record(name: Name)
   | audit(id: ReportId)
   | stats
+  | appeals
   | status(key: Name)
   | results
   | exposure
@@ -41,6 +42,7 @@ table Verb   | role: Role | words: Size | ends_in_post: Bool {
   retire     | :admin     | 1           | false
   audit      | :admin     | 2           | false
   stats      | :admin     | 0           | false
+  appeals    | :admin     | 0           | false
   submit     | :producer  | 5           | true
   status     | :producer  | 1           | false
   results    | :producer  | 0           | false
@@ -81,6 +83,7 @@ pub fn parse(role: Role, line: [u8]) -> Request {
     :retire => :command(:retire_practice(parse_name(words[0])))
     :audit => :query(:audit((parse_name(words[0]), parse_name(words[1]))))
     :stats => :query(:stats)
+    :appeals => :query(:appeals)
     :submit => :command(:submit(parse_name(words[0]), parse_case(words[1..])))
     :status => :query(:status(parse_name(words[0])))
     :results => :query(:results)

@@ -16,6 +16,7 @@ pub fn run(state: State, caller: Name, query: Query, now: Moment) -> Text {
     :record(name) => "OK {describe_reviewer(state.reviewer(name), now)}"
     :audit(id) => listing(audit(state.reports.get(id) else fail Rejection.missing))
     :stats => "OK {state.count(:open)} {state.count(:escalated)} {state.count(:closed)}"
+    :appeals => listing(state.categories.all().keys().map(name => describe_appeals(state, name)))
     :status(key) => "OK {producers.status(state, (caller, key))}"
     :results => listing(producers.results(state, caller))
     :exposure => {
@@ -39,6 +40,12 @@ fn audit(report: Report) -> List<Text> {
   }
 
   lines
+}
+
+fn describe_appeals(state: State, category: Name) -> Text {
+  pending = state.reports.count_by(it => it.appeals, category)
+  totals = state.totals_in(category)
+  "{category} {pending} {totals.upheld} {totals.overturned}"
 }
 
 fn describe_reviewer(reviewer: Reviewer, now: Moment) -> Text {

@@ -242,7 +242,10 @@ fn return_report(
   spot = state.next_spot(now)
   match ending {
     :verdict(verdict) => match reviewer.profile.rank {
-      :senior => report.decide(name, verdict)
+      :senior => {
+        report.decide(name, verdict)
+        if report.is_appealed() { count_appeal(edit state, report) }
+      }
       :regular => {
         opinion = Opinion { reviewer: name, verdict, weight: reviewer.record.weight() }
         report.add_opinion(opinion, category, spot)
@@ -253,4 +256,11 @@ fn return_report(
   }
 
   state.reports.put(id, report)
+}
+
+// Adds an appeal that has just been decided to its category's totals.
+fn count_appeal(edit state: State, report: Report) {
+  var totals = state.totals_in(report.category)
+  if report.decision()?.how == some(:upheld) { totals.upheld += 1 } else { totals.overturned += 1 }
+  state.appeal_totals.put(report.category, totals)
 }

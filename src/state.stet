@@ -12,6 +12,9 @@ import ./reviewers { Reviewer, ReviewerIndexes }
 import ./terms { Case, Name, Post, ReportId }
 import ./validity { is_valid }
 
+// How the appeals in one category have been decided. Forgetting a report doesn't lower these.
+pub data AppealTotals { upheld: Int = 0, overturned: Int = 0 }
+
 pub type State {
   pub categories: store.Table<Name, Category> = store.Table(),
   pub reports: store.Table<ReportId, Report, store.InMemory, ReportIndexes> = store.Table(),
@@ -21,6 +24,7 @@ pub type State {
   // For a reviewer and a line, the place up to which they've been asked about every report.
   pub bookmarks: store.Table<(Name, Int, Name, Name), Int> = store.Table(),
   pub practice: PracticeSet = PracticeSet(),
+  pub appeal_totals: store.Table<Name, AppealTotals> = store.Table(),
   pub readonly last_place: Int = 0,
 }
 
@@ -111,6 +115,10 @@ pub fn State.next_spot(edit self, now: Moment) -> Spot {
 
 pub fn State.count(self, progress: Progress) -> Size {
   @reports.all_by(it => it.progress).under(progress.name).count()
+}
+
+pub fn State.totals_in(self, category: Name) -> AppealTotals {
+  @appeal_totals.get(category) else AppealTotals {}
 }
 
 pub fn State.reviewer(self, name: Name) -> Reviewer {
