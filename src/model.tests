@@ -16,6 +16,9 @@ data Item {
   is_held: Bool = false,
   asked: List<Text> = [],
   votes: List<Vote> = [],
+  audit: List<Text> = [],
+  contested: Text? = none,  // the verdict that was appealed
+  is_read: Bool = false,
 }
 
 data Lease { reply: Text, category: Text, language: Text, ends: Moment, key: Text, known: Text? }
@@ -36,6 +39,7 @@ data Model {
   people: Map<Text, Person> = Map(),
   quizzes: List<Quiz> = [],
   items: List<Item> = [],  // in the order that they last joined the queue
+  heard: List<Text> = [],  // each decided appeal's category, and the last word of its status
 }
 
 fn Model.policy(self, name: Str) -> Policy { @policies.get(name) else panic("no such category") }
@@ -56,7 +60,10 @@ fn wins(votes: [Vote], verdict: Str, policy: Policy) -> Bool {
   behind >= policy.weight and behind * 100 >= votes.sum(vote => vote.weight) * policy.percent
 }
 
+fn Item.is_closed(self) -> Bool { @status.starts_with("closed ") }
+
 fn Item.status_under(self, policy: Policy) -> Text {
+  if @status == "appealed" { return "appealed" }
   for verdict in ["keep", "remove"] {
     var votes = copy @votes
     for _ in @asked.size..policy.panel { votes.push(Vote { name: "", verdict, weight: 200 }) }
@@ -71,7 +78,7 @@ fn Model.set_policy(edit self, category: Str, policy: Policy, reach: Int) {
   @policies[category] = policy
   var stayed = List<Item>(), moved = List<Item>(), seen = 0
   for item in @items {
-    applies = item.category == category and not item.is_held and item.status is "open" | "escalated"
+    applies = item.category == category and not item.is_held and not item.is_closed()
     if applies { seen += 1 }
     status = item.status_under(policy)
     if applies and seen <= reach and status != item.status {
@@ -102,9 +109,16 @@ fn Model.release(edit self, name: Str, how: Str) {
     item.votes.push(Vote { name, verdict: how, weight: person.weight() })
   }
 
-  if is_verdict and person.is_senior {
+  if is_verdict and item.contested is some(first) {
+    result = if first == how { "upheld" } else { "overturned" }
+    item.status = "closed {how} {result}"
+    item.audit.push("{name} {how} appeal")
+    @heard.push("{item.category} {result}")
+  } else if is_verdict and person.is_senior {
     item.status = "closed {how} senior"
+    item.audit.push("{name} {how} senior")
   } else {
+    if is_verdict { item.audit.push("{name} {how} {person.weight()}") }
     item.status = item.status_under(policy)
     for verdict in ["keep", "remove"] {
       if is_verdict and wins(item.votes, verdict, policy) {
@@ -134,7 +148,7 @@ fn Model.may_hand(self, name: Str, item: Item) -> Bool {
   suits_rank = match item.status[..] {
     "open" if person.is_senior => @now - item.since >= patience
     "open" => item.status_under(policy) == "open"
-    "escalated" => person.is_senior
+    "escalated" | "appealed" => person.is_senior
     else => false
   }
 
@@ -187,6 +201,38 @@ fn Model.set_profile(edit self, name: Str, is_senior: Bool, allowance: Int, lang
   @people[name] = Person { ..@person(name), is_senior, allowance, languages }
 }
 
+// Returns the reply to an APPEAL, an ACK with this last word, or a FORGET.
+fn Model.follow_up(edit self, verb: Str, key: Str, word: Str, has_room: Bool) -> Text {
+  at = @items.find_where(item => item.key == key) else return "ERR missing"
+  var item = copy @items[at]
+  if verb == "APPEAL" and item.status == "appealed" { return "OK" }
+  if not item.is_closed() { return "ERR open" }
+
+  match verb {
+    "APPEAL" => {
+      if item.status.ends_with(" upheld") or item.status.ends_with(" overturned") {
+        return "ERR final"
+      }
+
+      if not has_room { return "ERR full" }
+      item.contested = "{item.status.split(' ').list()[1]}"
+      item.status = "appealed"
+      item.is_read = false
+    }
+    "ACK" => {
+      if not item.status.ends_with(" {word}") { return "ERR conflict" }
+      item.is_read = true
+    }
+    else => {}
+  }
+
+  _ = @items.remove(at)
+  if verb != "FORGET" { @items.push(item) }
+  "OK"
+}
+
+fn listed(lines: [Text]) -> Text { "OK {lines.size}" + lines.map(line => "\n{line}").join("") }
+
 // ## The test
 
 const names: List<Text> = ["ann", "bo", "cy", "di", "sam"]
@@ -214,6 +260,20 @@ fn Trial.set_profile(edit self, name: Str) {
   @server.setup("root", ["REVIEWER {name} {rank} {allowance} {languages}"])
 }
 
+// Most of these are about a closed report, and the rest about any, or one that isn't there.
+fn Trial.follow_up(edit self) -> Text {
+  closed_only = @rng.chance(0.8)
+  keys = @model.items.filter(item => item.is_closed() or not closed_only).map(item => "{item.key}")
+  key: Text = @rng.choice(keys) else "unknown"
+  verb = @pick(["APPEAL", "APPEAL", "APPEAL", "ACK", "ACK", "ACK", "ACK", "FORGET"])
+  word = @pick(["agreement", "senior", "upheld", "overturned"])
+  @server.has_room = @rng.chance(0.9)
+  reply = @server.send("forum", if verb == "ACK" { "ACK {key} {word}" } else { "{verb} {key}" })
+  expect reply == @model.follow_up(verb, key, word, @server.has_room)
+  @server.has_room = true
+  reply
+}
+
 fn Trial.take_step(edit self, key: Str) {
   name = names[@rng.below(names.size)]
   language = @pick(["en", "en", "de"])
@@ -222,8 +282,9 @@ fn Trial.take_step(edit self, key: Str) {
   before = copy @model
   @model.expire()
 
-  match @rng.below(100) {
+  match @rng.below(112) {
     0..=1 | 96..=99 => @set_category(category)
+    100..=111 => if @follow_up() != "OK" { @model = before }
     2..=5 => @set_profile(name)
     6..=9 => {
       @model.quizzes.push(Quiz { language, category, answer: verdict, post: key })
@@ -257,7 +318,23 @@ fn Trial.take_step(edit self, key: Str) {
 fn Trial.compare(edit self) {
   for item in @model.items {
     expect @server.send("forum", "STATUS {item.key}") == "OK {item.status}"
+    audit: Text = if item.is_closed() { listed(item.audit) } else { "ERR open" }
+    expect @server.send("root", "AUDIT forum {item.key}") == audit
   }
+
+  unread = @model.items.filter(item => item.is_closed() and not item.is_read)
+  expect @server.send("forum", "RESULTS")
+    == listed(unread.map(item => "{item.key} {item.status}").sorted())
+
+  open = @model.items.count(item => item.status == "open")
+  closed = @model.items.count(item => item.is_closed())
+  expect @server.send("root", "STATS") == "OK {open} {@model.items.size - open - closed} {closed}"
+
+  expect @server.send("root", "APPEALS") == listed(["gore", "spam"].map(name => {
+    pending = @model.items.count(item => item.category == name and item.status == "appealed")
+    upheld = @model.heard.count(heard => heard == "{name} upheld")
+    "{name} {pending} {upheld} {@model.heard.count(heard => heard == "{name} overturned")}"
+  }))
 
   for name, person in @model.people {
     expect @server.send(name, "EXPOSURE") == "OK {person.spent(@model.now)} {person.allowance}"
@@ -272,7 +349,7 @@ test "the server agrees with a plain model" (seed: u32) {
   for category in ["spam", "gore"] { trial.set_category(category) }
   for name in names { trial.set_profile(name) }
 
-  for step in 1..=300 {
+  for step in 1..=350 {
     trial.take_step("k{step}")
     if trial.rng.chance(0.06) {
       trial.model.now += [1m, 10m, 15m, 4h, 20h][trial.rng.below(5)]
