@@ -12,10 +12,14 @@ const per_reviewer = 20 << 10
 // Requests that are under way, and the store's buffers.
 const for_requests = 2 << 20
 
+// The store counts the program's own code against the limit, and `has_memory_for_growth` leaves
+// most of it out. Without this, a small server's writes fail before it sees that memory is short.
+const for_code = 4 << 20
+
 // The bytes that reviewing may yet need.
 pub fn needed(state: State) -> Int {
   open_reports = state.reports.size() - state.count(:closed)
-  open_reports * per_open_report + state.reviewers.size() * per_reviewer + for_requests
+  open_reports * per_open_report + state.reviewers.size() * per_reviewer + for_requests + for_code
 }
 
 // Each batch of a backlog waits for the disk, so they're large unless memory is short.
