@@ -1,0 +1,12 @@
+#!/usr/bin/env python3
+"""Acknowledges and appeals a producer's whole quota. It takes over a minute, so the gate doesn't run it.
+
+Start it in an empty folder, with the built program's path in PROGRAM and a free port in PORT.
+"""
+import pathlib
+import sys
+
+sys.path.insert(0, str(pathlib.Path(__file__).resolve().parent.parent / "test"))
+from appeals import many_reports_can_be_acknowledged_and_appealed
+
+many_reports_can_be_acknowledged_and_appealed(100_000)
