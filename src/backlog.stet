@@ -19,6 +19,7 @@ pub fn sort_batch(edit state: State, category: Name, after: Int, size: Size, now
 
   claim identical(state.posts, (old state).posts)
   claim identical(state.categories, (old state).categories)
+  claim identical(state.appeal_totals, (old state).appeal_totals)
   claim identical(state.reviewers, (old state).reviewers)
 
   rules = state.category(category)

@@ -1,10 +1,14 @@
 // The requests that write. Each edits a draft of the State, which is discarded if it's rejected.
 import ./categories { Category }
 import ./endings { has_ended }
+import ./hearings {
+  counts_verdict, is_closed, is_heard_fairly, is_result, may_acknowledge, may_appeal,
+  was_acknowledged, was_appealed,
+}
 import ./producers
 import ./promises {
   is_charged, is_end_of_time, is_for_panel, is_in_time, is_kept, is_late, is_stored, is_unexposed,
-  judges_nothing, judges_only_own_case, sorts_arrivals,
+  judges_nothing, judges_nothing_but, judges_only_own_case, keeps_reports, sorts_arrivals,
 }
 import ./protocol { Command }
 import ./rejection { Rejection }
@@ -50,10 +54,17 @@ pub fn run(edit state: State, command: Command, context: Context) -> Text {
   claim if succeeds { sorts_arrivals(old state, state) }
 
   // Only a VERDICT adds a verdict, closes a report or changes a record, and only for its own case.
+  // A closed report changes only by its own producer's APPEAL or ACK.
   claim if succeeds {
     if command is :answer(_, verdict) {
       has_ended(old state, state, context.caller, :verdict(verdict))
         and judges_only_own_case(old state, state, context.caller)
+    } else if command is :appeal(key) and is_closed(old state, (context.caller, key)) {
+      was_appealed(old state, state, (context.caller, key))
+        and judges_nothing_but(old state, state, (context.caller, key))
+    } else if command is :acknowledge(key, _) {
+      was_acknowledged(old state, state, (context.caller, key))
+        and judges_nothing_but(old state, state, (context.caller, key))
     } else {
       judges_nothing(old state, state)
     }
@@ -170,8 +181,45 @@ pub fn run(edit state: State, command: Command, context: Context) -> Text {
       or is_in_time(old state, context.caller, hold.ticket, context.now)
   }
 
+  claim if command is :appeal(key) {
+    succeeds == may_appeal(old state, (context.caller, key), context.has_room)
+  }
+
+  claim if command is :acknowledge(key, how) {
+    succeeds == may_acknowledge(old state, (context.caller, key), how)
+  }
+
+  // Nobody hears an appeal against their own verdict, and the first decision is kept meanwhile.
+  claim if succeeds {
+    every id: ReportId { is_heard_fairly(old state, state, id, context.caller) }
+  }
+
+  // No decision is missed. It starts out as a result, and only its producer can end that.
+  claim if succeeds {
+    every id: ReportId {
+      if is_closed(state, id) and not is_closed(old state, id) { is_result(state, id) }
+        and if is_result(old state, id) and state.reports.row(id) != (old state).reports.row(id) {
+          command is :acknowledge(key, _) | :appeal(key) | :forget(key)
+            and id == (context.caller, key)
+        }
+    }
+  }
+
+  // The totals of appeals change only as one is decided.
+  claim if succeeds {
+    if command is :answer(_, _) {
+      counts_verdict(old state, state, context.caller)
+    } else {
+      identical(state.appeal_totals, (old state).appeal_totals)
+    }
+  }
+
   Context { caller, now, offer, quota, has_room } = context
   reviewing.end_late_holds(edit state, now)
+  spec caught_up = state
+  prove identical(caught_up.categories, (old state).categories)
+  prove judges_nothing(old state, caught_up)
+  prove keeps_reports(old state, caught_up)
   match command {
     :set_category(name, category) => set_category(edit state, name, category)
     :set_profile(name, profile) => reviewing.set_profile(edit state, name, profile, now)
@@ -182,16 +230,37 @@ pub fn run(edit state: State, command: Command, context: Context) -> Text {
     :retire_practice(key) => state.practice.retire(key)
     :submit(key, case) => producers.submit(edit state, (caller, key), case, now, quota)
     :acknowledge(key, how) => producers.acknowledge(edit state, (caller, key), how)
-    :appeal(key) => producers.appeal(edit state, (caller, key), now, has_room)
+    :appeal(key) => {
+      prove is_closed(caught_up, (caller, key)) == is_closed(old state, (caller, key))
+      producers.appeal(edit state, (caller, key), now, has_room)
+      prove if is_closed(old state, (caller, key)) { was_appealed(old state, state, (caller, key)) }
+      prove judges_nothing_but(old state, state, (caller, key))
+    }
     :forget(key) => producers.forget(edit state, (caller, key))
     :fetch => {
-      hold = reviewing.fetch(edit state, caller, offer, now) else return "OK none"
+      fetched = reviewing.fetch(edit state, caller, offer, now)
+      prove sorts_arrivals(caught_up, state)
+      prove sorts_arrivals(old state, state)
+      prove judges_nothing(old state, state)
+      prove keeps_reports(old state, state)
+      hold = fetched else return "OK none"
       return describe(hold.ticket, hold.case)
     }
     :answer(ticket, verdict) => reviewing.answer(edit state, caller, ticket, verdict, now)
     :pass(ticket) => reviewing.pass(edit state, caller, ticket, now)
   }
 
+  prove sorts_arrivals(caught_up, state)
+  prove sorts_arrivals(old state, state)
+  prove if command is not :answer(_, _) | :appeal(_) | :acknowledge(_, _) {
+    judges_nothing(caught_up, state)
+  }
+
+  prove if command is not :answer(_, _) | :appeal(_) | :acknowledge(_, _) {
+    judges_nothing(old state, state)
+  }
+
+  prove if command is not :submit(_, _) | :forget(_) { keeps_reports(caught_up, state) }
   "OK"
 }
 

@@ -1,5 +1,6 @@
 // What a producer can do with its own reports.
-import ./promises { is_stored, judges_nothing }
+import ./hearings { is_closed, may_acknowledge, may_appeal, was_acknowledged, was_appealed }
+import ./promises { is_stored, judges_nothing, sorts_arrivals, touches_only_report }
 import ./rejection { Rejection }
 import ./reports { How, Report }
 import ./state { State }
@@ -12,7 +13,12 @@ const results_per_reply = 100
 pub fn submit(edit state: State, id: ReportId, case: Case, now: Moment, quota: Size) {
   claim if is_valid(old state) and succeeds { is_valid(state) }
   claim judges_nothing(old state, state)
-  claim if succeeds { is_stored(state, id, case) }
+  claim if succeeds {
+    is_stored(state, id, case) and sorts_arrivals(old state, state)
+  }
+
+  claim touches_only_report(old state, state, id)
+  claim if (old state).reports.row(id) is not none { identical(state, old state) }
   claim if (old state).reports.row(id) is none {
     succeeds
       == ((old state).categories.row(case.category) is not none
@@ -50,6 +56,14 @@ pub fn results(state: State, producer: Name) -> List<Text> {
 
 // `how` says which decision was read, so that a late request can't hide the result of an appeal.
 pub fn acknowledge(edit state: State, id: ReportId, how: How) {
+  claim if is_valid(old state) and succeeds { is_valid(state) }
+  claim succeeds == may_acknowledge(old state, id, how)
+  claim if succeeds {
+    was_acknowledged(old state, state, id) and sorts_arrivals(old state, state)
+  }
+
+  claim state.reports.differs_only_at((old state).reports, id)
+
   var report = state.reports.get(id) else fail Rejection.missing
   decision = report.decision() else fail Rejection.open
   if decision.how != how { fail Rejection.conflict }
@@ -59,6 +73,12 @@ pub fn acknowledge(edit state: State, id: ReportId, how: How) {
 
 // Appealing again changes nothing until it's decided, so a producer that got no reply can retry.
 pub fn appeal(edit state: State, id: ReportId, now: Moment, has_room: Bool) {
+  claim if is_valid(old state) and succeeds { is_valid(state) }
+  claim succeeds == may_appeal(old state, id, has_room)
+  claim if succeeds and is_closed(old state, id) { was_appealed(old state, state, id) }
+  claim if not is_closed(old state, id) { identical(state, old state) }
+  claim sorts_arrivals(old state, state), state.reports.differs_only_at((old state).reports, id)
+
   var report = state.reports.get(id) else fail Rejection.missing
   if report.status is not :closed(_) {
     if report.is_appealed() { return }
@@ -73,7 +93,11 @@ pub fn appeal(edit state: State, id: ReportId, now: Moment, has_room: Bool) {
 
 pub fn forget(edit state: State, id: ReportId) {
   claim if is_valid(old state) and succeeds { is_valid(state) }
-  claim judges_nothing(old state, state)
+  claim judges_nothing(old state, state), sorts_arrivals(old state, state)
+  claim touches_only_report(old state, state, id)
+  claim if succeeds {
+    state.reports.row(id) is none and state.posts.row(id) is none
+  }
 
   report = state.reports.get(id) else fail Rejection.missing
   if report.status is not :closed(_) { fail Rejection.open }

@@ -77,6 +77,15 @@ pub spec fn is_kept(before: State, after: State, id: ReportId) -> Bool {
     and after.posts.row(id) == before.posts.row(id)
 }
 
+pub spec fn keeps_reports(before: State, after: State) -> Bool {
+  every id: ReportId { is_kept(before, after, id) }
+}
+
+pub spec fn touches_only_report(before: State, after: State, id: ReportId) -> Bool {
+  after.reports.differs_only_at(before.reports, id)
+    and after.posts.differs_only_at(before.posts, id)
+}
+
 // ## Panels
 
 // Whether regular reviewers could still settle this report, by its category's numbers in `state`.
@@ -86,10 +95,11 @@ pub spec fn is_for_panel(state: State, id: ReportId) -> Bool {
   not report.needs_senior(rules)
 }
 
-// The report, if it's waiting, is escalated exactly when these categories say that it needs a
-// senior.
+// The report, if it's waiting, is escalated exactly when it's an appeal, or these categories say
+// that it needs a senior.
 pub spec fn is_sorted(row: Report?, categories: store.Table<Name, Category>) -> Bool {
   report = row else return true
+  if report.contested() is not none { return report.is_escalated }
   if report.status is :waiting(_) {
     categories.row(report.category) is some(rules)
       and report.is_escalated == report.needs_senior(rules)
@@ -112,6 +122,7 @@ pub spec fn has_moved(before: State, after: State, id: ReportId, name: Name, now
   :waiting(spot) = later.status else return false
   earlier.status is :waiting(_)
     and earlier.category == name
+    and earlier.contested() is none
     and later.continues(earlier)
     and later.given() == earlier.given()
     and later.passers() == earlier.passers()
@@ -137,7 +148,8 @@ spec fn stays_open(earlier: Report, later: Report) -> Bool {
 pub spec fn is_unjudged(old_row: Report?, new_row: Report?) -> Bool {
   match (old_row, new_row) {
     (none, none) => true
-    (none, some(later)) => later.status is :waiting(_) and later.given().is_empty()
+    (none, some(later)) =>
+      later.status is :waiting(_) and later.given().is_empty() and later.contested() is none
     (some(earlier), none) => earlier.status is :closed(_)
     (some(earlier), some(later)) => later == earlier or stays_open(earlier, later)
   }
@@ -152,6 +164,16 @@ spec fn is_ungraded(old_row: Reviewer?, new_row: Reviewer?) -> Bool {
 
 pub spec fn judges_nothing(before: State, after: State) -> Bool {
   every id: ReportId { is_unjudged(before.reports.row(id), after.reports.row(id)) }
+    and every name: Name {
+      is_ungraded(before.reviewers.row(name), after.reviewers.row(name))
+    }
+}
+
+// The same, except for this report.
+pub spec fn judges_nothing_but(before: State, after: State, changed: ReportId) -> Bool {
+  every id: ReportId {
+    id == changed or is_unjudged(before.reports.row(id), after.reports.row(id))
+  }
     and every name: Name {
       is_ungraded(before.reviewers.row(name), after.reviewers.row(name))
     }

@@ -3,6 +3,7 @@
 import server/store
 import ./agreement { meets_threshold, Opinion, would_meet }
 import ./categories { Category }
+import ./hearings { ends_in }
 import ./terms { max_weight, Name, Urgency, Verdict }
 
 // A waiting report's place in the queue, and the time that it got it. Places only grow.
@@ -50,12 +51,21 @@ pub type Report {
   claim if @status is :closed(:agreed(verdict, category)) {
     meets_threshold(@opinions, verdict, category)
   }
+  // An appeal is always for a senior, and is never held or decided by someone who passed the report
+  // or made the first decision.
+  claim if @appealed is not none { @is_escalated and @status is not :closed(:agreed(_, _)) }
+  claim if @appealed is some(first) and @status is :held(name) | :closed(:decided(_, name)) {
+    not @passed.has(name) and if first is :decided(_, senior) { senior != name }
+  }
+  // So a new decision always starts out among its producer's results.
+  claim if @is_acknowledged { @status is :closed(_) }
 
 pub Report is store.Row
 
 // These show the private fields to other modules' claims. Code can't call them.
 pub spec fn Report.given(self) -> [Opinion] { @opinions }
 pub spec fn Report.passers(self) -> [Name] { @passed }
+pub spec fn Report.contested(self) -> Outcome? { @appealed }
 
 // Whether this reviewer has given an opinion, passed, or made the decision that was appealed.
 pub spec fn Report.knows(self, reviewer: Name) -> Bool {
@@ -64,9 +74,15 @@ pub spec fn Report.knows(self, reviewer: Name) -> Bool {
     or (@appealed is some(:decided(_, senior)) and senior == reviewer)
 }
 
-// Whether this is a later form of `earlier`, and so of the same kind.
-pub spec fn Report.continues(self, earlier: Report) -> Bool {
+pub spec fn Report.is_same_kind(self, earlier: Report) -> Bool {
   @language == earlier.language and @category == earlier.category and @urgency == earlier.urgency
+}
+
+// Whether this is a later form of `earlier`, with no APPEAL or ACK in between.
+pub spec fn Report.continues(self, earlier: Report) -> Bool {
+  @is_same_kind(earlier)
+    and @appealed == earlier.appealed
+    and @is_acknowledged == earlier.is_acknowledged
 }
 
 // Whether regular reviewers can do no more: it has been appealed, their panel has no seat left, or
@@ -89,7 +105,7 @@ pub fn Report.new(
 ) -> Report {
   claim result.status == :waiting(spot), result.opinions.is_empty(), result.passed.is_empty()
   claim result.language == language, result.category == category, result.urgency == urgency
-  claim result.is_escalated == result.needs_senior(rules)
+  claim result.is_escalated == result.needs_senior(rules), result.appealed is none
 
   is_escalated = agreement.route([], 0, rules) is :escalate
   Report { language, category, urgency, status: :waiting(spot), is_escalated }
@@ -107,6 +123,11 @@ pub fn Report.is_appealed(self) -> Bool { @appealed is not none }
 
 // It has none while it's open, or while its appeal is undecided.
 pub fn Report.decision(self) -> Decision? {
+  claim (result is not none) == (@status is :closed(_))
+  claim if result is some(told) and @status is :closed(:agreed(verdict, _) | :decided(verdict, _)) {
+    told.verdict == verdict and ends_in(self, told.how)
+  }
+
   :closed(outcome) = @status else return none
   how: How = match (@appealed, outcome) {
     (some(first), _) => if first.verdict() == outcome.verdict() { :upheld } else { :overturned }
@@ -175,6 +196,8 @@ pub fn Report.opinions_if_closed(self) -> List<Opinion>? {
 
 // The outcome that was appealed, which nobody may see until the appeal has been decided.
 pub fn Report.appealed_if_closed(self) -> Outcome? {
+  claim if result is not none { @status is :closed(_) }
+
   if @status is :closed(_) { @appealed } else { none }
 }
 

@@ -2,8 +2,10 @@
 import ./agreement { Opinion }
 import ./dispatch
 import ./endings { Ending, has_ended, is_returned, touches_only }
+import ./hearings { counts_verdict }
 import ./promises {
-  exposes_nobody, has_timed_out, is_charged, is_late, judges_nothing, only_expires, sorts_arrivals,
+  exposes_nobody, has_timed_out, is_charged, is_late, judges_nothing, keeps_reports, only_expires,
+  sorts_arrivals,
 }
 import ./rejection { Rejection }
 import ./reports { Report }
@@ -26,6 +28,14 @@ pub fn set_profile(edit state: State, name: Name, profile: Profile, now: Moment)
   claim if succeeds {
     judges_nothing(old state, state) and exposes_nobody(old state, state)
   }
+
+  claim if succeeds {
+    sorts_arrivals(old state, state) and keeps_reports(old state, state)
+  }
+
+  claim if succeeds { state.reviewers.row(name)?.profile == some(profile) }
+  claim if succeeds { state.reviewers.differs_only_at((old state).reviewers, name) }
+  claim identical(state.appeal_totals, (old state).appeal_totals)
 
   reviewer = state.reviewers.get(name) else {
     if state.reviewers.size() >= max_reviewers { fail Rejection.full }
@@ -51,14 +61,30 @@ pub fn fetch(edit state: State, name: Name, offer: Offer, now: Moment) -> Hold? 
   // So the choice of a report can't depend on which way its verdicts went. See secrecy.stet.
   claim never uses Report.opinions_if_closed
   claim never uses Report.keeps_opinions_of
+  claim never uses Report.decision
+  claim never uses Report.appealed_if_closed
+  claim never uses Report.is_appeal_of
+  claim never uses Report.is_acknowledgement_of
   claim never uses agreement.route except [Report.is_beyond_panel]
 
   claim if is_valid(old state) and succeeds { is_valid(state) }
-  claim if succeeds { judges_nothing(old state, state) }
+  claim if succeeds {
+    judges_nothing(old state, state) and sorts_arrivals(old state, state)
+  }
+
   claim if succeeds { state.reviewers.differs_only_at((old state).reviewers, name) }
   claim if succeeds { state.reviewers.row(name)?.hold == result }
   claim if succeeds {
     exposes_nobody(old state, state) or is_charged(old state, state, name, now)
+  }
+
+  claim if succeeds { keeps_reports(old state, state) }
+  claim state.reviewers.row(name)?.profile == (old state).reviewers.row(name)?.profile
+  claim if succeeds and (old state).reviewers.row(name)?.hold is some(hold) { result == some(hold) }
+  claim if succeeds and (old state).reviewers.row(name)?.hold is none and result is some(hold) {
+    hold.ticket == offer.ticket
+      and hold.ends == now + offer.hold_time
+      and if hold.subject is :practice(known) { (old state).practice.has_case(hold.case, known) }
   }
 
   reviewer = state.reviewer(name)
@@ -119,6 +145,8 @@ pub fn answer(edit state: State, name: Name, ticket: Str, verdict: Verdict, now:
     has_ended(old state, state, name, :verdict(verdict)) and touches_only(old state, state, name)
   }
 
+  claim if succeeds { counts_verdict(old state, state, name) }
+
   check_ticket(state, name, ticket)
   end_hold(edit state, name, :verdict(verdict), now)
 }
@@ -130,6 +158,8 @@ pub fn pass(edit state: State, name: Name, ticket: Str, now: Moment) {
     has_ended(old state, state, name, :passed) and touches_only(old state, state, name)
   }
 
+  claim identical(state.appeal_totals, (old state).appeal_totals)
+
   check_ticket(state, name, ticket)
   end_hold(edit state, name, :passed, now)
 }
@@ -138,6 +168,8 @@ pub fn end_late_holds(edit state: State, now: Moment) {
   claim if is_valid(old state) and succeeds { is_valid(state) }
   claim succeeds and only_expires(old state, state, now)
   claim sorts_arrivals(old state, state)
+  claim identical(state.appeal_totals, (old state).appeal_totals)
+  claim state.last_place >= (old state).last_place
   claim every name: Name { not is_late(state, name, now) }
   claim every name: Name {
     if is_late(old state, name, now) { has_timed_out(old state, state, name) }
@@ -158,6 +190,8 @@ pub fn end_late_holds(edit state: State, now: Moment) {
     invariant if is_valid(old state) { is_valid(state) }
     invariant only_expires(old state, state, now)
     invariant sorts_arrivals(old state, state)
+    invariant state.last_place >= (old state).last_place
+    invariant identical(state.appeal_totals, (old state).appeal_totals)
 
     time_out(edit state, name, now)
   }
@@ -180,6 +214,7 @@ pub fn end_batch_of_late_holds(edit state: State, now: Moment) {
 
   claim identical(state.posts, (old state).posts)
   claim identical(state.categories, (old state).categories)
+  claim identical(state.appeal_totals, (old state).appeal_totals)
 
   late = state.reviewers.all_by(it => it.hold_ends).through(now)
   for name in late.limit(late_holds_per_batch).keys() { time_out(edit state, name, now) }
@@ -203,6 +238,10 @@ fn end_hold(edit state: State, name: Name, ending: Ending, now: Moment) {
   claim if succeeds {
     has_ended(old state, state, name, ending) and touches_only(old state, state, name)
   }
+
+  claim if ending is not :verdict(_) { identical(state.appeal_totals, (old state).appeal_totals) }
+  claim if succeeds and ending is :verdict(_) { counts_verdict(old state, state, name) }
+  claim if succeeds { sorts_arrivals(old state, state) }
 
   var reviewer = state.reviewer(name)
   hold = reviewer.hold else panic("the caller found a hold")

@@ -7,7 +7,7 @@ import ./promises { is_stored }
 import ./protocol { Request }
 import ./queries
 import ./rejection { Rejection }
-import ./reports { Report }
+import ./reports { Outcome, Report }
 import ./reviewers { Hold, Reviewer }
 import ./state { State }
 import ./terms { Case, Name, ReportId }
@@ -105,9 +105,9 @@ spec fn differ_in_post(one: Reviewer?, other: Reviewer?) -> Bool {
     }
 }
 
-// A new report is shown in the same way whatever verdicts it has. This doesn't cover
-// which report is chosen, since a proof can't compare two walks of an index. The lemmas below do
-// part of that.
+// A new report is shown in the same way whatever verdicts it has, and whether or not it's an
+// appeal. This doesn't cover which report is chosen, since a proof can't compare two walks of an
+// index. The lemmas below do part of that.
 pub fn new_report_tells_nothing(
   edit one: State,
   edit other: State,
@@ -140,7 +140,12 @@ spec fn holds(state: State, name: Name, id: ReportId) -> Bool {
 pub proof fn queue_sees_no_verdict(one: Report, other: Report, name: Name) {
   require one.passers() == other.passers(), one.given().size == other.given().size
   require every i in 0..one.given().size { one.given()[i].reviewer == other.given()[i].reviewer }
+  require decider_of(one.contested()) == decider_of(other.contested())
   claim one.has_asked(name) == other.has_asked(name), one.is_fresh() == other.is_fresh()
+}
+
+spec fn decider_of(outcome: Outcome?) -> Name? {
+  if outcome is some(:decided(_, senior)) { senior } else { none }
 }
 
 // The queue does show whether a report is still open or has been escalated. But it would be so too
@@ -163,6 +168,7 @@ pub proof fn route_hides_which_way(
 // The same goes for whether a regular reviewer's FETCH skips a report.
 pub proof fn skipping_hides_which_way(one: Report, other: Report, rules: Category) {
   require one.passers().size == other.passers().size, one.given().size == other.given().size
+  require (one.contested() is none) == (other.contested() is none)
   require every i in 0..one.given().size {
     one.given()[i].weight == other.given()[i].weight
       and one.given()[i].verdict != other.given()[i].verdict

@@ -1,0 +1,122 @@
+// What APPEAL and ACK may do to a closed report, and who may decide an appeal. Only claims use the
+// functions here, and they share no code with the commands or with `State.rules`.
+import ./reports { How, Outcome, Report }
+import ./state { State }
+import ./terms { Name, ReportId }
+
+pub spec fn is_closed(state: State, id: ReportId) -> Bool {
+  state.reports.row(id) is some(report) and report.status is :closed(_)
+}
+
+spec fn says_keep(outcome: Outcome) -> Bool { outcome is :agreed(:keep, _) | :decided(:keep, _) }
+
+// Whether the report is closed, and this is the last word of its status.
+pub spec fn ends_in(report: Report, how: How) -> Bool {
+  :closed(outcome) = report.status else return false
+  match how {
+    :agreement => report.contested() is none and outcome is :agreed(_, _)
+    :senior => report.contested() is none and outcome is :decided(_, _)
+    :upheld => report.contested() is some(first) and says_keep(first) == says_keep(outcome)
+    :overturned => report.contested() is some(first) and says_keep(first) != says_keep(outcome)
+  }
+}
+
+// ## Appealing
+
+// An APPEAL is accepted if it's the first against a closed report, or repeats an undecided one.
+pub spec fn may_appeal(state: State, id: ReportId, has_room: Bool) -> Bool {
+  report = state.reports.row(id) else return false
+  if report.status is :closed(_) {
+    report.contested() is none and has_room
+  } else {
+    report.contested() is not none
+  }
+}
+
+// The report, which had never been appealed, keeps its outcome, its verdicts and its passes, and
+// waits for a senior at the back of the queue.
+pub spec fn was_appealed(before: State, after: State, id: ReportId) -> Bool {
+  earlier = before.reports.row(id) else return false
+  later = after.reports.row(id) else return false
+  :closed(outcome) = earlier.status else return false
+  :waiting(spot) = later.status else return false
+  earlier.contested() is none
+    and later.contested() == some(outcome)
+    and has_same_history(earlier, later)
+    and later.is_escalated
+    and spot.place == after.last_place
+    and spot.place > before.last_place
+}
+
+spec fn has_same_history(earlier: Report, later: Report) -> Bool {
+  later.is_same_kind(earlier)
+    and later.given() == earlier.given()
+    and later.passers() == earlier.passers()
+}
+
+// ## Hearing
+
+// If this report was an undecided appeal, it's still against the same outcome and has the same
+// verdicts. If it has closed, this caller decided it, who is a senior and had never been asked.
+pub spec fn is_heard_fairly(before: State, after: State, id: ReportId, caller: Name) -> Bool {
+  earlier = before.reports.row(id) else return true
+  if earlier.contested() is none or earlier.status is :closed(_) { return true }
+  later = after.reports.row(id) else return false
+  later.contested() == earlier.contested()
+    and later.given() == earlier.given()
+    and if later.status is :closed(outcome) {
+      outcome is :decided(_, name)
+        and name == caller
+        and before.reviewers.row(caller)?.profile.rank == some(:senior)
+        and not earlier.knows(caller)
+    }
+}
+
+// Whether this reviewer had a report of this category in hand, which now ends in this word.
+spec fn has_decided(before: State, after: State, name: Name, category: Name, how: How) -> Bool {
+  hold = before.reviewers.row(name)?.hold else return false
+  :report(id) = hold.subject else return false
+  report = after.reports.row(id) else return false
+  report.category == category and ends_in(report, how)
+}
+
+// This reviewer's verdict added one to the right total if it decided an appeal, and to no other.
+pub spec fn counts_verdict(before: State, after: State, name: Name) -> Bool {
+  every category: Name {
+    upheld_in(after, category) - upheld_in(before, category)
+        == if has_decided(before, after, name, category, :upheld) { 1 } else { 0 }
+      and overturned_in(after, category) - overturned_in(before, category)
+        == if has_decided(before, after, name, category, :overturned) { 1 } else { 0 }
+  }
+}
+
+spec fn upheld_in(state: State, category: Name) -> Int {
+  state.appeal_totals.row(category)?.upheld else 0
+}
+
+spec fn overturned_in(state: State, category: Name) -> Int {
+  state.appeal_totals.row(category)?.overturned else 0
+}
+
+// ## Acknowledging
+
+pub spec fn may_acknowledge(state: State, id: ReportId, how: How) -> Bool {
+  state.reports.row(id) is some(report) and ends_in(report, how)
+}
+
+// The report is marked, and is otherwise as it was.
+pub spec fn was_acknowledged(before: State, after: State, id: ReportId) -> Bool {
+  earlier = before.reports.row(id) else return false
+  later = after.reports.row(id) else return false
+  later.is_acknowledged
+    and later.status == earlier.status
+    and later.contested() == earlier.contested()
+    and has_same_history(earlier, later)
+}
+
+// Whether this report is among those that its producer has yet to acknowledge.
+pub spec fn is_result(state: State, id: ReportId) -> Bool {
+  state.reports.row(id) is some(report)
+    and report.status is :closed(_)
+    and not report.is_acknowledged
+}
