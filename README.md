@@ -65,7 +65,7 @@ A name, key or language is 1 to 64 letters, digits or `-_.@`, and case matters. 
 
 All of it is kept in memory, and new cases and appeals get `ERR full` once 70% of that is spoken for (`STET_MEMORY=2G` sets the limit). That counts 4 KB more for each open report or undecided appeal and 20 KB for each reviewer, which is kept back for reviewing, and 6 MB for the server itself. It doesn't cover reviewers who are added after the server has filled, or dozens of seniors passing the same reports. 100,000 open reports with the longest posts need about 1.3 GB.
 
-src/rejection.stet explains most `ERR` words. The server closes the connection after `auth` (no valid token), `unknown`, `too_long` (over 8,192 bytes), `busy` (too many connections) and `down` (the change couldn't be saved for sure). A write is on disk before its reply is sent, and one that got no reply or `ERR down` is safe to send again. It may still be on its way to the disk, so a read can't tell whether it worked. If the first try had worked, a repeated `FETCH` gives the same case at no cost, and a repeated `VERDICT` or `PASS` gets `ERR ticket`.
+src/rejection.stet explains most `ERR` words. The server closes the connection after `auth` (no valid token), `unknown`, `too_long` (over 8,192 bytes), `busy` (too many connections) and `down` (the change couldn't be saved for sure). A write is on disk before its reply is sent, and one that got no reply or `ERR down` is safe to send again. It may still be on its way to the disk, so a read can't tell whether it worked. If the first try had worked, a repeated `FETCH` gives the same case at no cost, a repeated `VERDICT` or `PASS` gets `ERR ticket`, and a repeated `APPEAL` gets `ERR final` if it has been decided since.
 
 ## How it decides
 - **Weight.** A reviewer starts at 100. Among their last 20 practice answers, each right one adds 5 and each wrong one takes 15, so a perfect record weighs 200 and guessing weighs 0. A verdict keeps the weight that it had when it was given.
@@ -85,7 +85,11 @@ Most of this is claimed on `commands.run`, which carries out every request that 
 
 **Exposure.** Only a `FETCH` hands out a case, and only to its caller. Its category's whole cost then counts for the next 24 hours, on top of all that already did, and if it has a cost, the total fits in the allowance. Nothing else changes anyone's exposure.
 
-**Closing.** Only a `VERDICT` closes a report, and only the one in its caller's hand. A regular reviewer's closes it exactly when its own category's threshold is then met, and a senior's decides it as they said. It never closes by agreement on a tie or against the greater weight, nor on one opinion if the threshold is over 200. No open report is removed or loses a verdict, and a closed one doesn't change until it's forgotten.
+**Closing.** Only a `VERDICT` closes a report, and only the one in its caller's hand. A regular reviewer's closes it exactly when its own category's threshold is then met, and a senior's decides it as they said. It never closes by agreement on a tie or against the greater weight, nor on one opinion if the threshold is over 200. No open report is removed or loses a verdict, and a closed one changes only by its own producer's `APPEAL`, `ACK` or `FORGET`.
+
+**Appeals.** An `APPEAL` is accepted exactly when it repeats an undecided one, which changes nothing, or is the first against a closed report while there's room. The report then waits at the back of the queue, and its first decision and verdicts are kept unchanged until it's forgotten. It's always escalated, and sorting never moves it. It's handed to and decided by only a senior who had neither judged nor passed it. It's `upheld` exactly when their verdict matches the first, and that adds one to the right total of its category. Nothing else changes a total, and it changes no record.
+
+**Results.** Each decision starts out unacknowledged, and stays so until its producer acknowledges, appeals or forgets it. An `ACK` is accepted exactly when the report is closed and its word is the one for that decision, and it changes nothing else about it. The function that picks the reports for `RESULTS` picks only that producer's closed, unacknowledged ones, and either all of them or 100.
 
 **Answers.** A `VERDICT` or `PASS` is accepted exactly when it has the ticket of the case in hand and comes in time. A verdict is recorded as given, with the weight that its reviewer's record had earned, and a pass is remembered. No write leaves a late hold in place, and the function that ends them counts each as a pass for a regular reviewer.
 
@@ -97,24 +101,24 @@ Most of this is claimed on `commands.run`, which carries out every request that 
 
 **Secrets,** in src/secrecy.stet, which compares refusals too:
 - Take any line from a reviewer but a `FETCH` for a new case. Its reply depends on nothing saved but their profile, their exposure, and the ticket, deadline and case in their hand. So it doesn't depend on any verdict or record, on whether the case is practice, or on its known answer.
-- A `FETCH` is refused only if the reviewer has no profile. When it hands out a report, the reply is the same whatever its verdicts are.
+- A `FETCH` is refused only if the reviewer has no profile. When it hands out a report, the reply is the same whatever its verdicts are, whether or not it's an appeal, and however it was first decided.
 - A turn for practice changes nothing but the post: not whether a case is given, nor its ticket, deadline, language, category, urgency or cost.
-- The function that gives out a report's verdicts gives none while it's open.
+- The functions that give out a report's verdicts and decisions give none while it's open or appealed.
 
-**Routing.** A regular reviewer is never handed a report whose panel has no seat left, or that the seats left couldn't settle, by its category's numbers at that moment. A report that joins the queue, whether it's new or comes back in any way, is escalated exactly when that's so of it. Sorting a backlog only changes waiting reports of that category whose status is wrong by this rule: each gets the right one, keeps its verdicts and passes, takes a new place in the queue, and starts its wait again. The function that routes a report would escalate or ask again just the same if every verdict were the opposite.
+**Routing.** A regular reviewer is never handed a report whose panel has no seat left, or that the seats left couldn't settle, by its category's numbers at that moment. A report that joins the queue, whether it's new or comes back in any way, is escalated exactly when that's so of it or it's an appeal. Sorting a backlog only changes waiting reports of that category whose status is wrong by this rule: each gets the right one, keeps its verdicts and passes, takes a new place in the queue, and starts its wait again. The function that routes a report would escalate or ask again just the same if every verdict were the opposite.
 
 ### Where the proofs stop
-- **Which report or practice case a `FETCH` chooses is only tested:** that it finds one if there is one, that it's the first in order, and that the choice doesn't depend on which way anyone voted. The compiler does check that a fetch doesn't use the methods that give out or add up verdicts, except to ask whether a report needs a senior. That's proved to be the same if every verdict is the opposite, and the two other methods that read them are proved to ignore what they say. A new method of Report would need the same.
+- **Which report or practice case a `FETCH` chooses is only tested:** that it finds one if there is one, that it's the first in order, and that the choice doesn't depend on which way anyone voted. The compiler does check that a fetch doesn't use the methods that give out or add up verdicts or decisions, except to ask whether a report needs a senior. That's proved to be the same if every verdict is the opposite, and the two other methods that read them are proved to ignore what they say. A new method of Report would need the same.
 - **That `CATEGORY` reaches every waiting report is only tested,** and so are the order of those that move, and that no bookmark hides one.
-- A reviewer can tell that a report is still open, and a senior may guess that it was escalated. Nothing is proved about how long a reply takes, or whether a practice post reads like a real one.
+- A reviewer can tell that a report is waiting for a verdict, and a senior may guess that it was escalated or appealed. Nothing is proved about how long a reply takes, or whether a practice post reads like a real one.
 - The proofs start from a parsed request or a reviewer's line. They trust talk.stet to pass the real caller and role, and to send the reply as it is. The wording of a reply is only tested.
 - They trust the store, and say nothing of a request that panics, which saves nothing.
 - Those about holds and about showing a chosen report start from an empty server. Nothing scans rows that were saved earlier, though the check on holds below looks at each one when it next changes.
 - The run-time check on exposure is proved to pass at every time but the clock's very last, some 18,000 years from now.
 
-**Checked at run time** as well as proved, on every change, which isn't saved if it fails: each case that's handed out is charged at its category's cost and fits in the allowance; a report closes under its own category's threshold, or by someone who is a senior; no open report or verdict is lost, and a closed report doesn't change; a held report is its reviewer's case in hand.
+**Checked at run time** as well as proved, on every change, which isn't saved if it fails: each case that's handed out is charged at its category's cost and fits in the allowance; a report closes under its own category's threshold, or by someone who is a senior; no open report or verdict is lost, and a closed report changes only by being acknowledged or by its first appeal, which keeps its first decision; a held report is its reviewer's case in hand.
 
-**Only tested:** the choice of a report and of a practice case, when a new profile takes a case back, that points come back in time, what administrators and producers are told, sign-in and the other roles' limits, the parser's reading of arguments, races, that confirmed writes survive a crash, and that a full server can finish its work. src/model.tests compares the queue with a plain model, src/secrecy.tests runs it beside a world of opposite verdicts, src/main.tests runs the server under simulated faults, and test/run.py and test/backlog.py run the built program.
+**Only tested:** the choice of a report and of a practice case, when a new profile takes a case back, that points come back in time, the wording of what administrators and producers are told and the counts of reports and pending appeals in it, when memory counts as short, that older data opens, sign-in and the other roles' limits, the parser's reading of arguments, races, that confirmed writes survive a crash, and that a full server can finish its work. src/model.tests compares the queue with a plain model, src/secrecy.tests runs it beside a world of opposite verdicts, src/main.tests runs the server under simulated faults, and the scripts in test/ run the built program. So does slow/whole_quota.py, which has to be run by hand.
 
 ## The code
-main, access, talk and protocol turn a line into a request. commands and queries carry it out, through producers, reviewing, practice and dispatch, backlog applies a changed category, lines has the queue's order, and headroom says how much memory to keep back. agreement, reports, exposure and records hold the rules, and state has the saved tables and, with holds, the checks on each change. promises, endings, validity and secrecy say what's proved, and none of their functions runs.
+main, access, talk and protocol turn a line into a request. commands and queries carry it out, through producers, reviewing, practice and dispatch, backlog applies a changed category, lines has the queue's order, and headroom says how much memory to keep back. agreement, reports, exposure and records hold the rules, and state has the saved tables and, with holds, the checks on each change. promises, endings, hearings, validity and secrecy say what's proved, and none of their functions runs.

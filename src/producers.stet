@@ -1,5 +1,7 @@
 // What a producer can do with its own reports.
-import ./hearings { is_closed, may_acknowledge, may_appeal, was_acknowledged, was_appealed }
+import ./hearings {
+  is_closed, is_result, may_acknowledge, may_appeal, was_acknowledged, was_appealed,
+}
 import ./promises { is_stored, judges_nothing, sorts_arrivals, touches_only_report }
 import ./rejection { Rejection }
 import ./reports { How, Report }
@@ -50,8 +52,17 @@ pub fn status(state: State, id: ReportId) -> Text {
 // Some of the closed reports that the producer hasn't acknowledged. It gets to the others by
 // acknowledging or forgetting these.
 pub fn results(state: State, producer: Name) -> List<Text> {
+  first_results(state, producer).map(id => "{id.1} {describe(state.report(id))}")
+}
+
+fn first_results(state: State, producer: Name) -> List<ReportId> {
+  claim every id in result { id.0 == producer and is_result(state, id) }
+  claim result.size == 100 or every key: Name {
+    if is_result(state, (producer, key)) { result.has((producer, key)) }
+  }
+
   closed = state.reports.all_with_key(it => it.progress, ("closed", false, producer))
-  closed.limit(results_per_reply).to_list().map(((id, report)) => "{id.1} {describe(report)}")
+  closed.limit(results_per_reply).keys()
 }
 
 // `how` says which decision was read, so that a late request can't hide the result of an appeal.
