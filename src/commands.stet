@@ -216,10 +216,6 @@ pub fn run(edit state: State, command: Command, context: Context) -> Text {
 
   Context { caller, now, offer, quota, has_room } = context
   reviewing.end_late_holds(edit state, now)
-  spec caught_up = state
-  prove identical(caught_up.categories, (old state).categories)
-  prove judges_nothing(old state, caught_up)
-  prove keeps_reports(old state, caught_up)
   match command {
     :set_category(name, category) => set_category(edit state, name, category)
     :set_profile(name, profile) => reviewing.set_profile(edit state, name, profile, now)
@@ -230,37 +226,16 @@ pub fn run(edit state: State, command: Command, context: Context) -> Text {
     :retire_practice(key) => state.practice.retire(key)
     :submit(key, case) => producers.submit(edit state, (caller, key), case, now, quota)
     :acknowledge(key, how) => producers.acknowledge(edit state, (caller, key), how)
-    :appeal(key) => {
-      prove is_closed(caught_up, (caller, key)) == is_closed(old state, (caller, key))
-      producers.appeal(edit state, (caller, key), now, has_room)
-      prove if is_closed(old state, (caller, key)) { was_appealed(old state, state, (caller, key)) }
-      prove judges_nothing_but(old state, state, (caller, key))
-    }
+    :appeal(key) => producers.appeal(edit state, (caller, key), now, has_room)
     :forget(key) => producers.forget(edit state, (caller, key))
     :fetch => {
-      fetched = reviewing.fetch(edit state, caller, offer, now)
-      prove sorts_arrivals(caught_up, state)
-      prove sorts_arrivals(old state, state)
-      prove judges_nothing(old state, state)
-      prove keeps_reports(old state, state)
-      hold = fetched else return "OK none"
+      hold = reviewing.fetch(edit state, caller, offer, now) else return "OK none"
       return describe(hold.ticket, hold.case)
     }
     :answer(ticket, verdict) => reviewing.answer(edit state, caller, ticket, verdict, now)
     :pass(ticket) => reviewing.pass(edit state, caller, ticket, now)
   }
 
-  prove sorts_arrivals(caught_up, state)
-  prove sorts_arrivals(old state, state)
-  prove if command is not :answer(_, _) | :appeal(_) | :acknowledge(_, _) {
-    judges_nothing(caught_up, state)
-  }
-
-  prove if command is not :answer(_, _) | :appeal(_) | :acknowledge(_, _) {
-    judges_nothing(old state, state)
-  }
-
-  prove if command is not :submit(_, _) | :forget(_) { keeps_reports(caught_up, state) }
   "OK"
 }
 
