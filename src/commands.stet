@@ -8,7 +8,7 @@ import ./hearings {
 import ./producers
 import ./promises {
   is_charged, is_end_of_time, is_for_panel, is_in_time, is_kept, is_late, is_stored, is_unexposed,
-  judges_nothing, judges_nothing_but, judges_only_own_case, keeps_reports, sorts_arrivals,
+  judges_nothing, judges_nothing_but, judges_only_own_case, sorts_arrivals,
 }
 import ./protocol { Command }
 import ./rejection { Rejection }
