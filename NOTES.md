@@ -1,7 +1,7 @@
 # Notes
 
 ## Open questions about the spec
-None.
+- **Should `PURGE` delete a result that its producer hasn't acknowledged?** Its ticket says "closed reports", but doesn't lift rule 12, and all that its cases delete were acknowledged. So `PURGE` keeps such a report, however old. A producer that never sends `ACK` or `FORGET` can therefore still fill its quota, and an administrator can't clear it.
 
 ## Rules that must always hold
 1. Nobody counts twice on one report.
@@ -14,8 +14,10 @@ None.
 8. A regular reviewer is never handed a report whose panel has no seat left, or that the seats left couldn't settle, under its category's numbers at that moment.
 9. However often a category changes, no report or verdict is lost or hidden from someone who may take it, and nobody is handed a report that they've already answered or passed.
 10. An appeal is decided only by a senior who had neither judged nor passed that report, and no reply to a reviewer shows that a case is an appeal or how it was first decided.
-11. An outcome changes only through its own producer's appeal, once at most, and the first decision and its verdicts are kept unchanged until the report is forgotten.
+11. An outcome changes only through its own producer's appeal, once at most, and the first decision and its verdicts are kept unchanged until the report is forgotten or purged.
 12. No decision is missed: each stays among its producer's results until that very decision is acknowledged, appealed or forgotten.
+13. `PURGE` never deletes a report that's open, escalated or appealed, one that was decided less than `age` seconds ago, or another producer's.
+14. A report is deleted whole or not at all, and every report that stays is unchanged.
 
 ## Other rules
 - A person is their name in REVIEWERS, so a new token keeps their record and exposure. Tokens are read at startup. `REVIEWER name regular 0 -` stops someone's work at once.
@@ -38,7 +40,9 @@ None.
 - Retiring a practice case changes no record, and anyone who has it in hand is still marked by its answer. A post that's added again, under any key, is a new practice case for everyone.
 - A reviewer can't see their own weight, since a change in it would mark a practice case.
 - A verdict that weighs 0 still uses a seat on the panel, and so does a senior's pass.
-- Sending a report or a practice case again changes nothing, and reusing its key for something else gets `ERR conflict`. After `FORGET`, the key starts a new report, with an appeal of its own. An `ACK` or `APPEAL` that was meant for the old one can't be told from one for the new, so a producer shouldn't reuse a key while it may still retry those.
-- While memory is short, new reports, appeals and practice cases get `ERR full`, so that there's room to review the rest. `ACK` still works, and an `APPEAL` that starts nothing new gets its usual reply. README.md says how much is kept back.
+- Sending a report or a practice case again changes nothing, and reusing its key for something else gets `ERR conflict`. After `FORGET` or `PURGE`, the key starts a new report, with an appeal of its own. An `ACK` or `APPEAL` that was meant for the old one can't be told from one for the new, so a producer shouldn't reuse a key while it may still retry those.
+- A report's age runs from its latest decision, and only a decided appeal starts it again. One that closed before there was `PURGE` counts as decided when a release with it first opened the data.
+- Ages follow the machine's clock: setting it forward makes reports older, and setting it back makes them younger. An `age` of 0 takes even one whose decision is now in the future.
+- While memory is short, new reports, appeals and practice cases get `ERR full`, so that there's room to review the rest. `ACK` and `PURGE` still work, and an `APPEAL` that starts nothing new gets its usual reply. README.md says how much is kept back.
 - A token under 16 bytes gets `ERR auth`, even if it's right, while its public address has used up its 30 wrong tries. One comes back every 2 seconds. Longer tokens and local addresses, such as a proxy's, aren't limited.
 - A connection is closed after 30 seconds of silence before it signs in, and after an hour once it has.
