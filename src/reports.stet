@@ -35,6 +35,8 @@ pub type Report {
   pub readonly status: Status,
   pub readonly is_escalated: Bool = false,
   pub readonly is_acknowledged: Bool = false,  // whether its producer has read its latest decision
+  // When it last closed. A report that an earlier release closed has none.
+  pub readonly decided_at: Moment? = none,
   opinions: List<Opinion> = [],
   passed: List<Name> = [],    // those who were asked, and gave no verdict
   appealed: Outcome? = none,  // the first outcome, once its producer has appealed against it
@@ -246,21 +248,30 @@ pub fn Report.add_opinion(edit self, opinion: Opinion, rules: Category, spot: Sp
     == (meets_threshold(@opinions, :keep, rules) or meets_threshold(@opinions, :remove, rules))
   claim @status == :waiting(spot) or (@status is :closed(:agreed(_, under)) and under == rules)
   claim if @status is :waiting(_) { @is_escalated == @needs_senior(rules) }
+  claim @decided_at == if @status is :closed(_) { some(spot.since) } else { old @decided_at }
 
   @status = :waiting(spot)
   @opinions.push(opinion)
   match agreement.route(@opinions, @passed.size, rules) {
-    :close(verdict) => @status = :closed(:agreed(verdict, rules))
+    :close(verdict) => {
+      @status = :closed(:agreed(verdict, rules))
+      @decided_at = spot.since
+    }
     :escalate => @is_escalated = true
     :ask_another => {}
   }
 }
 
-pub fn Report.decide(edit self, senior: Name, verdict: Verdict) {
+pub fn Report.decide(edit self, senior: Name, verdict: Verdict, now: Moment) {
   require @status == :held(senior)
-  claim identical(self, Report { ..old self, status: :closed(:decided(verdict, senior)) })
+  claim identical(self, Report {
+    ..old self,
+    status: :closed(:decided(verdict, senior)),
+    decided_at: now,
+  })
 
   @status = :closed(:decided(verdict, senior))
+  @decided_at = now
 }
 
 // The reviewer gives no verdict, uses up a seat on the panel, and is never asked again.

@@ -29,7 +29,7 @@ test "a pass uses up a seat on the panel, and a senior then decides" {
   expect report.is_escalated and report.has_asked("cy")
 
   report.hand_to("sam")
-  report.decide("sam", :keep)
+  report.decide("sam", :keep, spot.since)
   expect report.status == :closed(:decided(:keep, "sam"))
 }
 
@@ -42,4 +42,16 @@ test "a report that's put back doesn't remember who had it" {
 
 test "a category with no panel goes straight to a senior" {
   expect Report("en", "threat", :high, Category { ..threshold, panel: 0 }, spot).is_escalated
+}
+
+test "a report is dated when it closes, and again only when its appeal is decided" {
+  expect report_after([("ann", :keep)]).decided_at is none
+  var report = report_after([("ann", :keep), ("bo", :keep)])
+  report.acknowledge()
+  report.appeal(Spot { place: 2, since: spot.since + 1h })
+  report.hand_to("sam")
+  expect report.decided_at == some(spot.since)
+
+  report.decide("sam", :keep, spot.since + 2h)
+  expect report.decided_at == some(spot.since + 2h)
 }

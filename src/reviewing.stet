@@ -282,7 +282,7 @@ fn return_report(
   match ending {
     :verdict(verdict) => match reviewer.profile.rank {
       :senior => {
-        report.decide(name, verdict)
+        report.decide(name, verdict, now)
         if report.is_appealed() { count_appeal(edit state, report) }
       }
       :regular => {

@@ -40,8 +40,12 @@ test "only a closed report can be removed, and none can be started again" {
 }
 
 test "only a senior can decide a report" {
-  expect is_allowed(state => answer_as(edit state, "sam", report => report.decide("sam", :keep)))
-  expect not is_allowed(state => answer_as(edit state, "bo", report => report.decide("bo", :keep)))
+  expect is_allowed(
+    state => answer_as(edit state, "sam", report => report.decide("sam", :keep, now))
+  )
+  expect not is_allowed(
+    state => answer_as(edit state, "bo", report => report.decide("bo", :keep, now))
+  )
 }
 
 test "acknowledging a report can't bring in another outcome" {
@@ -52,7 +56,7 @@ test "acknowledging a report can't bring in another outcome" {
   expect not is_allowed(state => {
     var report = Report("en", "spam", :high, state.category("spam"), spot)
     report.hand_to("sam")
-    report.decide("sam", :remove)
+    report.decide("sam", :remove, now)
     report.acknowledge()
     state.reports.put(closed_id, report)
   })
