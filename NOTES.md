@@ -29,7 +29,7 @@
 - While a `CATEGORY` sorts its backlog, every `FETCH` and any other `CATEGORY` wait for it. Other requests go on, so `STATUS` and `STATS` may show it half done.
 - After a `CATEGORY` that was cut short, or on data from a release that didn't sort backlogs, a waiting report keeps its old status until `CATEGORY` is sent again. Meanwhile, regular reviewers skip an `open` one that needs a senior, and seniors are offered it only once it's overdue.
 - A new profile takes back the case in hand if it changes the rank, drops that language, or (for a case with a cost) leaves the reviewer over their allowance. That uses no seat on the panel. Points are never refunded.
-- A hold outlasts its connection, and a restart. Running out of time counts as a pass, except that a senior may get the report again, and pays again. It takes effect at the next write by anyone.
+- A hold outlasts its connection, and a restart. Running out of time counts as a pass, except that a senior may get the report again, and pays again. It takes effect at the next write by anyone, other than a `PURGE`.
 - A case in hand keeps its status when its category changes, and its reviewer's verdict counts even if the panel has no seat left.
 - A report that comes back to the queue, in any way, is open or escalated by the numbers in force then, unless it's an appeal, which is always for a senior. It waits behind the others of its kind, and its wait for a senior starts again.
 - A report or an appeal that nobody can take stays in the queue until someone suitable is added, and uses its producer's quota. That's one whose seniors have all judged or passed it, whose language nobody reads, or that costs more than anyone's allowance. Nobody who passed it is asked again, and it can't be withdrawn.
@@ -42,6 +42,7 @@
 - A verdict that weighs 0 still uses a seat on the panel, and so does a senior's pass.
 - Sending a report or a practice case again changes nothing, and reusing its key for something else gets `ERR conflict`. After `FORGET` or `PURGE`, the key starts a new report, with an appeal of its own. An `ACK` or `APPEAL` that was meant for the old one can't be told from one for the new, so a producer shouldn't reuse a key while it may still retry those.
 - A report's age runs from its latest decision, and only a decided appeal starts it again. One that closed before there was `PURGE` counts as decided when a release with it first opened the data.
+- A `PURGE` deletes in batches, and other requests go on between them, so `STATUS` and `STATS` may show it half done.
 - Ages follow the machine's clock: setting it forward makes reports older, and setting it back makes them younger. An `age` of 0 takes even one whose decision is now in the future.
 - While memory is short, new reports, appeals and practice cases get `ERR full`, so that there's room to review the rest. `ACK` and `PURGE` still work, and an `APPEAL` that starts nothing new gets its usual reply. README.md says how much is kept back.
 - A token under 16 bytes gets `ERR auth`, even if it's right, while its public address has used up its 30 wrong tries. One comes back every 2 seconds. Longer tokens and local addresses, such as a proxy's, aren't limited.

@@ -49,7 +49,8 @@ A request is one line of UTF-8, with single spaces between its words. The first 
 | | `RETIRE key` | Removes one |
 | | `AUDIT producer key` | Lists a closed report's verdicts, as `name verdict weight`, `name verdict senior` or `name verdict appeal` |
 | | `STATS` | `OK open escalated closed`, which are counts of reports |
-| | `APPEALS` | Lists each category as `name pending upheld overturned`. The last two are running totals, which `FORGET` doesn't lower |
+| | `APPEALS` | Lists each category as `name pending upheld overturned`. The last two are running totals, which `FORGET` and `PURGE` don't lower |
+| | `PURGE producer age` | Deletes up to 1,000 of that producer's acknowledged reports that were decided at least `age` seconds ago. `OK n` says how many |
 | producer | `SUBMIT key language category high\|normal\|low post` | Queues a report |
 | | `STATUS key` | `OK open`, `OK escalated`, `OK appealed` or `OK closed keep\|remove how`, where `how` is `agreement`, `senior`, `upheld` or `overturned` |
 | | `RESULTS` | Lists up to 100 of its closed reports that it hasn't acknowledged, each as its key and its status |
@@ -73,7 +74,8 @@ src/rejection.stet explains most `ERR` words. The server closes the connection a
 - **Seniors.** A `panel` has 0 to 20 seats. Each verdict or pass uses one, and so does a regular reviewer who runs out of time. A report is escalated as soon as the seats that are left couldn't settle it, and then only a senior gets it. Seniors are also offered a report that has waited 15 minutes for its next reviewer if it's `high`, 4 hours if `normal`, or 24 hours if `low`. A senior's verdict always decides.
 - **Changing a category.** By the time `CATEGORY` replies `OK`, each of its waiting reports is escalated exactly when the new numbers leave it no seat, or too few to settle it. That works both ways, and closes nothing. A case in hand is judged when it comes back. Moving 100,000 reports takes a few seconds, and `FETCH` waits meanwhile. If it gets no reply or `ERR down`, send it again to finish the job. Sending the same numbers also sorts a backlog that an earlier release left, so do that for each category after upgrading.
 - **Appeals.** A producer may appeal each closed report once, which uses no more quota. It joins the back of the escalated reports of its urgency, and `CATEGORY` never moves it. It goes only to a senior who has never given a verdict on it or passed it, in any rank, and looks like any other case. If there's no such senior, it waits. Meanwhile it's `appealed`, `STATS` counts it as escalated, it isn't in `RESULTS`, `FORGET` and `AUDIT` get `ERR open`, and another `APPEAL` changes nothing. The senior's verdict is `upheld` if it matches the first decision and `overturned` if not, and from then on `APPEAL` gets `ERR final`. The audit keeps its lines and gains that senior's, and no weight or record changes. **A senior who is also an administrator may have read the audit before the appeal,** and the server can't tell.
-- **Results.** `ACK` gets `ERR conflict` if the status ends in another word by then, and `ERR open` if the report isn't closed, so a late one can't hide the result of an appeal. It can be repeated, and works while memory is short. The report still uses quota and memory, is counted, and can be audited, appealed or forgotten. Once its appeal is decided, it's in `RESULTS` again.
+- **Results.** `ACK` gets `ERR conflict` if the status ends in another word by then, and `ERR open` if the report isn't closed, so a late one can't hide the result of an appeal. It can be repeated, and works while memory is short. The report still uses quota and memory, is counted, and can be audited, appealed, forgotten or purged. Once its appeal is decided, it's in `RESULTS` again.
+- **Purging.** `PURGE` is for a nightly job, which repeats it until it gets `OK 0`. `age` is 0 to 100,000,000, where 0 means any age, and it runs from the latest decision. The longest closed go first, each with its post and its audit, as after `FORGET`. **A report that's still among its producer's results stays until it's acknowledged,** so that no decision is missed. It works while memory is short, though it may take many deletions to make room. One that gets no reply or `ERR down` may have deleted some, and is safe to send again.
 - **Exposure.** Being handed a case spends its category's `cost`, out of an `allowance` for any 24 hours (both 0 to 1,000,000). A reviewer who can't afford a report gets the next one that they can.
 - **Order.** Reports go out by urgency, then escalated before started before fresh, and then by how long they've waited. A report is with one reviewer at a time, and a reviewer has one case at a time.
 - **Practice.** A practice case stands in for the report that a regular reviewer would have got, and shows that report's language, category and urgency. Nobody gets the same one twice, so keep adding them for each language and category, or weights stop moving.

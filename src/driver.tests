@@ -4,6 +4,7 @@ import ./access { Role, User }
 import ./backlog
 import ./commands { Context }
 import ./protocol
+import ./purging
 import ./queries
 import ./reviewing { Offer }
 import ./state { State }
@@ -16,6 +17,7 @@ pub type Driver {
   pub now: Moment = Moment.from_seconds(1_800_000_000),
   pub is_practice_turn: Bool = false,
   pub has_room: Bool = true,
+  pub max_purged: Size = 1_000,
   pub max_batches: Size = 1_000,  // With fewer, a CATEGORY is cut short, as by a crash.
 }
 
@@ -62,6 +64,8 @@ fn Driver.respond(self, edit state: State, user: User, line: Str) -> Text {
       if command is :set_category(name, _) { @sort_backlog(edit state, name) }
       reply
     }
+    :purge(producer, age) =>
+      "OK {purging.purge_batch(edit state, producer, age, @max_purged, @now)}"
   }
 }
 

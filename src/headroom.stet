@@ -22,7 +22,7 @@ pub fn needed(state: State) -> Int {
   open_reports * per_open_report + state.reviewers.size() * per_reviewer + for_requests + for_code
 }
 
-// Each batch of a backlog waits for the disk, so they're large unless memory is short.
+// Each batch of a backlog or a purge waits for the disk, so they're large unless memory is short.
 const large_batch = 512
 const small_batch = 32
 

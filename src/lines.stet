@@ -23,14 +23,20 @@ pub type Line = (Int, Name, Name)
 pub data ReportIndexes {
   waiting: store.Index<(Int, Name, Name, Int)>,  // by line, and then by place
   backlog: store.Index<(Name, Int)>,             // the same reports, by category and then by place
-  // by the name of the Progress, then by whether it's acknowledged, and then by producer
-  progress: store.Index<(Text, Bool, Name)>,
-  appeals: store.Index<Name>,  // those whose appeal is undecided, by category
+  // those that aren't acknowledged, by the name of the Progress and then by producer
+  progress: store.Index<(Text, Name)>,
+  dated: store.Index<(Name, Moment)>,  // those that are, by producer and then by time of decision
+  appeals: store.Index<Name>,          // those whose appeal is undecided, by category
 }
 
 pub ReportIndexes is store.Indexes<ReportId, Report> {
   fn add_keys(edit self, id: ReportId, report: Report) {
-    @progress.add((report.progress().name, report.is_acknowledged, id.0))
+    if not report.is_acknowledged {
+      @progress.add((report.progress().name, id.0))
+    } else if report.decided_at is some(time) {
+      @dated.add((id.0, time))
+    }
+
     if report.is_appealed() and report.status is not :closed(_) { @appeals.add(report.category) }
     if report.status is :waiting(spot) {
       @waiting.add(

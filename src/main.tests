@@ -481,3 +481,50 @@ test "whatever fails, a confirmed appeal is heard, counted once and reported" {
     expect send("sam", "EXPOSURE") == "OK 10 1000"
   })
 }
+
+// ## Purging
+
+// Starts a server on which one verdict of ann's closes a report.
+fn with_ann(scenario: fn()) {
+  with_server(() => {
+    sign_in(["root", "forum", "ann"])
+    expect send("root", "CATEGORY v 1 75 100 3") == "OK"
+    expect send("root", "REVIEWER ann regular 10000 en") == "OK"
+    scenario()
+  })
+}
+
+fn settle(key: Str) {
+  expect send("forum", "SUBMIT {key} en v normal {key}") == "OK"
+  review("ann", "keep")
+  expect send("forum", "ACK {key} agreement") == "OK"
+}
+
+test "ages and deletions survive a power failure" {
+  with_ann(() => {
+    settle("a")
+    wait(10s)
+    settle("b")
+
+    restart(["root"])
+    expect send("root", "PURGE forum 3600") == "OK 0"
+    expect send("root", "PURGE forum 8") == "OK 1"
+
+    restart(["forum"])
+    expect send("forum", "STATUS a") == "ERR missing"
+    expect send("forum", "STATUS b") == "OK closed keep agreement"
+  })
+}
+
+test "one request deletes a thousand reports, the longest closed first" {
+  set_time_limit(120s)
+  with_ann(() => {
+    for n in 1..=200 { settle("z{n}") }
+    wait(2s)
+    for n in 1..=1_000 { settle("a{n}") }
+
+    expect send("root", "PURGE forum 0") == "OK 1000"
+    for n in 1..=200 { expect send("forum", "STATUS z{n}") == "ERR missing" }
+    for reply in ["OK 200", "OK 0"] { expect send("root", "PURGE forum 0") == reply }
+  })
+}

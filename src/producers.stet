@@ -61,7 +61,7 @@ fn first_results(state: State, producer: Name) -> List<ReportId> {
     if is_result(state, (producer, key)) { result.has((producer, key)) }
   }
 
-  closed = state.reports.all_with_key(it => it.progress, ("closed", false, producer))
+  closed = state.reports.all_with_key(it => it.progress, ("closed", producer))
   closed.limit(results_per_reply).keys()
 }
 

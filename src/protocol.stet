@@ -5,9 +5,9 @@ import ./practice { Practice }
 import ./rejection { Rejection }
 import ./reports { How }
 import ./reviewers { Languages, Profile, Rank }
-import ./terms { Case, Name, Points, Post, ReportId, Urgency, Verdict }
+import ./terms { Age, Case, Name, Points, Post, ReportId, Urgency, Verdict }
 
-pub type Request = query(Query) | command(Command)
+pub type Request = query(Query) | command(Command) | purge(producer: Name, age: Age)
 
 pub type Query =
   | categories
@@ -43,6 +43,7 @@ table Verb   | role: Role | words: Size | ends_in_post: Bool {
   audit      | :admin     | 2           | false
   stats      | :admin     | 0           | false
   appeals    | :admin     | 0           | false
+  purge      | :admin     | 2           | false
   submit     | :producer  | 5           | true
   status     | :producer  | 1           | false
   results    | :producer  | 0           | false
@@ -84,6 +85,7 @@ pub fn parse(role: Role, line: [u8]) -> Request {
     :audit => :query(:audit((parse_name(words[0]), parse_name(words[1]))))
     :stats => :query(:stats)
     :appeals => :query(:appeals)
+    :purge => :purge(parse_name(words[0]), parse_age(words[1]))
     :submit => :command(:submit(parse_name(words[0]), parse_case(words[1..])))
     :status => :query(:status(parse_name(words[0])))
     :results => :query(:results)
@@ -162,3 +164,4 @@ fn parse_post(text: Str) -> Post { Post.of(text) else fail Rejection.bad }
 fn parse_name(word: Str) -> Name { Name.of(word) else fail Rejection.bad }
 fn parse_number(word: Str) -> Int { word.parse_digits(10) else fail Rejection.bad }
 fn parse_points(word: Str) -> Points { Points.of(parse_number(word)) else fail Rejection.bad }
+fn parse_age(word: Str) -> Age { Age.of(parse_number(word)) else fail Rejection.bad }

@@ -2,7 +2,7 @@ test "each request is for just one role" {
   role = each(Role.all)
   requests: List<(Role, List<Str>)> = [
     (:admin, ["CATEGORY a 0 51 1 0", "CATEGORIES", "REVIEWER a senior 0 -", "RECORD a"]),
-    (:admin, ["PRACTICE a en a keep x", "RETIRE a", "AUDIT a a", "STATS", "APPEALS"]),
+    (:admin, ["PRACTICE a en a keep x", "RETIRE a", "AUDIT a a", "STATS", "APPEALS", "PURGE a 0"]),
     (
       :producer,
       ["SUBMIT a en a low x", "STATUS a", "RESULTS", "ACK a senior", "APPEAL a", "FORGET a"],

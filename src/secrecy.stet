@@ -5,6 +5,7 @@ import ./categories { Category }
 import ./commands { Context }
 import ./promises { is_stored }
 import ./protocol { Request }
+import ./purging
 import ./queries
 import ./rejection { Rejection }
 import ./reports { Outcome, Report }
@@ -24,6 +25,8 @@ fn reply(edit state: State, request: Request, context: Context) -> Reply fails n
     })
     :command(command) =>
       :replied(commands.run(edit state, command, context) catch e { return :refused(e) })
+    :purge(producer, age) =>
+      :replied("OK {purging.purge_batch(edit state, producer, age, 1_000, context.now)}")
   }
 }
 

@@ -12,7 +12,7 @@ import ./reviewers { Reviewer, ReviewerIndexes }
 import ./terms { Case, Name, Post, ReportId }
 import ./validity { is_valid }
 
-// How the appeals in one category have been decided. Forgetting a report doesn't lower these.
+// How the appeals in one category have been decided. Deleting a report doesn't lower these.
 pub data AppealTotals { upheld: Int = 0, overturned: Int = 0 }
 
 pub type State {
@@ -114,7 +114,10 @@ pub fn State.next_spot(edit self, now: Moment) -> Spot {
 }
 
 pub fn State.count(self, progress: Progress) -> Size {
-  @reports.all_by(it => it.progress).under(progress.name).count()
+  listed = @reports.all_by(it => it.progress).under(progress.name).count()
+  if progress is not :closed { return listed }
+  acknowledged = @reports.size() - @reports.all_by(it => it.progress).count()
+  listed + acknowledged
 }
 
 pub fn State.totals_in(self, category: Name) -> AppealTotals {

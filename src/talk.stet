@@ -13,14 +13,16 @@ import ./backlog
 import ./commands { Context }
 import ./headroom
 import ./protocol { Command }
+import ./purging
 import ./queries
 import ./rejection { Rejection }
 import ./reviewing { HoldTime, Offer }
 import ./state { database }
-import ./terms { Name }
+import ./terms { Age, Name }
 
 const max_line_size = 8_192
 const max_cases = 100_000
+const max_purged = 1_000           // by one request
 const signed_in_idle_timeout = 1h  // A reviewer may think for a long time.
 
 pub const options: listener.Options = listener.Options {
@@ -90,6 +92,7 @@ fn respond(user: User, line: [u8], settings: Settings) -> Text {
       }
       else => write(user, command, settings)
     }
+    :purge(producer, age) => "OK {purge(producer, age)}"
   }
 }
 
@@ -122,6 +125,23 @@ fn sort_backlog(category: Name) {
       backlog.sort_batch(edit state, category, done, size, tx.now)
     }) else return
   }
+}
+
+// Returns how many reports it deleted.
+fn purge(producer: Name, age: Age) -> Size {
+  var total = 0
+  while total < max_purged {
+    size = min(headroom.reports_per_batch(), max_purged - total)
+    count = database.change(rules.no_caller(), (state, tx) => {
+      tx.allow_when_full()
+      purging.purge_batch(edit state, producer, age, size, tx.now)
+    })
+
+    total += count
+    if count < size { break }
+  }
+
+  total
 }
 
 // A command first ends every late hold. If that took more memory than there is, so would every

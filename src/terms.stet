@@ -12,6 +12,9 @@ fn is_name(text: Str) -> Bool {
 // Exposure is measured in points.
 pub type Points = Int where 0 <= it <= 1_000_000
 
+// How long ago a report was decided, in seconds.
+pub type Age = Int where 0 <= it <= 100_000_000
+
 pub type Verdict = keep | remove
 
 // How much one reviewer's verdict counts.
