@@ -11,7 +11,7 @@ Each role has a variable of `name:token` pairs. Make real tokens from 16 random 
     export REVIEWERS=ann:demo-token-for-ann,bo:demo-token-for-bo,sam:demo-token-for-sam
     tmp/main --listen 127.0.0.1:7000
 
-`--data DIR` is where it saves (`data`), `--hold 10m` is how long a reviewer has to answer, and `--practice 20` is the percentage of cases that are practice. There's no TLS, so put a TLS proxy in front of it for clients on other machines. Data from before there were appeals opens as it is. Copy it before you upgrade, since that release won't open data that has an appeal or an acknowledgement in it.
+`--data DIR` is where it saves (`data`), `--hold 10m` is how long a reviewer has to answer, and `--practice 20` is the percentage of cases that are practice. There's no TLS, so put a TLS proxy in front of it for clients on other machines. Data from earlier releases opens as it is, and its closed reports count as decided at that first start. Copy it before you upgrade, since they won't open it afterwards.
 
 Each block below is one connection to port 7000. Type the left side, and use the ticket that you're given.
 

@@ -26,6 +26,7 @@ pub data ReportIndexes {
   // those that aren't acknowledged, by the name of the Progress and then by producer
   progress: store.Index<(Text, Name)>,
   dated: store.Index<(Name, Moment)>,  // those that are, by producer and then by time of decision
+  undated: store.Index<Name>,          // or by producer alone, if an earlier release closed them
   appeals: store.Index<Name>,          // those whose appeal is undecided, by category
 }
 
@@ -35,6 +36,8 @@ pub ReportIndexes is store.Indexes<ReportId, Report> {
       @progress.add((report.progress().name, id.0))
     } else if report.decided_at is some(time) {
       @dated.add((id.0, time))
+    } else {
+      @undated.add(id.0)
     }
 
     if report.is_appealed() and report.status is not :closed(_) { @appeals.add(report.category) }

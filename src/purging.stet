@@ -20,8 +20,14 @@ pub fn purge_batch(edit state: State, producer: Name, age: Age, size: Size, now:
   size
 }
 
+// The undated reports needn't be the oldest, since the clock may have been set back.
 fn longest_closed(state: State, producer: Name) -> Candidate? {
   dated = state.reports.all_by(it => it.dated).under(producer).limit(1).keys()
-  id = try dated.first()
-  Candidate { id, decided_at: try state.report(id).decided_at }
+  undated = state.reports.all_with_key(it => it.undated, producer).limit(1).keys()
+  candidates = (undated + dated).map(id => Candidate { id, decided_at: decided_at(state, id) })
+  candidates.min_by(candidate => candidate.decided_at)
+}
+
+fn decided_at(state: State, id: ReportId) -> Moment {
+  state.report(id).decided_at else state.first_opened else panic("main notes the first opening")
 }

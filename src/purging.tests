@@ -1,4 +1,5 @@
 import ./driver { Driver }
+import ./reports
 
 // Returns a server with a category v, where one newcomer's verdict closes a report.
 fn new_server() -> Driver {
@@ -139,4 +140,49 @@ test "only an administrator purges, by a whole number of seconds" {
   }
 
   expect server.send("root", "STATS") == "OK 0 0 1"
+}
+
+// ## Older data
+
+// Leaves the server as if an earlier release had saved its reports, and this one had just started.
+fn Driver.upgrade(edit self) {
+  for (id, report) in @state.reports.all().to_list() {
+    @state.reports.put(id, reports.undated(report))
+  }
+
+  @state.note_opening(@now)
+}
+
+test "a report from an earlier release counts as decided when the data was first opened" {
+  var server = new_server()
+  server.settle("forum", ["a"])
+  server.settle("chat", ["a"])
+  server.close("forum", "unread")
+  server.now += 10s
+  server.upgrade()
+  expect server.send("root", "PURGE forum 8") == "OK 0"
+
+  server.now += 8s
+  server.state.note_opening(server.now)
+  expect server.send("root", "PURGE forum 9") == "OK 0"
+  expect server.send("root", "PURGE forum 8") == "OK 1"
+  expect server.send("root", "STATS") == "OK 0 0 2"
+  server.setup("forum", ["ACK unread agreement"])
+  expect server.send("root", "PURGE forum 8") == "OK 1"
+}
+
+test "a report from an earlier release takes its turn by that time, even if the clock goes back" {
+  var server = new_server()
+  server.settle("forum", ["old"])
+  server.upgrade()
+  server.now -= 1h
+  server.settle("forum", ["set-back"])
+  server.now += 2h
+  server.settle("forum", ["new"])
+
+  server.max_purged = 1
+  for key in ["set-back", "old", "new"] {
+    expect server.send("root", "PURGE forum 0") == "OK 1"
+    expect server.send("forum", "STATUS {key}") == "ERR missing"
+  }
 }

@@ -55,3 +55,6 @@ test "a report is dated when it closes, and again only when its appeal is decide
   report.decide("sam", :keep, spot.since + 2h)
   expect report.decided_at == some(spot.since + 2h)
 }
+
+// The report as a release from before PURGE would have saved it.
+pub fn undated(report: Report) -> Report { Report { ..report, decided_at: none } }

@@ -26,6 +26,8 @@ pub type State {
   pub practice: PracticeSet = PracticeSet(),
   pub appeal_totals: store.Table<Name, AppealTotals> = store.Table(),
   pub readonly last_place: Int = 0,
+  // When this data was first opened by a release that dates its decisions.
+  pub readonly first_opened: Moment? = none,
 }
 
 pub State is store.Tables
@@ -111,6 +113,10 @@ fn is_paid_for(state: State, old_row: Reviewer?, new_row: Reviewer?, now: Moment
 pub fn State.next_spot(edit self, now: Moment) -> Spot {
   @last_place += 1
   Spot { place: @last_place, since: now }
+}
+
+pub fn State.note_opening(edit self, now: Moment) {
+  if @first_opened is none { @first_opened = now }
 }
 
 pub fn State.count(self, progress: Progress) -> Size {
