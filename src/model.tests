@@ -11,7 +11,7 @@ data Item {
   language: Text,
   category: Text,
   urgency: Text,
-  since: Moment,
+  since: Moment,  // when it last joined the queue, or was decided
   status: Text = "open",
   is_held: Bool = false,
   asked: List<Text> = [],
@@ -231,6 +231,14 @@ fn Model.follow_up(edit self, verb: Str, key: Str, word: Str, has_room: Bool) ->
   "OK"
 }
 
+// The reports that a PURGE may delete, the longest closed first.
+fn Model.purgeable(self, age: Int) -> List<Item> {
+  settled = @items.filter(item => item.is_closed() and item.is_read)
+  settled
+    .filter(item => age == 0 or (@now - item.since).seconds() >= age)
+    .sorted_by(item => item.since)
+}
+
 fn listed(lines: [Text]) -> Text { "OK {lines.size}" + lines.map(line => "\n{line}").join("") }
 
 // ## The test
@@ -274,6 +282,24 @@ fn Trial.follow_up(edit self) -> Text {
   reply
 }
 
+// Ties may go in any order, so this compares when the reports that went were decided.
+fn Trial.purge(edit self) {
+  age = [0, 60, 600, 4 * 3_600, 86_400][@rng.below(5)]
+  @server.max_purged = [1, 2, 1_000][@rng.below(3)]
+  due = @model.purgeable(age)
+  expected = due.first_items(@server.max_purged).map(item => item.since)
+  expect @server.send("root", "PURGE chat 0") == "OK 0"
+  expect @server.send("root", "PURGE forum {age}") == "OK {expected.size}"
+
+  var gone = List<Item>()
+  for item in due {
+    if @server.send("forum", "STATUS {item.key}") == "ERR missing" { gone.push(item) }
+  }
+
+  expect gone.map(item => item.since) == expected
+  @model.items.retain(item => not gone.has(item))
+}
+
 fn Trial.take_step(edit self, key: Str) {
   name = names[@rng.below(names.size)]
   language = @pick(["en", "en", "de"])
@@ -282,9 +308,13 @@ fn Trial.take_step(edit self, key: Str) {
   before = copy @model
   @model.expire()
 
-  match @rng.below(112) {
+  match @rng.below(120) {
     0..=1 | 96..=99 => @set_category(category)
-    100..=111 => if @follow_up() != "OK" { @model = before }
+    100..=117 => if @follow_up() != "OK" { @model = before }
+    118..=119 => {
+      @model = before
+      @purge()
+    }
     2..=5 => @set_profile(name)
     6..=9 => {
       @model.quizzes.push(Quiz { language, category, answer: verdict, post: key })
@@ -349,7 +379,7 @@ test "the server agrees with a plain model" (seed: u32) {
   for category in ["spam", "gore"] { trial.set_category(category) }
   for name in names { trial.set_profile(name) }
 
-  for step in 1..=350 {
+  for step in 1..=400 {
     trial.take_step("k{step}")
     if trial.rng.chance(0.06) {
       trial.model.now += [1m, 10m, 15m, 4h, 20h][trial.rng.below(5)]
