@@ -75,7 +75,7 @@ src/rejection.stet explains most `ERR` words. The server closes the connection a
 - **Changing a category.** By the time `CATEGORY` replies `OK`, each of its waiting reports is escalated exactly when the new numbers leave it no seat, or too few to settle it. That works both ways, and closes nothing. A case in hand is judged when it comes back. Moving 100,000 reports takes a few seconds, and `FETCH` waits meanwhile. If it gets no reply or `ERR down`, send it again to finish the job. Sending the same numbers also sorts a backlog that an earlier release left, so do that for each category after upgrading.
 - **Appeals.** A producer may appeal each closed report once, which uses no more quota. It joins the back of the escalated reports of its urgency, and `CATEGORY` never moves it. It goes only to a senior who has never given a verdict on it or passed it, in any rank, and looks like any other case. If there's no such senior, it waits. Meanwhile it's `appealed`, `STATS` counts it as escalated, it isn't in `RESULTS`, `FORGET` and `AUDIT` get `ERR open`, and another `APPEAL` changes nothing. The senior's verdict is `upheld` if it matches the first decision and `overturned` if not, and from then on `APPEAL` gets `ERR final`. The audit keeps its lines and gains that senior's, and no weight or record changes. **A senior who is also an administrator may have read the audit before the appeal,** and the server can't tell.
 - **Results.** `ACK` gets `ERR conflict` if the status ends in another word by then, and `ERR open` if the report isn't closed, so a late one can't hide the result of an appeal. It can be repeated, and works while memory is short. The report still uses quota and memory, is counted, and can be audited, appealed, forgotten or purged. Once its appeal is decided, it's in `RESULTS` again.
-- **Purging.** `PURGE` is for a nightly job, which repeats it until it gets `OK 0`. `age` is 0 to 100,000,000, where 0 means any age, and it runs from the latest decision. The longest closed go first, each with its post and its audit, as after `FORGET`. **A report that's still among its producer's results stays until it's acknowledged,** so that no decision is missed. It works while memory is short, though it may take many deletions to make room. One that gets no reply or `ERR down` may have deleted some, and is safe to send again.
+- **Purging.** `PURGE` is for a nightly job, which repeats it until it gets `OK 0`. `age` is 0 to 100,000,000, where 0 means any age, and it runs from the latest decision. The longest closed go first, each with its post and its audit, as after `FORGET`. **A report that's still among its producer's results stays until it's acknowledged,** so that no decision is missed. It works while memory is short, though memory is freed in blocks, so making room can take many deletions and a second or two. One that gets no reply or `ERR down` may have deleted some, and is safe to send again.
 - **Exposure.** Being handed a case spends its category's `cost`, out of an `allowance` for any 24 hours (both 0 to 1,000,000). A reviewer who can't afford a report gets the next one that they can.
 - **Order.** Reports go out by urgency, then escalated before started before fresh, and then by how long they've waited. A report is with one reviewer at a time, and a reviewer has one case at a time.
 - **Practice.** A practice case stands in for the report that a regular reviewer would have got, and shows that report's language, category and urgency. Nobody gets the same one twice, so keep adding them for each language and category, or weights stop moving.

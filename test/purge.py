@@ -1,10 +1,78 @@
 #!/usr/bin/env python3
-"""Purges older data."""
+"""Purges many reports, also on a full server, and purges older data."""
 import pathlib
 import shutil
+import signal
 import time
 
-from harness import Client, server
+from appeals import TEAM, for_every_report, keep_every_report, time_of
+from harness import LONGEST_POST, REGULARS, Client, fill, server, together, tokens
+
+
+def purge_all(count):
+    """Does what a nightly job would, and checks that each request takes as many as it may."""
+    root = Client("root")
+    for left in [*range(count, 0, -1000), 0]:
+        assert (reply := root.ask("PURGE forum 0")) == f"OK {min(left, 1000)}", reply
+
+
+def many_reports_can_be_purged(count):
+    """slow/whole_quota.py runs this with 100,000."""
+    with server("many", REVIEWERS=tokens(TEAM)):
+        root, forum = Client("root"), Client("forum")
+        root.do("CATEGORY v 1 75 100 3")
+        for name in TEAM:
+            root.do(f"REVIEWER {name} regular 1000000 en")
+        for_every_report(count, lambda key: f"SUBMIT {key} en v normal {key}")
+        keep_every_report(count)
+
+        # It's quick when none goes, whether they're unacknowledged or too young.
+        assert time_of(root, "PURGE forum 0") < 0.002
+        for_every_report(count, lambda key: f"ACK {key} agreement")
+        assert time_of(root, "PURGE forum 3600") < 0.002
+
+        assert forum.ask("SUBMIT urgent en v high x") == ("ERR full" if count == 100_000 else "OK")
+        assert root.ask("PURGE forum 0") == "OK 1000"
+        forum.do("SUBMIT urgent en v high x")
+
+    with server("many"):
+        purge_all(count - 1000)
+        assert Client("root").ask("STATS") == "OK 1 0 0"
+
+
+def a_full_server_can_be_purged():
+    for memory, post in [("16M", "x"), ("32M", LONGEST_POST)]:
+        with server(f"full-{memory}", STET_MEMORY=memory) as process:
+            root, forum = Client("root"), Client("forum")
+            root.do("CATEGORY v 0 75 100 3")
+            for name in REGULARS:
+                root.do(f"REVIEWER {name} regular 0 en")
+
+            # Closing a report frees what was kept back for reviewing it, so this takes many rounds.
+            count = 0
+            while added := fill("forum", lambda key: f"SUBMIT {f'{key}-{count}':x>64} en v low {post}"):
+                count += added
+                together(lambda name: Client(name).work(lambda _: "keep"), REGULARS)
+                while results := forum.listing("RESULTS"):
+                    together(lambda n: acknowledge(results[n::10]), range(10))
+            assert count > 1000, count
+
+            process.send_signal(signal.SIGSTOP)  # so that the copy is what a crash would leave
+            shutil.copytree(f"full-{memory}", f"copy-{memory}")
+            process.send_signal(signal.SIGCONT)
+            purge_all(count)
+            forum.do(f"SUBMIT again en v low {post}")
+
+    # Under a lower limit, there's too little left for a thousand deletions in one change.
+    with server("copy-32M", STET_MEMORY="24M"):
+        assert Client("forum").ask("SUBMIT again en v low x") == "ERR full"
+        purge_all(count)
+
+
+def acknowledge(results):
+    forum = Client("forum")
+    for key, *_, how in results:
+        forum.do(f"ACK {key} {how}")
 
 
 def reports_from_an_earlier_release_count_as_decided_when_first_opened():
@@ -34,3 +102,5 @@ def reports_from_an_earlier_release_count_as_decided_when_first_opened():
 
 if __name__ == "__main__":
     reports_from_an_earlier_release_count_as_decided_when_first_opened()
+    a_full_server_can_be_purged()
+    many_reports_can_be_purged(20_000)
