@@ -81,19 +81,21 @@ src/rejection.stet explains most `ERR` words. The server closes the connection a
 - **Practice.** A practice case stands in for the report that a regular reviewer would have got, and shows that report's language, category and urgency. Nobody gets the same one twice, so keep adding them for each language and category, or weights stop moving.
 
 ## What's proved
-Most of this is claimed on `commands.run`, which carries out every request that writes, and in `State.rules`. The only other changes are those that end a batch of late holds and that sort a batch of a backlog, and each is proved to do nothing else to a report, a post, a category or a reviewer.
+Most of this is claimed on `commands.run`, which carries out every request that writes but `PURGE`, and in `State.rules`. The other changes end a batch of late holds, sort a batch of a backlog or purge a batch of reports, and each is proved to do nothing else to a report, a post, a category or a reviewer. One more saves the time that the data was first opened, and only `State.rules` is proved of that.
 
 **Counting once.** A report never holds two opinions from one person, and isn't decided by a senior whose opinion it holds. It's only handed to someone who hasn't answered or passed it and who reads its language, and to a senior if it's escalated.
 
 **Exposure.** Only a `FETCH` hands out a case, and only to its caller. Its category's whole cost then counts for the next 24 hours, on top of all that already did, and if it has a cost, the total fits in the allowance. Nothing else changes anyone's exposure.
 
-**Closing.** Only a `VERDICT` closes a report, and only the one in its caller's hand. A regular reviewer's closes it exactly when its own category's threshold is then met, and a senior's decides it as they said. It never closes by agreement on a tie or against the greater weight, nor on one opinion if the threshold is over 200. No open report is removed or loses a verdict, and a closed one changes only by its own producer's `APPEAL`, `ACK` or `FORGET`.
+**Closing.** Only a `VERDICT` closes a report, and only the one in its caller's hand. A regular reviewer's closes it exactly when its own category's threshold is then met, and a senior's decides it as they said. It never closes by agreement on a tie or against the greater weight, nor on one opinion if the threshold is over 200. No open report is removed or loses a verdict, and a closed one changes only by its own producer's `APPEAL`, `ACK` or `FORGET`, or by being purged.
 
-**Appeals.** An `APPEAL` is accepted exactly when it repeats an undecided one, which changes nothing, or is the first against a closed report while there's room. The report then waits at the back of the queue, and its first decision and verdicts are kept unchanged until it's forgotten. It's always escalated, and sorting never moves it. It's handed to and decided by only a senior who had neither judged nor passed it. It's `upheld` exactly when their verdict matches the first, and that adds one to the right total of its category. Nothing else changes a total, and it changes no record.
+**Appeals.** An `APPEAL` is accepted exactly when it repeats an undecided one, which changes nothing, or is the first against a closed report while there's room. The report then waits at the back of the queue, and its first decision and verdicts are kept unchanged until it's forgotten or purged. It's always escalated, and sorting never moves it. It's handed to and decided by only a senior who had neither judged nor passed it. It's `upheld` exactly when their verdict matches the first, and that adds one to the right total of its category. Nothing else changes a total, and it changes no record.
 
 **Results.** Each decision starts out unacknowledged, and stays so until its producer acknowledges, appeals or forgets it. An `ACK` is accepted exactly when the report is closed and its word is the one for that decision, and it changes nothing else about it. The function that picks the reports for `RESULTS` picks only that producer's closed, unacknowledged ones, and either all of them or 100.
 
-**Answers.** A `VERDICT` or `PASS` is accepted exactly when it has the ticket of the case in hand and comes in time. A verdict is recorded as given, with the weight that its reviewer's record had earned, and a pass is remembered. No write leaves a late hold in place, and the function that ends them counts each as a pass for a regular reviewer.
+**Purging.** Only an administrator's line is read as a `PURGE`. A batch deletes only that producer's closed, acknowledged reports that are at least `age` old, each with its post, and none that was decided later than one of those that it leaves. It leaves every other report and post, the reviewers and the totals of appeals as they were. It says exactly how many it deleted, and stops short of its size only when none that's due is left. A report is dated when it closes or its appeal is decided, and nothing else changes its date. Adding batches up to 1,000 is only tested.
+
+**Answers.** A `VERDICT` or `PASS` is accepted exactly when it has the ticket of the case in hand and comes in time. A verdict is recorded as given, with the weight that its reviewer's record had earned, and a pass is remembered. No write but `PURGE` leaves a late hold in place, and the function that ends them counts each as a pass for a regular reviewer.
 
 **Weight.** It follows the formula above, and stops at 0. Only a verdict on a practice case changes a record, by adding whether it matched the answer that was saved with that post when it was handed out. A result leaves only a full record, and it's the oldest. A right answer never lowers a weight, and a wrong one never raises it.
 
@@ -120,7 +122,7 @@ Most of this is claimed on `commands.run`, which carries out every request that 
 
 **Checked at run time** as well as proved, on every change, which isn't saved if it fails: each case that's handed out is charged at its category's cost and fits in the allowance; a report closes under its own category's threshold, or by someone who is a senior; no open report or verdict is lost, and a closed report changes only by being acknowledged or by its first appeal, which keeps its first decision; a held report is its reviewer's case in hand.
 
-**Only tested:** the choice of a report and of a practice case, when a new profile takes a case back, that points come back in time, the wording of what administrators and producers are told and the counts of reports and pending appeals in it, when memory counts as short, that older data opens, sign-in and the other roles' limits, the parser's reading of arguments, races, that confirmed writes survive a crash, and that a full server can finish its work. src/model.tests compares the queue with a plain model, src/secrecy.tests runs it beside a world of opposite verdicts, src/main.tests runs the server under simulated faults, and the scripts in test/ run the built program. So does slow/whole_quota.py, which has to be run by hand.
+**Only tested:** the choice of a report and of a practice case, when a new profile takes a case back, that points come back in time, the wording of what administrators and producers are told and the counts of reports and pending appeals in it, when memory counts as short, that older data opens and is dated at its first start, sign-in and the other roles' limits, the parser's reading of arguments, races, that confirmed writes survive a crash, and that a full server can finish its work. src/model.tests compares the queue with a plain model, src/secrecy.tests runs it beside a world of opposite verdicts, src/main.tests runs the server under simulated faults, and the scripts in test/ run the built program. So does slow/whole_quota.py, which has to be run by hand.
 
 ## The code
-main, access, talk and protocol turn a line into a request. commands and queries carry it out, through producers, reviewing, practice and dispatch, backlog applies a changed category, lines has the queue's order, and headroom says how much memory to keep back. agreement, reports, exposure and records hold the rules, and state has the saved tables and, with holds, the checks on each change. promises, endings, hearings, validity and secrecy say what's proved, and none of their functions runs.
+main, access, talk and protocol turn a line into a request. commands and queries carry it out, through producers, reviewing, practice and dispatch, backlog applies a changed category, purging deletes old reports, lines has the queue's order, and headroom says how much memory to keep back. agreement, reports, exposure and records hold the rules, and state has the saved tables and, with holds, the checks on each change. promises, endings, hearings, ages, validity and secrecy say what's proved, and none of their functions runs.

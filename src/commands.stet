@@ -1,4 +1,6 @@
-// The requests that write. Each edits a draft of the State, which is discarded if it's rejected.
+// The requests that write, apart from PURGE. Each edits a draft of the State, which is discarded if
+// it's rejected.
+import ./ages { dates_decisions }
 import ./categories { Category }
 import ./endings { has_ended }
 import ./hearings {
@@ -76,7 +78,8 @@ pub fn run(edit state: State, command: Command, context: Context) -> Text {
     is_stored(state, (context.caller, key), case)
   }
 
-  // A report comes only with its producer's SUBMIT, and goes only with their FORGET.
+  // A report comes only with its producer's SUBMIT, and the only command that it goes with is their
+  // FORGET.
   claim if succeeds {
     every id: ReportId {
       if command is :forget(key) and id == (context.caller, key) {
@@ -204,6 +207,10 @@ pub fn run(edit state: State, command: Command, context: Context) -> Text {
         }
     }
   }
+
+  // A report's age starts when it closes or its appeal is decided, and at no other time.
+  claim if succeeds { dates_decisions(old state, state, context.now) }
+  claim state.first_opened == (old state).first_opened
 
   // The totals of appeals change only as one is decided.
   claim if succeeds {

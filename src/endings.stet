@@ -39,7 +39,8 @@ pub spec fn is_returned(
   ending: Ending,
   rules: Category,
 ) -> Bool {
-  earlier.status == :held(name) and later.continues(earlier) and match ending {
+  keeps_date = later.status is :closed(_) or later.decided_at == earlier.decided_at
+  earlier.status == :held(name) and later.continues(earlier) and keeps_date and match ending {
     :verdict(verdict) => later.passers() == earlier.passers() and match reviewer.profile.rank {
       :senior =>
         later.given() == earlier.given() and later.status == :closed(:decided(verdict, name))

@@ -50,6 +50,7 @@ pub spec fn was_appealed(before: State, after: State, id: ReportId) -> Bool {
 
 spec fn has_same_history(earlier: Report, later: Report) -> Bool {
   later.is_same_kind(earlier)
+    and later.decided_at == earlier.decided_at
     and later.given() == earlier.given()
     and later.passers() == earlier.passers()
 }

@@ -124,6 +124,7 @@ pub spec fn has_moved(before: State, after: State, id: ReportId, name: Name, now
     and earlier.category == name
     and earlier.contested() is none
     and later.continues(earlier)
+    and later.decided_at == earlier.decided_at
     and later.given() == earlier.given()
     and later.passers() == earlier.passers()
     and later.is_escalated != earlier.is_escalated
@@ -139,6 +140,7 @@ spec fn stays_open(earlier: Report, later: Report) -> Bool {
   earlier.status is not :closed(_)
     and later.status is not :closed(_)
     and later.continues(earlier)
+    and later.decided_at == earlier.decided_at
     and later.given() == earlier.given()
     and earlier.passers().is_prefix_of(later.passers())
 }
@@ -148,8 +150,10 @@ spec fn stays_open(earlier: Report, later: Report) -> Bool {
 pub spec fn is_unjudged(old_row: Report?, new_row: Report?) -> Bool {
   match (old_row, new_row) {
     (none, none) => true
-    (none, some(later)) =>
-      later.status is :waiting(_) and later.given().is_empty() and later.contested() is none
+    (none, some(later)) => later.status is :waiting(_)
+      and later.given().is_empty()
+      and later.contested() is none
+      and later.decided_at is none
     (some(earlier), none) => earlier.status is :closed(_)
     (some(earlier), some(later)) => later == earlier or stays_open(earlier, later)
   }

@@ -64,6 +64,8 @@ pub fn parse(role: Role, line: [u8]) -> Request {
     role is :admin
   }
 
+  claim if succeeds and result is :purge(_, _) { role is :admin }
+
   claim if succeeds and role is :reviewer {
     result is :query(:exposure) | :command(:fetch | :answer(_, _) | :pass(_))
   }

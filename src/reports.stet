@@ -108,6 +108,7 @@ pub fn Report.new(
   claim result.status == :waiting(spot), result.opinions.is_empty(), result.passed.is_empty()
   claim result.language == language, result.category == category, result.urgency == urgency
   claim result.is_escalated == result.needs_senior(rules), result.appealed is none
+  claim result.decided_at is none
 
   is_escalated = agreement.route([], 0, rules) is :escalate
   Report { language, category, urgency, status: :waiting(spot), is_escalated }
@@ -278,7 +279,7 @@ pub fn Report.decide(edit self, senior: Name, verdict: Verdict, now: Moment) {
 pub fn Report.pass(edit self, reviewer: Name, rules: Category, spot: Spot) {
   require @status == :held(reviewer)
   claim @passed == old @passed + [reviewer], @opinions == old @opinions, @continues(old self)
-  claim @status == :waiting(spot), @knows(reviewer)
+  claim @status == :waiting(spot), @knows(reviewer), @decided_at == old @decided_at
   claim @is_escalated == @needs_senior(rules)
 
   @status = :waiting(spot)

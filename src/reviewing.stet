@@ -1,4 +1,5 @@
 // Hands cases to reviewers, and takes their answers.
+import ./ages { dates_decisions }
 import ./agreement { Opinion }
 import ./dispatch
 import ./endings { Ending, has_ended, is_returned, touches_only }
@@ -146,6 +147,7 @@ pub fn answer(edit state: State, name: Name, ticket: Str, verdict: Verdict, now:
   }
 
   claim if succeeds { counts_verdict(old state, state, name) }
+  claim if succeeds { dates_decisions(old state, state, now) }
 
   check_ticket(state, name, ticket)
   end_hold(edit state, name, :verdict(verdict), now)
@@ -242,6 +244,7 @@ fn end_hold(edit state: State, name: Name, ending: Ending, now: Moment) {
   claim if ending is not :verdict(_) { identical(state.appeal_totals, (old state).appeal_totals) }
   claim if succeeds and ending is :verdict(_) { counts_verdict(old state, state, name) }
   claim if succeeds { sorts_arrivals(old state, state) }
+  claim if succeeds { dates_decisions(old state, state, now) }
 
   var reviewer = state.reviewer(name)
   hold = reviewer.hold else panic("the caller found a hold")
@@ -271,6 +274,7 @@ fn return_report(
   }
 
   claim state.reports.differs_only_at((old state).reports, id)
+  claim dates_decisions(old state, state, now)
   claim (old state).reports.row(id) is some(held)
     and state.reports.row(id) is some(returned)
     and state.categories.row(held.category) is some(rules)

@@ -116,6 +116,8 @@ pub fn State.next_spot(edit self, now: Moment) -> Spot {
 }
 
 pub fn State.note_opening(edit self, now: Moment) {
+  claim @first_opened == some(old @first_opened else now)
+
   if @first_opened is none { @first_opened = now }
 }
 
