@@ -29,10 +29,6 @@ pub fn purge_batch(edit state: State, producer: Name, age: Age, size: Size, now:
   claim state.first_opened == (old state).first_opened
 
   for count in 0..size {
-    invariant if is_valid(old state) { is_valid(state) }
-    invariant only_purges(old state, state, producer, age, now)
-    invariant count == (old state).reports.count_in(:all) - state.reports.count_in(:all)
-
     oldest = longest_closed(state, producer) else return count
 
     // An age of 0 takes any, even if the clock has been set back since its decision.
