@@ -81,7 +81,9 @@ src/rejection.stet explains most `ERR` words. The server closes the connection a
 - **Practice.** A practice case stands in for the report that a regular reviewer would have got, and shows that report's language, category and urgency. Nobody gets the same one twice, so keep adding them for each language and category, or weights stop moving.
 
 ## What's proved
-Most of this is claimed on `commands.run`, which carries out every request that writes but `PURGE`, and in `State.rules`. The other changes end a batch of late holds, sort a batch of a backlog or purge a batch of reports, and each is proved to do nothing else to a report, a post, a category or a reviewer. One more saves the time that the data was first opened, and only `State.rules` is proved of that.
+Most of this is claimed on `commands.run`, which carries out every request that writes but `PURGE`, and in `State.rules`, which every change has to pass. Ending late holds, sorting a backlog and purging are also done in batches, and each batch is proved to do only its own job to reports, posts, categories and reviewers. The first start also saves its time, and only `State.rules` is proved of that.
+
+**That a request gets saved isn't proved.** Where a rule below says that one is accepted, or isn't refused, it can still get `ERR down` or no reply if memory or the disk is full. REVIEWS.md has a case where that stops reviewing.
 
 **Counting once.** A report never holds two opinions from one person, and isn't decided by a senior whose opinion it holds. It's only handed to someone who hasn't answered or passed it and who reads its language, and to a senior if it's escalated.
 
@@ -93,20 +95,20 @@ Most of this is claimed on `commands.run`, which carries out every request that 
 
 **Results.** Each decision starts out unacknowledged, and stays so until its producer acknowledges, appeals or forgets it. An `ACK` is accepted exactly when the report is closed and its word is the one for that decision, and it changes nothing else about it. The function that picks the reports for `RESULTS` picks only that producer's closed, unacknowledged ones, and either all of them or 100.
 
-**Purging.** Only an administrator's line is read as a `PURGE`. A batch deletes only that producer's closed, acknowledged reports that are at least `age` old, each with its post, and none that was decided later than one of those that it leaves. It leaves every other report and post, the reviewers and the totals of appeals as they were. It says exactly how many it deleted, and stops short of its size only when none that's due is left. A report is dated when it closes or its appeal is decided, and nothing else changes its date. Adding batches up to 1,000 is only tested.
+**Purging.** Only an administrator can send `PURGE`. It deletes only that producer's closed, acknowledged reports that are at least `age` seconds old. Of those, the longest closed go first, each with its post. Every other report and post, the reviewers and the totals of appeals stay as they were. A report is dated when it closes or its appeal is decided, and nothing else changes its date. Each batch counts exactly what it deleted, and stops early only when nothing more is due. Two things are only tested: adding the batches up to a reply of at most 1,000, and dating an earlier release's reports at the first start.
 
-**Answers.** A `VERDICT` or `PASS` is accepted exactly when it has the ticket of the case in hand and comes in time. A verdict is recorded as given, with the weight that its reviewer's record had earned, and a pass is remembered. No write but `PURGE` leaves a late hold in place, and the function that ends them counts each as a pass for a regular reviewer.
+**Answers.** A `VERDICT` or `PASS` is accepted exactly when it has the ticket of the case in hand and comes in time. A verdict is recorded as given, with the weight that its reviewer's record had earned, and a pass is remembered. Every write that's accepted, other than `PURGE`, ends all the holds that have run out. The function that ends them counts each as a pass for a regular reviewer.
 
 **Weight.** It follows the formula above, and stops at 0. Only a verdict on a practice case changes a record, by adding whether it matched the answer that was saved with that post when it was handed out. A result leaves only a full record, and it's the oldest. A right answer never lowers a weight, and a wrong one never raises it.
 
 **Holds.** A held report is its reviewer's case in hand, and a real case in hand is held by that reviewer and has that report's post, language, category and urgency. A new case comes with the whole `--hold` time, and until that has run out, only its reviewer's answer or a new profile for them takes it away.
 
-**Saving.** A report, a category and a profile are saved as they were given, and only an administrator's request changes the last two. Only its own producer adds or forgets a report, and its post never changes. The function that submits a new report accepts it exactly when its category exists and there's room in the quota.
+**Saving.** A report, a category and a profile are saved as they were given, and only an administrator's request changes the last two. Only its own producer adds a report, only that producer's `FORGET` or a `PURGE` deletes it, and its post never changes. The function that submits a new report accepts it exactly when its category exists and there's room in the quota.
 
 **Secrets,** in src/secrecy.stet, which compares refusals too:
 - Take any line from a reviewer but a `FETCH` for a new case. Its reply depends on nothing saved but their profile, their exposure, and the ticket, deadline and case in their hand. So it doesn't depend on any verdict or record, on whether the case is practice, or on its known answer.
 - A `FETCH` is refused only if the reviewer has no profile. When it hands out a report, the reply is the same whatever its verdicts are, whether or not it's an appeal, and however it was first decided.
-- A turn for practice changes nothing but the post: not whether a case is given, nor its ticket, deadline, language, category, urgency or cost.
+- A turn for practice changes nothing that the reviewer sees but the post: not whether a case is given, nor its ticket, deadline, language, category, urgency or cost.
 - The functions that give out a report's verdicts and decisions give none while it's open or appealed.
 
 **Routing.** A regular reviewer is never handed a report whose panel has no seat left, or that the seats left couldn't settle, by its category's numbers at that moment. A report that joins the queue, whether it's new or comes back in any way, is escalated exactly when that's so of it or it's an appeal. Sorting a backlog only changes waiting reports of that category whose status is wrong by this rule: each gets the right one, keeps its verdicts and passes, takes a new place in the queue, and starts its wait again. The function that routes a report would escalate or ask again just the same if every verdict were the opposite.
@@ -115,14 +117,14 @@ Most of this is claimed on `commands.run`, which carries out every request that 
 - **Which report or practice case a `FETCH` chooses is only tested:** that it finds one if there is one, that it's the first in order, and that the choice doesn't depend on which way anyone voted. The compiler does check that a fetch doesn't use the methods that give out or add up verdicts or decisions, except to ask whether a report needs a senior. That's proved to be the same if every verdict is the opposite, and the two other methods that read them are proved to ignore what they say. A new method of Report would need the same.
 - **That `CATEGORY` reaches every waiting report is only tested,** and so are the order of those that move, and that no bookmark hides one.
 - A reviewer can tell that a report is waiting for a verdict, and a senior may guess that it was escalated or appealed. Nothing is proved about how long a reply takes, or whether a practice post reads like a real one.
-- The proofs start from a parsed request or a reviewer's line. They trust talk.stet to pass the real caller and role, and to send the reply as it is. The wording of a reply is only tested.
+- The proofs start from a parsed request or a reviewer's line. They trust talk.stet to pass on the request with the real caller, role, time and settings, and to send the reply as it is. The wording of a reply is only tested.
 - They trust the store, and say nothing of a request that panics, which saves nothing.
 - Those about holds and about showing a chosen report start from an empty server. Nothing scans rows that were saved earlier, though the check on holds below looks at each one when it next changes.
 - The run-time check on exposure is proved to pass at every time but the clock's very last, some 18,000 years from now.
 
-**Checked at run time** as well as proved, on every change, which isn't saved if it fails: each case that's handed out is charged at its category's cost and fits in the allowance; a report closes under its own category's threshold, or by someone who is a senior; no open report or verdict is lost, and a closed report changes only by being acknowledged or by its first appeal, which keeps its first decision; a held report is its reviewer's case in hand.
+**Checked at run time** as well as proved, on every change, which isn't saved if it fails: each case that's handed out is charged at its category's cost and fits in the allowance; a report closes under its own category's threshold, or by someone who is a senior; no open report is deleted or loses a verdict; a closed report that isn't deleted changes only by being acknowledged or by its first appeal, which keeps its first decision; a held report is its reviewer's case in hand. Which closed reports may be deleted is proved, but isn't checked again at run time.
 
-**Only tested:** the choice of a report and of a practice case, when a new profile takes a case back, that points come back in time, the wording of what administrators and producers are told and the counts of reports and pending appeals in it, when memory counts as short, that older data opens and is dated at its first start, sign-in and the other roles' limits, the parser's reading of arguments, races, that confirmed writes survive a crash, and that a full server can finish its work. src/model.tests compares the queue with a plain model, src/secrecy.tests runs it beside a world of opposite verdicts, src/main.tests runs the server under simulated faults, and the scripts in test/ run the built program. So does slow/whole_quota.py, which has to be run by hand.
+**Only tested:** the choice of a report and of a practice case, when a new profile takes a case back, that points come back in time, the wording of what administrators and producers are told and the counts of reports and pending appeals in it, the size of the quota, when memory counts as short, that older data opens, sign-in and the other roles' limits, the parser's reading of arguments, races, that confirmed writes survive a crash, and that a full server can finish its work (which it can't always, as above). src/model.tests compares the queue with a plain model, src/secrecy.tests runs it beside a world of opposite verdicts, src/main.tests runs the server under simulated faults, and the scripts in test/ run the built program. So does slow/whole_quota.py, which has to be run by hand.
 
 ## The code
 main, access, talk and protocol turn a line into a request. commands and queries carry it out, through producers, reviewing, practice and dispatch, backlog applies a changed category, purging deletes old reports, lines has the queue's order, and headroom says how much memory to keep back. agreement, reports, exposure and records hold the rules, and state has the saved tables and, with holds, the checks on each change. promises, endings, hearings, ages, validity and secrecy say what's proved, and none of their functions runs.
