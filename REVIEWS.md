@@ -40,3 +40,53 @@ Each of these was tried. All but the last are as README.md or NOTES.md describes
 - Posts with odd spaces, Unicode separators, control characters or text like a reply, and a verdict that came too late.
 
 Not tried: a full disk, or changing the machine's clock.
+
+## 2027-01-07, a second review, at 2071e36
+Two more bugs were found. The code hasn't changed since the review above, so this one looked where that didn't.
+
+### Bug: a `CATEGORY` may not finish while its reports keep arriving, and nobody can fetch meanwhile
+**Input.** Start with `--practice 0`, on a disk that takes 10 ms to sync. To get one, run the server under `strace -f --seccomp-bpf -o /dev/null -e trace=fsync,fdatasync -e inject=fsync,fdatasync:delay_exit=10000`.
+1. Send `CATEGORY spam 1 75 100 3`, `CATEGORY threat 1 75 100 3` and `REVIEWER ann regular 1000 en`. Chat sends `SUBMIT u en threat high urgent`.
+2. Forum starts on a wave of spam. Each of 64 connections submits `en spam low` reports at random moments, 12 a second on average, which is about 770 a second in all.
+3. A second later, with some 870 waiting, send `CATEGORY spam 1 75 100 3` again. It has nothing to move.
+4. Ann sends `FETCH`.
+
+**Right answer.** `OK` almost at once, and then the urgent threat for ann. README.md says that moving even 100,000 reports "takes a few seconds, and `FETCH` waits meanwhile".
+
+**What it did.** Neither got a reply for 130 seconds, by when forum had filled its quota of 100,000. In two more runs it was 59 seconds, and 44, when the wave was stopped. So all reviewing stops, in every category, and a wave is just when an administrator would change one.
+- Under the same load, ann's `FETCH` took 0.02 s with no `CATEGORY`, or with one for `threat`.
+- It depends on the rate and the disk. At 510 reports a second, the wait was 1.7 s. With a 5 ms sync and 2,000 a second, it lasted until the wave was stopped.
+- **Without strace,** on a disk that syncs in under a millisecond, 32 connections that submit as fast as they can show it now and then. In 2 runs of 12, the reply came only once the quota was full, after 4 to 6 seconds.
+
+### Bug: reviewing uses up memory for good, until a server with no reports answers `ERR full`
+**Input.** Start with `STET_MEMORY=32M` and `--practice 0`.
+1. Add 100 categories, each as `CATEGORY policy-N 0 75 500 5`, and 300 regular reviewers, named like `reviewer7@example.org`, who all read the same 10 languages.
+2. Submit 100 reports with the post `a post`, each with a random language, category and urgency.
+3. Pick a reviewer at random, who says `keep` until they get `OK none`. Do that until all the reports have closed.
+4. `FORGET` them all, and go back to step 2.
+
+**Right answer.** With `STATS` at `OK 0 0 0`, there's about as much room as at the start, when this server takes 2,157 reports. By README.md's account, memory is kept back for each open report and each reviewer, and neither has grown.
+
+**What it did.** After about 100,700 reports, which took nine minutes, `SUBMIT` got `ERR full` with no report on the server. The process had grown to 17 MB. From then on it took a few reports at a time, or none. There's nothing left to forget or purge, so an administrator can only raise the limit. A restart helps briefly: after the first, 2,691 more went through before it was down to under five at a time again, and after the fourth, 33.
+- **A quicker case,** in 90 seconds: with 30 categories, and 64-byte names for reviewers, languages and categories, it took 13,500 reports.
+- With 30 categories and the short names, in rounds of 1,000, the room had fallen to about 800 after 107,000 reports. With one language and one category, the process stayed under 8 MB and refused nothing.
+- It was only tried at 32 MB. The loss was about 10 MB, so a server with much more memory would need far more reviewers to notice.
+
+### For the owner to decide
+Each of these was tried.
+1. **`PURGE` can't rescue a full disk, and uses up the room that's kept for urgent changes.** With 30,000 old reports and a full disk, six `PURGE`s worked and freed no space. After that, `PURGE` got `ERR down`, and so did `REVIEWER name regular 0 -`, even after a restart. `FETCH` is down for as long as the disk is full. Everything worked again once there was space.
+2. **On a full disk, a `CATEGORY` can be saved and sort nothing.** A panel cut to 0 got `ERR down`. `CATEGORIES` listed the new numbers, and all 2,085 reports stayed `open`. That's the half-done state in NOTES.md, so it has to be sent again once there's space.
+3. **One report from a spell with a fast clock keeps later ones from seniors.** Report a came while the clock was 30 days fast, and b after it was put right. Both were `high`, in one language and category, and no regular reviewer could afford them. The senior was offered neither 29 days later, where b's wait should be 15 minutes. NOTES.md says that setting the clock back makes waits longer, but b's began afterwards.
+4. **Reviewers who compare notes can pick out the practice cases.** Everyone gets them in the same order. Where one verdict closes a report, 26 of bo's 150 cases were posts that ann had answered, and those were exactly his practice cases. A newcomer who is told the first 20 answers can earn the full weight.
+5. **A weight stays as it is once the practice cases run out,** as README.md warns, and no reply says that they have. Ann got all 30 right, and still weighed 200, enough to close reports alone, after 300 careless verdicts.
+
+### What else was tried, and was right
+- The server's clock set back by 30 seconds, a day, a year and to 1970, and set forward. Points, holds, the three waits for a senior and `PURGE`'s ages all did as NOTES.md says.
+- A full disk, with a kill and a restart while it was full. Reads went on, and no confirmed report was lost. The clock and the disk were both faked for the server's process alone.
+- Data from two older releases (b08ea75 and 4ed7c96), with cases in hand, passes and practice records. It read the same, and could be reviewed, appealed and purged, and nobody got a case twice.
+- A data folder reached through a link, and one deleted or replaced while in use. After those two, no write was confirmed.
+- 20,000 requests sent without waiting, with CRLF and a half-closed socket, and SIGTERM partway through such a stream. A post with a second line ended the connection, and nothing after it ran.
+- One reviewer on 32 connections at once, who stopped at their allowance with each verdict counted once.
+- 100,000 reports over 20 languages and 100 categories, where a case took 10 ms for a regular reviewer and a `FETCH` 28 ms for a senior. Very short, very long and malformed `--hold` times.
+
+Not tried: the limit on wrong tokens, which needs a public address, and backups.
