@@ -437,6 +437,33 @@ test "a CATEGORY in the middle of a wave finishes, and keeps no reviewer waiting
   })
 }
 
+// What's waiting when the request comes fits in one batch, so it has only a few syncs to wait for.
+test "however slow the disk and long the wave, no request of root's holds up reviewing" (
+  seed: u32,
+) {
+  set_time_limit(120s)
+  var rng = random.new(seed)
+  sync_time = 50ms * rng.between(1, 10)
+  connections = rng.between(1, 16)
+  lines = [
+    "CATEGORY spam 1 75 100 {rng.below(4)}",
+    "CATEGORY threat 1 75 100 2",
+    "REVIEWER ann regular 500 en",
+    "PRACTICE q de spam keep quiz",
+    "PURGE forum 0",
+  ]
+  line = lines[if rng.chance(0.5) { 0 } else { rng.below(lines.size) }]
+  with_threat(sync_time, () => {
+    _ = tasks.all(
+      () => send_wave(connections, sync_time / 4, sync_time * 20, seed),
+      () => {
+        _ = tasks.sleep(sync_time * 4)
+        check_both_are_answered(line, sync_time * 12)
+      },
+    )
+  })
+}
+
 // ## Appeals
 
 // Starts a server on which ann has closed the reports a, b and c with `keep`. Sam and tia are
