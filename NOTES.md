@@ -18,6 +18,7 @@
 12. No decision is missed: each stays among its producer's results until that very decision is acknowledged, appealed or forgotten.
 13. `PURGE` never deletes a report that's open, escalated or appealed, one that was decided less than `age` seconds ago, or another producer's.
 14. A report is deleted whole or not at all, and every report that stays is unchanged.
+15. Neither new reports, nor acknowledgements, nor reports that are long gone stop reviewers from finishing what the server has accepted.
 
 ## Other rules
 - A person is their name in REVIEWERS, so a new token keeps their record and exposure. Tokens are read at startup. `REVIEWER name regular 0 -` stops someone's work at once.
@@ -26,7 +27,7 @@
 - A case that costs 0 can be handed out even to someone who is over a lowered allowance.
 - A category's new cost applies when a report is next handed out, and its new threshold can close a report only at the next verdict. A category can't be removed.
 - A report that `CATEGORY` moves, either way, waits behind the others of its new kind, and its wait for a senior starts again. Those that move together keep their order. One that doesn't move keeps its place and its wait.
-- While a `CATEGORY` sorts its backlog, every `FETCH` and any other `CATEGORY` wait for it. Other requests go on, so `STATUS` and `STATS` may show it half done.
+- While a `CATEGORY` sorts its backlog, every `FETCH` and any other `CATEGORY` wait for it. Its backlog is what was waiting when its numbers were saved, so later reports don't add to that wait. Other requests go on, so `STATUS` and `STATS` may show it half done.
 - After a `CATEGORY` that was cut short, or on data from a release that didn't sort backlogs, a waiting report keeps its old status until `CATEGORY` is sent again. Meanwhile, regular reviewers skip an `open` one that needs a senior, and seniors are offered it only once it's overdue.
 - A new profile takes back the case in hand if it changes the rank, drops that language, or (for a case with a cost) leaves the reviewer over their allowance. That uses no seat on the panel. Points are never refunded.
 - A hold outlasts its connection, and a restart. Running out of time counts as a pass, except that a senior may get the report again, and pays again. It takes effect at the next write by anyone, other than a `PURGE`.

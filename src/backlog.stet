@@ -5,16 +5,20 @@ import ./state { State }
 import ./terms { Name, ReportId }
 import ./validity { is_valid }
 
-// Looks at up to `size` of the category's waiting reports, from those whose place is later than
-// `after`. Returns the last one's place, or none if there were no more.
+// The places that are still to be sorted. A report that joins the queue once the numbers have
+// changed is judged as it arrives, so `through` is fixed then, and no wave can add to the work.
+pub data Backlog { category: Name, after: Int = 0, through: Int }
+
+// Looks at up to `size` of the backlog's reports. Returns the last one's place, or none if there
+// were no more.
 //
 // A report that moves goes to the back, and one that's already right is left alone. So those that
 // move keep their order, even if the work is cut short and started again.
-pub fn sort_batch(edit state: State, category: Name, after: Int, size: Size, now: Moment) -> Int? {
+pub fn sort_batch(edit state: State, left: Backlog, size: Size, now: Moment) -> Int? {
   claim if is_valid(old state) { is_valid(state) }
   claim every id: ReportId {
     state.reports.row(id) == (old state).reports.row(id)
-      or has_moved(old state, state, id, category, now)
+      or has_moved(old state, state, id, left.category, now)
   }
 
   claim identical(state.posts, (old state).posts)
@@ -22,8 +26,10 @@ pub fn sort_batch(edit state: State, category: Name, after: Int, size: Size, now
   claim identical(state.appeal_totals, (old state).appeal_totals)
   claim identical(state.reviewers, (old state).reviewers)
 
+  Backlog { category, after, through } = left
   rules = state.category(category)
-  rest = state.reports.all_by(it => it.backlog).under(category).after((category, after))
+  waiting = state.reports.all_by(it => it.backlog).under(category)
+  rest = waiting.after((category, after)).through((category, through))
   var last_place: Int? = none
   ids = rest.limit(size).keys()
   prove every id in ids {

@@ -1,7 +1,7 @@
 // Runs requests as talk.stet does, but with no network or disk, and with a clock that tests set.
 import server/saved_state
 import ./access { Role, User }
-import ./backlog
+import ./backlog { Backlog }
 import ./commands { Context }
 import ./protocol
 import ./purging
@@ -70,9 +70,9 @@ fn Driver.respond(self, edit state: State, user: User, line: Str) -> Text {
 }
 
 fn Driver.sort_backlog(self, edit state: State, category: Name) {
-  var done = 0
+  var left = Backlog { category, through: state.last_place }
   for _ in 0..@max_batches {
-    done = backlog.sort_batch(edit state, category, done, reports_per_batch, @now) else return
+    left.after = backlog.sort_batch(edit state, left, reports_per_batch, @now) else return
   }
 }
 

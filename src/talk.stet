@@ -9,7 +9,7 @@ import server/config
 import server/listener
 import server/rules
 import ./access { Directory, User }
-import ./backlog
+import ./backlog { Backlog }
 import ./commands { Context }
 import ./headroom
 import ./protocol { Command }
@@ -117,12 +117,12 @@ fn write(user: User, command: Command, settings: Settings) -> Text {
 }
 
 fn sort_backlog(category: Name) {
-  var done = 0
+  var left = Backlog { category, through: database.state().last_place }
   loop {
     size = headroom.reports_per_batch()
-    done = database.change(rules.no_caller(), (state, tx) => {
+    left.after = database.change(rules.no_caller(), (state, tx) => {
       tx.allow_when_full()
-      backlog.sort_batch(edit state, category, done, size, tx.now)
+      backlog.sort_batch(edit state, left, size, tx.now)
     }) else return
   }
 }
