@@ -1,9 +1,10 @@
 #!/usr/bin/env python3
 """Checks that a server which is short of memory can finish what it has accepted."""
 import os
+import random
 
 from appeals import TEAM, ask_all, keep_every_report
-from harness import Client, server, tokens
+from harness import Client, fill, server, tokens
 
 LONG_NAME = "p" * 64
 
@@ -37,9 +38,9 @@ def close_reports(name, count):
         client.do(f"VERDICT {reply.split()[2]} keep")
 
 
-def results_can_be_acknowledged_on_a_full_server(data, memory, producer, new_key):
-    env = dict(STET_MEMORY=memory, PRODUCERS=tokens(["chat", producer]), REVIEWERS=tokens(TEAM + ["bo"]))
-    with server(data, "--practice", "0", **env):
+def results_can_be_acknowledged_on_a_full_server():
+    env = dict(STET_MEMORY="48M", PRODUCERS=tokens(["chat", LONG_NAME]), REVIEWERS=tokens(TEAM + ["bo"]))
+    with server("results", "--practice", "0", **env):
         root, chat = Client("root"), Client("chat")
         root.do("CATEGORY v 0 75 100 3")
         root.do("REVIEWER bo regular 0 de")
@@ -48,16 +49,45 @@ def results_can_be_acknowledged_on_a_full_server(data, memory, producer, new_key
         for n in range(20):
             chat.do(f"SUBMIT d{n} de v low x")
 
-        keys = fill_with_results(producer, new_key)
-        assert set(ask_each(producer, [f"ACK {key} agreement" for key in keys])) == {"OK"}
+        keys = fill_with_results(LONG_NAME, lambda: os.urandom(32).hex())
+        assert len(keys) >= 20_000, len(keys)
+        assert set(ask_each(LONG_NAME, [f"ACK {key} agreement" for key in keys])) == {"OK"}
         close_reports("bo", 10)
 
-    with server(data, "--practice", "0", **env):
+    with server("results", "--practice", "0", **env):
         close_reports("bo", 10)
         assert Client("root").ask("STATS") == f"OK 0 0 {len(keys) + 20}"
-    return len(keys)
+
+
+def each_step_of_a_report_gives_room_back(seed):
+    """New reports may take all the room that the server offers. So each later step of a report has to
+    cost less than was kept back for it, whatever its names are and in whatever order it comes."""
+    print("seed", seed)
+    rng = random.Random(seed)
+    producer, width = "p" * rng.randint(1, 64), rng.randint(16, 64)
+    is_counted = rng.choice([True, False])
+    keys = [f"{n:0{width}}" if is_counted else rng.randbytes(32).hex()[:width] for n in range(8000)]
+
+    def send(request):
+        rng.choice([rng.shuffle, list.sort, list.reverse])(keys)
+        assert set(ask_each(producer, [request.format(key) for key in keys])) == {"OK"}
+
+    def take_all_room(step):
+        return fill("chat", lambda key: f"SUBMIT {step}-{key} unread v low x")
+
+    with server("steps", STET_MEMORY="80M", PRODUCERS=tokens(["chat", producer]), REVIEWERS=tokens(TEAM)):
+        root = Client("root")
+        root.do("CATEGORY v 0 75 100 3")
+        for name in TEAM:
+            root.do(f"REVIEWER {name} regular 0 en")
+        send("SUBMIT {} en v low x")
+        take_all_room("submitted")
+        keep_every_report(len(keys))
+        assert take_all_room("closed") > 100
+        send("ACK {} agreement")
+        assert take_all_room("acknowledged") > 100
 
 
 if __name__ == "__main__":
-    count = results_can_be_acknowledged_on_a_full_server("hex", "48M", LONG_NAME, lambda: os.urandom(32).hex())
-    assert count >= 20_000, count
+    each_step_of_a_report_gives_room_back(random.randrange(1 << 32))
+    results_can_be_acknowledged_on_a_full_server()
