@@ -45,6 +45,6 @@
 - A report's age runs from its latest decision, and only a decided appeal starts it again. One that closed before there was `PURGE` counts as decided when a release with it first opened the data.
 - A `PURGE` deletes in batches, and other requests go on between them, so `STATUS` and `STATS` may show it half done.
 - Ages follow the machine's clock: setting it forward makes reports older, and setting it back makes them younger. An `age` of 0 takes even one whose decision is now in the future.
-- While memory is short, new reports, appeals and practice cases get `ERR full`, so that there's room to review the rest. `ACK` and `PURGE` still work, and an `APPEAL` that starts nothing new gets its usual reply. README.md says how much is kept back.
+- While memory is short, new reports, appeals and practice cases get `ERR full`, so that there's room to review and acknowledge the rest. `ACK` and `PURGE` still work, and an `APPEAL` that starts nothing new gets its usual reply. README.md says how much is kept back.
 - A token under 16 bytes gets `ERR auth`, even if it's right, while its public address has used up its 30 wrong tries. One comes back every 2 seconds. Longer tokens and local addresses, such as a proxy's, aren't limited.
 - A connection is closed after 30 seconds of silence before it signs in, and after an hour once it has.

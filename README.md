@@ -64,7 +64,7 @@ A request is one line of UTF-8, with single spaces between its words. The first 
 
 A name, key or language is 1 to 64 letters, digits or `-_.@`, and case matters. A post is the rest of the line: up to 4,000 bytes, with no control characters. It may hold Unicode's other line separators, so split replies only at LF. There's room for 100 categories, 10,000 reviewers with 20 languages each (though `REVIEWERS` holds only about 3,000 tokens), 100,000 practice cases, and 100,000 reports from each producer.
 
-All of it is kept in memory, and new cases and appeals get `ERR full` once 70% of that is spoken for (`STET_MEMORY=2G` sets the limit). That counts 4 KB more for each open report or undecided appeal and 20 KB for each reviewer, which is kept back for reviewing, and 6 MB for the server itself. It doesn't cover reviewers who are added after the server has filled, or dozens of seniors passing the same reports. 100,000 open reports with the longest posts need about 1.3 GB.
+All of it is kept in memory, and new cases and appeals get `ERR full` once 70% of that is spoken for (`STET_MEMORY=2G` sets the limit). That counts what's kept back for finishing the work: 4 KB more for each open report or undecided appeal, 384 bytes for each report until it's acknowledged, 20 KB for each reviewer, and 6 MB for the server itself. It doesn't cover reviewers who are added after the server has filled, or dozens of seniors passing the same reports. An earlier release kept nothing back for acknowledging, so if one has filled the server with results, raise the limit until they've been forgotten or purged. 100,000 open reports with the longest posts need about 1.3 GB.
 
 src/rejection.stet explains most `ERR` words. The server closes the connection after `auth` (no valid token), `unknown`, `too_long` (over 8,192 bytes), `busy` (too many connections) and `down` (the change couldn't be saved for sure). A write is on disk before its reply is sent, and one that got no reply or `ERR down` is safe to send again. It may still be on its way to the disk, so a read can't tell whether it worked. If the first try had worked, a repeated `FETCH` gives the same case at no cost, a repeated `VERDICT` or `PASS` gets `ERR ticket`, and a repeated `APPEAL` gets `ERR final` if it has been decided since.
 

@@ -6,6 +6,9 @@ import ./state { State }
 // A full panel's verdicts under the longest names, with a little over for bookmarks.
 const per_open_report = 4 << 10
 
+// Acknowledging a report moves it to an index by time, where its names can't be stored as tightly.
+const per_unacknowledged = 384
+
 // The longest case in hand, a day's charges and a connection.
 const per_reviewer = 20 << 10
 
@@ -16,10 +19,14 @@ const for_requests = 2 << 20
 // most of it out. Without this, a small server's writes fail before it sees that memory is short.
 const for_code = 4 << 20
 
-// The bytes that reviewing may yet need.
+// The bytes that reviewing and acknowledging may yet need.
 pub fn needed(state: State) -> Int {
   open_reports = state.reports.size() - state.count(:closed)
-  open_reports * per_open_report + state.reviewers.size() * per_reviewer + for_requests + for_code
+  open_reports * per_open_report
+    + state.count_unacknowledged() * per_unacknowledged
+    + state.reviewers.size() * per_reviewer
+    + for_requests
+    + for_code
 }
 
 // Each batch of a backlog or a purge waits for the disk, so they're large unless memory is short.

@@ -124,9 +124,12 @@ pub fn State.note_opening(edit self, now: Moment) {
 pub fn State.count(self, progress: Progress) -> Size {
   listed = @reports.all_by(it => it.progress).under(progress.name).count()
   if progress is not :closed { return listed }
-  acknowledged = @reports.size() - @reports.all_by(it => it.progress).count()
+  acknowledged = @reports.size() - @count_unacknowledged()
   listed + acknowledged
 }
+
+// This counts the open reports too.
+pub fn State.count_unacknowledged(self) -> Size { @reports.all_by(it => it.progress).count() }
 
 pub fn State.totals_in(self, category: Name) -> AppealTotals {
   @appeal_totals.get(category) else AppealTotals {}
