@@ -1,4 +1,5 @@
 // These tests break each rule in `State.rules` on purpose, which the commands never do.
+import random
 import ./agreement { Opinion }
 import ./driver { Driver }
 import ./reviewers { Hold }
@@ -111,4 +112,47 @@ test "a case can't be handed out cheaply or over an allowance, and exposure can'
   expect not is_allowed(
     state => state.reviewers.put("ann", Reviewer(state.reviewer("ann").profile))
   )
+}
+
+test "once its reports are gone, a server holds only its team and its counters" (seed: u32) {
+  set_time_limit(120s)
+  var rng = random.new(seed), server = Driver()
+  names: List<Name> = ["ann", "bo", "cy", "di", "sam"]
+  for step in 0..150 {
+    name = names[rng.below(names.size)]
+    category = ["spam", "gore"][rng.below(2)]
+    key = "p{rng.below(step + 1)}"
+    (sender, line): (Name, Text) = match rng.below(20) {
+      0..=2 => ("forum", "SUBMIT p{step} en {category} {["high", "low"][rng.below(2)]} x")
+      3 => ("root", "CATEGORY {category} 0 66 300 {rng.below(6)}")
+      4 => ("forum", ["APPEAL {key}", "ACK {key} agreement", "FORGET {key}"][rng.below(3)])
+      5 => (name, "PASS {name}")
+      6..=13 => (name, "FETCH")
+      else => (name, "VERDICT {name} {["keep", "remove"][rng.below(2)]}")
+    }
+
+    _ = server.send(sender, line)
+    if rng.chance(0.05) { server.now += 15m }
+  }
+
+  server.now += 10m
+  server.setup("root", ["REVIEWER zed senior 100000 en"])
+  server.now += 24h
+  while server.send("zed", "FETCH") != "OK none" { server.setup("zed", ["VERDICT zed keep"]) }
+  for (_, key) in server.state.reports.all().keys() { server.setup("forum", ["FORGET {key}"]) }
+
+  // This names every field, so that a table can't be added without a thought for what it keeps.
+  State {
+    reports,
+    posts,
+    bookmarks,
+    categories: _,
+    reviewers: _,
+    practice: _,
+    appeal_totals: _,
+    last_place: _,
+    first_opened: _,
+  } = server.state
+
+  expect [reports.size(), posts.size(), bookmarks.size()] == [0, 0, 0]
 }
