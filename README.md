@@ -64,7 +64,7 @@ A request is one line of UTF-8, with single spaces between its words. The first 
 
 A name, key or language is 1 to 64 letters, digits or `-_.@`, and case matters. A post is the rest of the line: up to 4,000 bytes, with no control characters. It may hold Unicode's other line separators, so split replies only at LF. There's room for 100 categories, 10,000 reviewers with 20 languages each (though `REVIEWERS` holds only about 3,000 tokens), 100,000 practice cases, and 100,000 reports from each producer.
 
-All of it is kept in memory, and new cases and appeals get `ERR full` once 70% of that is spoken for (`STET_MEMORY=2G` sets the limit). That counts what's kept back for finishing the work: 4 KB more for each open report or undecided appeal, 384 bytes for each report until it's acknowledged, 20 KB for each reviewer, and 6 MB for the server itself. It doesn't cover reviewers who are added after the server has filled, or dozens of seniors passing the same reports. An earlier release kept nothing back for acknowledging, so if one has filled the server with results, raise the limit until they've been forgotten or purged. 100,000 open reports with the longest posts need about 1.3 GB.
+All of it is kept in memory, and new cases and appeals get `ERR full` once 70% of that is spoken for (`STET_MEMORY=2G` sets the limit). That counts what's kept back for finishing the work: 4 KB more for each open report or undecided appeal, 384 bytes for each report until it's acknowledged, 20 KB for each reviewer, and 6 MB for the server itself. It doesn't cover reviewers who are added after the server has filled, or dozens of seniors passing the same reports. An earlier release kept nothing back for acknowledging, so if one has filled the server with results, raise the limit until they've been forgotten or purged. A report that's forgotten or purged gives all of its room back. 100,000 open reports with the longest posts need about 1.3 GB.
 
 src/rejection.stet explains most `ERR` words. The server closes the connection after `auth` (no valid token), `unknown`, `too_long` (over 8,192 bytes), `busy` (too many connections) and `down` (the change couldn't be saved for sure). A write is on disk before its reply is sent, and one that got no reply or `ERR down` is safe to send again. It may still be on its way to the disk, so a read can't tell whether it worked. If the first try had worked, a repeated `FETCH` gives the same case at no cost, a repeated `VERDICT` or `PASS` gets `ERR ticket`, and a repeated `APPEAL` gets `ERR final` if it has been decided since.
 
@@ -124,7 +124,7 @@ Most of this is claimed on `commands.run`, which carries out every request that 
 
 **Checked at run time** as well as proved, on every change, which isn't saved if it fails: each case that's handed out is charged at its category's cost and fits in the allowance; a report closes under its own category's threshold, or by someone who is a senior; no open report is deleted or loses a verdict; a closed report that isn't deleted changes only by being acknowledged or by its first appeal, which keeps its first decision; a held report is its reviewer's case in hand. Which closed reports may be deleted is proved, but isn't checked again at run time.
 
-**Only tested:** the choice of a report and of a practice case, when a new profile takes a case back, that points come back in time, the wording of what administrators and producers are told and the counts of reports and pending appeals in it, the size of the quota, when memory counts as short, that older data opens, sign-in and the other roles' limits, the parser's reading of arguments, races, that confirmed writes survive a crash, and that a full server can finish its work (which it can't always, as above). src/model.tests compares the queue with a plain model, src/secrecy.tests runs it beside a world of opposite verdicts, src/main.tests runs the server under simulated faults, and the scripts in test/ run the built program. So does slow/whole_quota.py, which has to be run by hand.
+**Only tested:** the choice of a report and of a practice case, when a new profile takes a case back, that points come back in time, the wording of what administrators and producers are told and the counts of reports and pending appeals in it, the size of the quota, when memory counts as short, that older data opens, sign-in and the other roles' limits, the parser's reading of arguments, races, that confirmed writes survive a crash, and that a full server can finish its work (which it can't always, as above). src/model.tests compares the queue with a plain model, src/secrecy.tests runs it beside a world of opposite verdicts, src/main.tests runs the server under simulated faults, and the scripts in test/ run the built program. So do those in slow/, which have to be run by hand.
 
 ## The code
-main, access, talk and protocol turn a line into a request. commands and queries carry it out, through producers, reviewing, practice and dispatch, backlog applies a changed category, purging deletes old reports, lines has the queue's order, and headroom says how much memory to keep back. agreement, reports, exposure and records hold the rules, and state has the saved tables and, with holds, the checks on each change. promises, endings, hearings, ages, validity and secrecy say what's proved, and none of their functions runs.
+main, access, talk and protocol turn a line into a request. commands and queries carry it out, through producers, reviewing, practice and dispatch, backlog applies a changed category, purging deletes old reports, lines has the queue's order, bookmarks keeps a search of it short, and headroom says how much memory to keep back. agreement, reports, exposure and records hold the rules, and state has the saved tables and, with holds, the checks on each change. promises, endings, hearings, ages, validity and secrecy say what's proved, and none of their functions runs.

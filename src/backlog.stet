@@ -1,5 +1,6 @@
 // Applies a category's numbers to the reports that are waiting. There may be too many for one
 // change, so it's done in batches, from the one that has waited longest.
+import ./lines
 import ./promises { has_moved }
 import ./state { State }
 import ./terms { Name, ReportId }
@@ -48,8 +49,10 @@ pub fn sort_batch(edit state: State, left: Backlog, size: Size, now: Moment) -> 
     var report = state.report(id)
     last_place = report.spot().place
     if report.is_escalated != report.is_beyond_panel(rules) {
+      line = lines.line_of(report)
       report.requeue(rules, state.next_spot(now))
       state.reports.put(id, report)
+      state.bookmarks.drop_spent(line, state.reports)
     }
   }
 

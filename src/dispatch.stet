@@ -85,10 +85,6 @@ fn lines_for(state: State, reviewer: Reviewer, priority: Int, now: Moment) -> Li
   found
 }
 
-// A reviewer who is ahead of the others leaves a long line of reports that they've answered. A
-// bookmark saves walking past those at each fetch. It hides nothing, since a report joins a line
-// only at the back, and someone who has been asked about it stays so.
-//
 // Until its category's backlog has been sorted, an open report may be beyond its panel. A regular
 // reviewer skips it, but their bookmark doesn't, since other numbers could make it theirs again.
 fn first_unasked(edit state: State, name: Name, rank: Rank, line: Line) -> Candidate? {
@@ -100,10 +96,9 @@ fn first_unasked(edit state: State, name: Name, rank: Rank, line: Line) -> Candi
   }
 
   (priority, language, category) = line
-  key = (name, priority, language, category)
-  bookmark = state.bookmarks.get(key) else 0
+  bookmark = state.bookmarks.get(line, name)
   rules = state.category(category)
-  var last_asked = bookmark, has_skipped = false, found: Candidate? = none
+  var passed_over = List<Int>(), has_skipped = false, found: Candidate? = none
   for row in state.reports
       .all_by(it => it.waiting)
       .under((priority, language, category))
@@ -114,7 +109,7 @@ fn first_unasked(edit state: State, name: Name, rank: Rank, line: Line) -> Candi
     prove report.language == language
     prove stands_in(report, line)
     if report.has_asked(name) {
-      if not has_skipped { last_asked = report.spot().place }
+      if not has_skipped { passed_over.push(report.spot().place) }
     } else if rank is :senior or not report.is_beyond_panel(rules) {
       found = Candidate { id: row.key(), spot: report.spot() }
       break
@@ -125,7 +120,7 @@ fn first_unasked(edit state: State, name: Name, rank: Rank, line: Line) -> Candi
     }
   }
 
-  if last_asked != bookmark { state.bookmarks.put(key, last_asked) }
+  state.bookmarks.advance(line, name, passed_over)
   found
 }
 

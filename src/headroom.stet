@@ -3,7 +3,7 @@
 import server/config
 import ./state { State }
 
-// A full panel's verdicts under the longest names, with a little over for bookmarks.
+// A full panel's verdicts under the longest names, and the report's share of their bookmarks.
 const per_open_report = 4 << 10
 
 // Acknowledging a report moves it to an index by time, where its names can't be stored as tightly.

@@ -20,6 +20,12 @@ pub fn priority(urgency: Urgency, stage: Stage) -> Int {
 // A priority, a language and a category.
 pub type Line = (Int, Name, Name)
 
+pub fn line_of(report: Report) -> Line {
+  (priority(report.urgency, stage_of(report)), report.language, report.category)
+}
+
+pub type Reports = store.Table<ReportId, Report, store.InMemory, ReportIndexes>
+
 pub data ReportIndexes {
   waiting: store.Index<(Int, Name, Name, Int)>,  // by line, and then by place
   backlog: store.Index<(Name, Int)>,             // the same reports, by category and then by place

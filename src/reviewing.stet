@@ -4,6 +4,7 @@ import ./agreement { Opinion }
 import ./dispatch
 import ./endings { Ending, has_ended, is_returned, touches_only }
 import ./hearings { counts_verdict }
+import ./lines
 import ./promises {
   exposes_nobody, has_timed_out, is_charged, is_late, judges_nothing, keeps_reports, only_expires,
   sorts_arrivals,
@@ -124,6 +125,7 @@ fn hand_out(
     // allow(slow-guard): it looks through one panel.
     report.hand_to(name)
     state.reports.put(id, report)
+    state.bookmarks.drop_spent(lines.line_of(report), state.reports)
   }
 
   hold = Hold { ticket: offer.ticket, ends: now + offer.hold_time, case, subject }

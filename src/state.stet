@@ -1,9 +1,10 @@
 // The stored data, and the rules that every change to it has to follow.
 import server/saved_state
 import server/store
+import ./bookmarks { Bookmarks }
 import ./categories { Category }
 import ./holds
-import ./lines { ReportIndexes }
+import ./lines { Reports }
 import ./practice { PracticeSet }
 import ./promises { is_end_of_time }
 import ./rejection { Rejection }
@@ -17,12 +18,11 @@ pub data AppealTotals { upheld: Int = 0, overturned: Int = 0 }
 
 pub type State {
   pub categories: store.Table<Name, Category> = store.Table(),
-  pub reports: store.Table<ReportId, Report, store.InMemory, ReportIndexes> = store.Table(),
+  pub reports: Reports = store.Table(),
   // A post is kept apart from its report, so that it isn't written again with each verdict.
   pub posts: store.Table<ReportId, Post> = store.Table(),
   pub reviewers: store.Table<Name, Reviewer, store.InMemory, ReviewerIndexes> = store.Table(),
-  // For a reviewer and a line, the place up to which they've been asked about every report.
-  pub bookmarks: store.Table<(Name, Int, Name, Name), Int> = store.Table(),
+  pub bookmarks: Bookmarks = Bookmarks(),
   pub practice: PracticeSet = PracticeSet(),
   pub appeal_totals: store.Table<Name, AppealTotals> = store.Table(),
   pub readonly last_place: Int = 0,
@@ -30,7 +30,10 @@ pub type State {
   pub readonly first_opened: Moment? = none,
 }
 
-pub State is store.Tables
+pub State is store.Tables {
+  bookmarks as "line_bookmarks"
+  removed = ["bookmarks"]  // Earlier releases kept theirs for good.
+}
 
 pub fn State.new() -> State { State {} }
 

@@ -1,6 +1,7 @@
 // These tests break each rule in `State.rules` on purpose, which the commands never do.
 import random
 import ./agreement { Opinion }
+import ./bookmarks { min_passed_over }
 import ./driver { Driver }
 import ./reviewers { Hold }
 
@@ -133,6 +134,11 @@ test "once its reports are gone, a server holds only its team and its counters" 
 
     _ = server.send(sender, line)
     if rng.chance(0.05) { server.now += 15m }
+
+    // A line that never empties can't collect bookmarks either.
+    waiting = server.state.reports.all_by(it => it.waiting).values()
+    expect server.state.bookmarks.size() * min_passed_over
+      <= waiting.sum(report => names.count(asked => report.has_asked(asked)))
   }
 
   server.now += 10m
