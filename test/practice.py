@@ -1,0 +1,58 @@
+#!/usr/bin/env python3
+"""Hands out practice cases across a restart and an upgrade."""
+import pathlib
+import shutil
+
+from harness import Client, server
+
+
+def answer(name, count):
+    """Says `keep` to this many cases, and returns their posts."""
+    client, posts = Client(name), []
+    for _ in range(count):
+        assert (reply := client.ask("FETCH")).startswith("OK case "), reply
+        _, _, ticket, _, _, _, post = reply.split(" ", 6)
+        client.do(f"VERDICT {ticket} keep")
+        posts.append(post)
+    return posts
+
+
+def each_reviewer_has_an_order_of_their_own():
+    posts = [f"q{n}" for n in range(1000)]
+    with server("shuffled", "--practice", "100"):
+        root = Client("root")
+        for line in ["CATEGORY v 0 75 100 3", "REVIEWER r0 regular 0 en", "REVIEWER r1 regular 0 en"]:
+            root.do(line)
+        for post in posts:
+            root.do(f"PRACTICE {post} en v keep {post}")
+        Client("forum").do("SUBMIT a en v low real")
+
+        # By chance, one of these fails about once in a million runs.
+        had, other = answer("r0", 20), answer("r1", 20)
+        assert len(set(had) & set(other)) <= 5, (had, other)
+        assert all(len(set(first) & set(posts[:20])) <= 5 for first in [had, other]), (had, other)
+        had += answer("r0", 480)
+
+    with server("shuffled", "--practice", "100"):
+        assert sorted(had + answer("r0", 500)) == sorted(posts)
+        assert answer("r0", 1) == ["real"]
+
+
+def nobody_gets_a_case_again_after_the_upgrade():
+    """The last release that went in the order of adding wrote data_before_shuffling.zip. There, r0
+    has answered q0 to q9 of 30 practice cases, and a real report is waiting."""
+    shutil.unpack_archive(pathlib.Path(__file__).parent / "data_before_shuffling.zip", "old")
+    with server("old", "--practice", "100"):
+        root = Client("root")
+        unseen = {f"q{n}" for n in range(10, 30)} - set(answer("r0", 5))
+        assert len(unseen) == 15
+        for n in range(30, 35):
+            root.do(f"PRACTICE q{n} en v keep q{n}")
+        root.do(f"RETIRE {unseen.pop()}")
+        assert sorted(answer("r0", 19)) == sorted([*unseen, *(f"q{n}" for n in range(30, 35))])
+        assert answer("r0", 1) == ["real"]
+
+
+if __name__ == "__main__":
+    nobody_gets_a_case_again_after_the_upgrade()
+    each_reviewer_has_an_order_of_their_own()
