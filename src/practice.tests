@@ -1,3 +1,4 @@
+import random
 import ./driver { Driver }
 
 fn with_practice(count: Size) -> Driver {
@@ -79,4 +80,39 @@ test "a practice case can be sent again, but not changed" {
 
   extra = Practice { language: "en", category: "gore", answer: :keep, post: "x" }
   expect server.state.practice.add("q2", extra, quota: 1) fails :full
+}
+
+// Each share is 1 in 6 of 120, so chance takes one outside these bounds once in a billion runs.
+test "any case that a reviewer hasn't had is as likely to come next, however they were added" (
+  seed: u32,
+) {
+  set_time_limit(120s)
+  var rng = random.new(seed), server = with_practice(0)
+  server.setup("forum", ["SUBMIT p1 en spam high real"])
+  names = List.filled_by(120, n => "r{n}")
+  head_start = rng.between(1, 7)
+  var firsts = List<Text>()
+  for n in 0..7 {
+    for other in 0..rng.below(20) {
+      server.setup("root", ["PRACTICE x{n}-{other} {["en", "de"][other % 2]} spam keep x"])
+      if other % 2 == 0 { server.setup("root", ["RETIRE x{n}-{other}"]) }
+    }
+
+    server.setup("root", ["PRACTICE q{n} en spam keep q{n}"])
+    if n + 1 == head_start {
+      for name in names {
+        server.setup("root", ["REVIEWER {name} regular 0 en"])
+        firsts.push(server.review(name, "keep"))
+      }
+    }
+  }
+
+  // This counts each second case by its position among the six that its reviewer had left.
+  var counts = [0; 6]
+  for at, name in names {
+    left = List.filled_by(7, n => "q{n}").filter(post => post != firsts[at])
+    counts[left.find(server.review(name, "keep")) else panic("it's not one of those")] += 1
+  }
+
+  expect counts.all(count => 1 <= count <= 50)
 }
