@@ -19,6 +19,7 @@
 13. `PURGE` never deletes a report that's open, escalated or appealed, one that was decided less than `age` seconds ago, or another producer's.
 14. A report is deleted whole or not at all, and every report that stays is unchanged.
 15. Neither new reports, nor acknowledgements, nor reports that are long gone stop reviewers from finishing what the server has accepted.
+16. Nobody is handed the same practice case twice.
 
 ## Other rules
 - A person is their name in REVIEWERS, so a new token keeps their record and exposure. Tokens are read at startup. `REVIEWER name regular 0 -` stops someone's work at once.
@@ -38,6 +39,7 @@
 - A senior sees no earlier verdicts either. Being handed a report shows only that they haven't settled it, and never which way they went.
 - Holds and the wait for a senior follow the machine's clock too, so setting it back makes them longer.
 - Passing a practice case, or running out of time on it, doesn't change the record. Seniors get no practice, and nobody does while there's no real report for them.
+- Practice stops while remembering it would use the memory that's kept back for reviewing, and reviewers then get only real reports. A server that has just been filled with reports still has some room for it.
 - Retiring a practice case changes no record, and anyone who has it in hand is still marked by its answer. A post that's added again, under any key, is a new practice case for everyone.
 - A reviewer can't see their own weight, since a change in it would mark a practice case.
 - A verdict that weighs 0 still uses a seat on the panel, and so does a senior's pass.

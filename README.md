@@ -64,7 +64,9 @@ A request is one line of UTF-8, with single spaces between its words. The first 
 
 A name, key or language is 1 to 64 letters, digits or `-_.@`, and case matters. A post is the rest of the line: up to 4,000 bytes, with no control characters. It may hold Unicode's other line separators, so split replies only at LF. There's room for 100 categories, 10,000 reviewers with 20 languages each (though `REVIEWERS` holds only about 3,000 tokens), 100,000 practice cases, and 100,000 reports from each producer.
 
-All of it is kept in memory, and new cases and appeals get `ERR full` once 70% of that is spoken for (`STET_MEMORY=2G` sets the limit). That counts what's kept back for finishing the work: 4 KB more for each open report or undecided appeal, 384 bytes for each report until it's acknowledged, 20 KB for each reviewer, and 6 MB for the server itself. It doesn't cover reviewers who are added after the server has filled, or dozens of seniors passing the same reports. An earlier release kept nothing back for acknowledging, so if one has filled the server with results, raise the limit until they've been forgotten or purged. A report that's forgotten or purged gives all of its room back. 100,000 open reports with the longest posts need about 1.3 GB.
+All of it is kept in memory, and new cases and appeals get `ERR full` once 70% of that is spoken for (`STET_MEMORY=2G` sets the limit). That counts what's kept back for finishing the work: 4 KB more for each open report or undecided appeal, 384 bytes for each report until it's acknowledged, 20 KB for each reviewer, and 6.5 MB for the server itself and for practice. It doesn't cover reviewers who are added after the server has filled, or dozens of seniors passing the same reports. An earlier release kept nothing back for acknowledging, so if one has filled the server with results, raise the limit until they've been forgotten or purged. A report that's forgotten or purged gives all of its room back. 100,000 open reports with the longest posts need about 1.3 GB.
+
+Remembering that a reviewer has had a practice case takes about 65 bytes, or up to 300 if they've had only a few of that language and category. So 300 reviewers who have each had 1,000 take about 20 MB. `RETIRE` gives that back, and practice stops before it would use what's kept back for reviewing.
 
 src/rejection.stet explains most `ERR` words. The server closes the connection after `auth` (no valid token), `unknown`, `too_long` (over 8,192 bytes), `busy` (too many connections) and `down` (the change couldn't be saved for sure). A write is on disk before its reply is sent, and one that got no reply or `ERR down` is safe to send again. It may still be on its way to the disk, so a read can't tell whether it worked. If the first try had worked, a repeated `FETCH` gives the same case at no cost, a repeated `VERDICT` or `PASS` gets `ERR ticket`, and a repeated `APPEAL` gets `ERR final` if it has been decided since.
 
@@ -78,7 +80,7 @@ src/rejection.stet explains most `ERR` words. The server closes the connection a
 - **Purging.** `PURGE` is for a nightly job, which repeats it until it gets `OK 0`. `age` is 0 to 100,000,000, where 0 means any age, and it runs from the latest decision. The longest closed go first, each with its post and its audit, as after `FORGET`. **A report that's still among its producer's results stays until it's acknowledged,** so that no decision is missed. It works while memory is short, though memory is freed in blocks, so making room can take many deletions and a second or two. One that gets no reply or `ERR down` may have deleted some, and is safe to send again.
 - **Exposure.** Being handed a case spends its category's `cost`, out of an `allowance` for any 24 hours (both 0 to 1,000,000). A reviewer who can't afford a report gets the next one that they can.
 - **Order.** Reports go out by urgency, then escalated before started before fresh, and then by how long they've waited. A report is with one reviewer at a time, and a reviewer has one case at a time.
-- **Practice.** A practice case stands in for the report that a regular reviewer would have got, and shows that report's language, category and urgency. Nobody gets the same one twice, so keep adding them for each language and category, or weights stop moving.
+- **Practice.** A practice case stands in for the report that a regular reviewer would have got, and shows that report's language, category and urgency. It's picked at random from those of that language and category that the reviewer hasn't had, so each gets them in an order of their own. Nobody gets the same one twice, so keep adding them for each language and category, or weights stop moving. **People who compare posts can still spot some practice cases, so you need a large set.**
 
 ## What's proved
 Most of this is claimed on `commands.run`, which carries out every request that writes but `PURGE`, and in `State.rules`, which every change has to pass. Ending late holds, sorting a backlog and purging are also done in batches, and each batch is proved to do only its own job to reports, posts, categories and reviewers. The first start also saves its time, and only `State.rules` is proved of that.

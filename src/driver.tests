@@ -1,4 +1,5 @@
 // Runs requests as talk.stet does, but with no network or disk, and with a clock that tests set.
+import random
 import server/saved_state
 import ./access { Role, User }
 import ./backlog { Backlog }
@@ -16,6 +17,7 @@ pub type Driver {
   pub state: State = State.new(),
   pub now: Moment = Moment.from_seconds(1_800_000_000),
   pub is_practice_turn: Bool = false,
+  pub rng: random.Rng = random.new(0),
   pub has_room: Bool = true,
   pub max_purged: Size = 1_000,
   pub max_batches: Size = 1_000,  // With fewer, a CATEGORY is cut short, as by a crash.
@@ -53,11 +55,17 @@ pub fn Driver.send(edit self, name: Name, line: Str) -> Text {
   reply
 }
 
-fn Driver.respond(self, edit state: State, user: User, line: Str) -> Text {
+fn Driver.respond(edit self, edit state: State, user: User, line: Str) -> Text {
   match protocol.parse(user.role, line) {
     :query(query) => queries.run(state, user.name, query, @now)
     :command(command) => {
-      offer = Offer { ticket: user.name, hold_time: 10m, is_practice_turn: @is_practice_turn }
+      offer = Offer {
+        ticket: user.name,
+        hold_time: 10m,
+        is_practice_turn: @is_practice_turn,
+        luck: @rng.below(1 << 48),
+      }
+
       quota = if @has_room { 1_000 } else { 0 }
       context = Context { caller: user.name, now: @now, offer, quota, has_room: @has_room }
       reply = commands.run(edit state, command, context)

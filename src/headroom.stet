@@ -19,6 +19,10 @@ const for_requests = 2 << 20
 // most of it out. Without this, a small server's writes fail before it sees that memory is short.
 const for_code = 4 << 20
 
+// Each practice case that's handed out is remembered, so practice stops before it would use what's
+// needed. New reports stop this much sooner, so that it goes on when they have filled the server.
+pub const for_practice = 512 << 10
+
 // The bytes that reviewing and acknowledging may yet need.
 pub fn needed(state: State) -> Int {
   open_reports = state.reports.size() - state.count(:closed)

@@ -159,7 +159,8 @@ fn Model.may_hand(self, name: Str, item: Item) -> Bool {
     and (policy.cost == 0 or person.spent(@now) + policy.cost <= person.allowance)
 }
 
-fn Model.fetch(edit self, name: Str, is_practice_turn: Bool) -> Text {
+// Any practice case that they haven't had is right, so it takes the one in `shown` if it can.
+fn Model.fetch(edit self, name: Str, is_practice_turn: Bool, shown: Str) -> Text {
   var person = @person(name)
   if person.lease is some(lease) { return lease.reply }
 
@@ -168,13 +169,14 @@ fn Model.fetch(edit self, name: Str, is_practice_turn: Bool) -> Text {
     (item.urgency != "high", item.urgency == "low", is_open, is_open and item.asked.is_empty())
   }) else return "OK none")
 
-  quiz = copy @quizzes.first_where(quiz => {
+  unseen = @quizzes.filter(quiz => {
     is_practice_turn
       and not person.is_senior
       and (quiz.language, quiz.category) == (item.language, item.category)
       and not person.quizzed.has(quiz.post)
   })
 
+  quiz = copy (unseen.first_where(quiz => shown.ends_with(" {quiz.post}")) else unseen.first())
   post = quiz?.post else item.key
   person.quizzed.push(post)
   for edit other in @items {
@@ -308,7 +310,7 @@ fn Trial.take_step(edit self, key: Str) {
   before = copy @model
   @model.expire()
 
-  match @rng.below(120) {
+  match @rng.below(121) {
     0..=1 | 96..=99 => @set_category(category)
     100..=117 => if @follow_up() != "OK" { @model = before }
     118..=119 => {
@@ -320,6 +322,10 @@ fn Trial.take_step(edit self, key: Str) {
       @model.quizzes.push(Quiz { language, category, answer: verdict, post: key })
       @server.setup("root", ["PRACTICE {key} {language} {category} {verdict} {key}"])
     }
+    120 if not @model.quizzes.is_empty() => {
+      retired = @model.quizzes.remove(@rng.below(@model.quizzes.size))
+      @server.setup("root", ["RETIRE {retired.post}"])
+    }
     10..=21 => {
       urgency = @pick(["high", "normal", "low"])
       var item = Item { key, language, category, urgency, since: @model.now }
@@ -329,7 +335,8 @@ fn Trial.take_step(edit self, key: Str) {
     }
     22..=59 => {
       @server.is_practice_turn = @rng.chance(0.3)
-      expect @server.send(name, "FETCH") == @model.fetch(name, @server.is_practice_turn)
+      reply = @server.send(name, "FETCH")
+      expect reply == @model.fetch(name, @server.is_practice_turn, reply)
     }
     else => {
       how: Text = if @rng.chance(0.15) { "pass" } else { verdict }
@@ -374,7 +381,7 @@ fn Trial.compare(edit self) {
 
 test "the server agrees with a plain model" (seed: u32) {
   set_time_limit(120s)
-  server = Driver {}
+  server = Driver { rng: random.stream(seed, 1) }
   var trial = Trial { model: Model { now: server.now }, server, rng: random.new(seed) }
   for category in ["spam", "gore"] { trial.set_category(category) }
   for name in names { trial.set_profile(name) }

@@ -1,4 +1,4 @@
-// The practice cases, whose answers are known, and how far each reviewer has got through them.
+// The practice cases, whose answers are known, and which of them each reviewer has had.
 import server/store
 import ./rejection { Rejection }
 import ./terms { Case, Name, Post, Verdict }
@@ -18,7 +18,10 @@ EntryIndexes is store.Indexes<Name, Entry> {
 
 pub type PracticeSet {
   entries: store.Table<Name, Entry, store.InMemory, EntryIndexes> = store.Table(),
-  // The number of the last case that was handed out, by reviewer, language and category.
+  // By language, category, reviewer and number. A case's rows go when it's retired.
+  had: store.Table<(Name, Name, Name, Int), ()> = store.Table(),
+  // Earlier releases went in order. By reviewer, language and category, this is the number of the
+  // last case that they handed out, so `had` has only later ones.
   progress: store.Table<(Name, Name, Name), Int> = store.Table(),
   last_number: Int = 0,
 }
@@ -50,20 +53,71 @@ pub fn PracticeSet.add(edit self, key: Name, practice: Practice, quota: Size) {
 }
 
 pub fn PracticeSet.retire(edit self, key: Name) {
-  if not @entries.has(key) { fail Rejection.missing }
+  Entry { number, practice } = @entries.get(key) else fail Rejection.missing
+  Practice { language, category, .. } = practice
   @entries.remove(key)
+
+  var next = @had.all().under((language, category)).limit(1).keys().pop()
+  while next is some((_, _, reviewer, _)) {
+    @had.remove((language, category, reviewer, number))
+    rest = @had.all().under((language, category)).after((language, category, reviewer))
+    next = rest.limit(1).keys().pop()
+  }
 }
 
-// Returns a case that's new to this reviewer and can pass for `real`, along with its answer.
-pub fn PracticeSet.draw(edit self, reviewer: Name, real: Case) -> (Case, Verdict)? {
+// Returns a case that's new to this reviewer and can pass for `real`, along with its answer. If
+// `luck` is random, so is the case.
+pub fn PracticeSet.draw(edit self, reviewer: Name, real: Case, luck: Size) -> (Case, Verdict)? {
   // Only the post differs, so it costs the same, and nothing else gives it away.
   claim if result is some((case, _)) { case == Case { ..real, post: case.post } }
   claim if result is some((case, answer)) { (old self).has_case(case, answer) }
 
-  key = (reviewer, real.language, real.category)
-  last = (real.language, real.category, @progress.get(key) else 0)
-  unseen = @entries.all_by(it => it.in_order).under((real.language, real.category)).after(last)
-  entry = try unseen.limit(1).values().pop()
-  @progress.put(key, entry.number)
+  Case { language, category, .. } = real
+  number = try @pick_unseen(reviewer, language, category, luck)
+  found = @entries.all_with_key(it => it.in_order, (language, category, number))
+  entry = found.values().pop() else panic("that number was counted")
+  @had.insert((language, category, reviewer, number), ())  // This panics if they've had it.
   (Case { ..real, post: entry.practice.post }, entry.practice.answer)
+}
+
+// Returns the number of one of the cases that the reviewer hasn't had. The tables count a range
+// without walking it, so this is quick however many they have.
+fn PracticeSet.pick_unseen(
+  self,
+  reviewer: Name,
+  language: Name,
+  category: Name,
+  luck: Size,
+) -> Int? {
+  unseen = @count_unseen(reviewer, language, category, @last_number)
+  if unseen == 0 { return none }
+
+  // The one that's picked has `rank` others before it. Its number is over `low`, and up to `high`.
+  rank = luck % unseen
+  var low = 0, high = @last_number
+  while high - low > 1 {
+    middle = (low + high) / 2
+    if @count_unseen(reviewer, language, category, middle) > rank {
+      high = middle
+    } else {
+      low = middle
+    }
+  }
+
+  high
+}
+
+// This counts only the cases whose number is at most `last`.
+fn PracticeSet.count_unseen(
+  self,
+  reviewer: Name,
+  language: Name,
+  category: Name,
+  last: Int,
+) -> Int {
+  done = @progress.get((reviewer, language, category)) else 0
+  cases = @entries.all_by(it => it.in_order).after((language, category, done))
+  seen = @had.all().under((language, category, reviewer))
+  cases.through((language, category, last)).count()
+    - seen.through((language, category, reviewer, last)).count()
 }

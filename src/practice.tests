@@ -26,13 +26,14 @@ test "each reviewer gets each practice case once, and a pass or a late answer is
   var server = with_practice(4)
   server.setup("root", ["PRACTICE a de gore keep x", "PRACTICE b en spam keep x", "RETIRE q3"])
   server.setup("forum", ["SUBMIT p1 en gore high real"])
-  expect server.send("ann", "FETCH").ends_with("practice 1")
+  passed = server.send("ann", "FETCH").trim_prefix("OK case ann en gore high ")
   server.setup("ann", ["PASS ann"])
-  expect server.send("ann", "FETCH").ends_with("practice 2")
+  late = server.send("ann", "FETCH").trim_prefix("OK case ann en gore high ")
   server.now += 10m
-  expect server.review("ann", "keep") == "practice 4"
+  posts: List<Text> = [passed, late, server.review("ann", "keep")]
+  expect posts.sorted() == ["practice 1", "practice 2", "practice 4"]
   expect server.review("ann", "keep") == "real"
-  expect server.review("bo", "remove") == "practice 1"
+  expect posts.has(server.review("bo", "remove"))
   expect server.send("root", "RECORD ann") == "OK 85 0 1 40 regular 100 en"
   expect server.send("root", "RECORD bo") == "OK 105 1 0 10 regular 100 en"
 }
@@ -42,7 +43,8 @@ test "a good record closes an easy report alone, and a bad one is outweighed" {
   server.setup("root", ["CATEGORY gore 0 75 200 3"])
   server.setup("forum", ["SUBMIT p1 en gore high real", "SUBMIT p2 en gore high real"])
   for _ in 0..20 {
-    expect server.review("ann", "remove") == server.review("bo", "keep")
+    expect server.review("ann", "remove").starts_with("practice ")
+    expect server.review("bo", "keep").starts_with("practice ")
   }
 
   expect server.review("bo", "keep") == "real"
@@ -71,6 +73,18 @@ test "a retired case in hand is still marked, and its post is new if it's added 
   expect server.send("root", "RECORD ann").starts_with("OK 90 1 1 ")
 }
 
+test "retiring a case forgets who has had it, and nothing else" {
+  var server = with_practice(3)
+  server.setup("forum", ["SUBMIT p1 en gore high real"])
+  for name in ["ann", "bo", "cy"] {
+    for _ in 0..3 { _ = server.review(name, "keep") }
+  }
+
+  server.setup("root", ["RETIRE q{each(1..=3)}"])
+  expect server.state.practice.had.size() == 6
+  for name in ["ann", "bo", "cy"] { expect server.review(name, "keep") == "real" }
+}
+
 test "a practice case can be sent again, but not changed" {
   var server = with_practice(1)
   expect server.send("root", "PRACTICE q1 en gore remove practice 1") == "OK"
@@ -88,6 +102,7 @@ test "any case that a reviewer hasn't had is as likely to come next, however the
 ) {
   set_time_limit(120s)
   var rng = random.new(seed), server = with_practice(0)
+  server.rng = random.stream(seed, 1)
   server.setup("forum", ["SUBMIT p1 en spam high real"])
   names = List.filled_by(120, n => "r{n}")
   head_start = rng.between(1, 7)

@@ -22,7 +22,12 @@ const late_holds_per_batch = 32  // Few enough to end when memory is short.
 pub type HoldTime = Duration where it > 0s
 
 // What a fetch needs from outside the State.
-pub data Offer { ticket: Text, hold_time: HoldTime, is_practice_turn: Bool }
+pub data Offer {
+  ticket: Text,
+  hold_time: HoldTime,
+  is_practice_turn: Bool,
+  luck: Size,  // a random number, which picks the practice case
+}
 
 // A case in hand is taken back if the new profile doesn't suit it.
 pub fn set_profile(edit state: State, name: Name, profile: Profile, now: Moment) {
@@ -118,7 +123,8 @@ fn hand_out(
 
   // A senior's verdict isn't weighed, so practice would expose them for nothing.
   wants_practice = offer.is_practice_turn and reviewer.profile.rank is :regular
-  if wants_practice and state.practice.draw(name, case) is some((stand_in, known_answer)) {
+  if wants_practice
+      and state.practice.draw(name, case, offer.luck) is some((stand_in, known_answer)) {
     case = stand_in
     subject = :practice(known_answer)
   } else {

@@ -98,13 +98,16 @@ fn respond(user: User, line: [u8], settings: Settings) -> Text {
 
 fn write(user: User, command: Command, settings: Settings) -> Text {
   catch_up()
+  needed = headroom.needed(database.state())
   offer = Offer {
     ticket: codec.hex(Random.bytes(8)),
     hold_time: settings.hold_time,
-    is_practice_turn: Random.below(100) < settings.practice,
+    is_practice_turn: Random.below(100) < settings.practice
+      and config.has_memory_for_growth(needed),
+    luck: Random.below(1 << 48),
   }
 
-  has_room = config.has_memory_for_growth(headroom.needed(database.state()))
+  has_room = config.has_memory_for_growth(needed + headroom.for_practice)
   quota = if has_room { max_cases } else { 0 }
   database.change(rules.no_caller(), (state, tx) => {
     if command is :acknowledge(_, _) | :forget(_) | :set_profile(_, _) | :set_category(_, _) {

@@ -1,9 +1,9 @@
 #!/usr/bin/env python3
-"""Hands out practice cases across a restart and an upgrade."""
+"""Hands out practice cases across a restart and an upgrade, and on a full server."""
 import pathlib
 import shutil
 
-from harness import Client, server
+from harness import Client, fill, server, together, tokens
 
 
 def answer(name, count):
@@ -27,7 +27,7 @@ def each_reviewer_has_an_order_of_their_own():
             root.do(f"PRACTICE {post} en v keep {post}")
         Client("forum").do("SUBMIT a en v low real")
 
-        # By chance, one of these fails about once in a million runs.
+        # By chance, one of these fails a few times in a million runs.
         had, other = answer("r0", 20), answer("r1", 20)
         assert len(set(had) & set(other)) <= 5, (had, other)
         assert all(len(set(first) & set(posts[:20])) <= 5 for first in [had, other]), (had, other)
@@ -53,6 +53,24 @@ def nobody_gets_a_case_again_after_the_upgrade():
         assert answer("r0", 1) == ["real"]
 
 
+def practice_leaves_room_to_finish_on_a_full_server():
+    """If everyone had every case, remembering that would take more memory than there is."""
+    team, language = [f"{n:064}" for n in range(40)], "l" * 64
+    with server("full", "--practice", "100", STET_MEMORY="16M", REVIEWERS=tokens(team)):
+        root, forum = Client("root"), Client("forum")
+        root.do("CATEGORY v 0 75 100 3")
+        for name in team:
+            root.do(f"REVIEWER {name} regular 0 {language}")
+        for n in range(20):
+            forum.do(f"SUBMIT p{n} {language} v low real")
+        assert fill("root", lambda key: f"PRACTICE {key} {language} v keep quiz") > 5000
+
+        shifts = together(lambda name: [post for _, post in Client(name).work(lambda _: "keep")], team)
+        assert sum(shift.count("quiz") for shift in shifts) > 100
+        assert root.ask("STATS") == "OK 0 0 20"
+
+
 if __name__ == "__main__":
+    practice_leaves_room_to_finish_on_a_full_server()
     nobody_gets_a_case_again_after_the_upgrade()
     each_reviewer_has_an_order_of_their_own()
