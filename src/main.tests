@@ -370,6 +370,32 @@ fn check_bo_counts_once(case: Str, reply: Str) {
   expect send("bo", "EXPOSURE") == "OK 10 15"
 }
 
+test "a report from a fast clock waits by its own date, and holds up no other" {
+  with_server(() => {
+    sign_in(["root", "forum"])
+    for line in ["CATEGORY v 10 75 100 3", "REVIEWER sam senior 100 en"] {
+      expect send("root", line) == "OK"
+    }
+
+    move_clock(24h * 30)
+    expect send("forum", "SUBMIT a en v high a") == "OK"
+    move_clock(24h * -30)
+    if each(false, true) { restart(["forum"]) }
+    expect send("forum", "SUBMIT b en v high b") == "OK"
+    if each(false, true) { restart([]) }
+
+    sign_in(["sam"])
+    move_clock(14m)
+    expect send("sam", "FETCH") == "OK none"
+    move_clock(2m)
+    expect send("sam", "FETCH").ends_with(" b")
+    review("sam", "keep")
+    expect send("sam", "FETCH") == "OK none"
+    move_clock(24h * 30)
+    expect send("sam", "FETCH").ends_with(" a")
+  })
+}
+
 // ## Waves
 
 // Starts a server whose disk takes this long to sync, and that has one urgent threat for ann.
