@@ -45,10 +45,12 @@ data Model {
 fn Model.policy(self, name: Str) -> Policy { @policies.get(name) else panic("no such category") }
 fn Model.person(self, name: Str) -> Person { @people.get(name) else panic("no such person") }
 
+fn still_counts(time: Moment, now: Moment) -> Bool {
+  now.seconds() < (time.seconds() + 86_400).round_up(900)
+}
+
 fn Person.spent(self, now: Moment) -> Int {
-  @handed.sum(((time, cost)) => {
-    if now.seconds() < (time.seconds() + 86_400).round_up(900) { cost } else { 0 }
-  })
+  @handed.sum(((time, cost)) => if still_counts(time, now) { cost } else { 0 })
 }
 
 fn Person.weight(self) -> Int {
@@ -186,7 +188,14 @@ fn Model.fetch(edit self, name: Str, is_practice_turn: Bool, shown: Str) -> Text
   Item { key, language, category, urgency, .. } = item
   reply = "OK case {name} {language} {category} {urgency} {post}"
   person.lease = Lease { reply, category, language, ends: @now + 10m, key, known: quiz?.answer }
-  person.handed.push((@now, @policy(category).cost))
+
+  // Points that had come back by their next charge stay so, even if the clock is then set back.
+  cost = @policy(category).cost
+  if cost > 0 {
+    person.handed.retain(((time, _)) => still_counts(time, @now))
+  }
+
+  person.handed.push((@now, cost))
   @people[name] = person
   reply
 }
@@ -302,6 +311,13 @@ fn Trial.purge(edit self) {
   @model.items.retain(item => not gone.has(item))
 }
 
+fn Trial.submit(edit self, key: Str, language: Str, category: Str, urgency: Str) {
+  var item = Item { key, language, category, urgency, since: @model.now }
+  item.status = item.status_under(@model.policy(category))
+  @model.items.push(item)
+  @server.setup("forum", ["SUBMIT {key} {language} {category} {urgency} {key}"])
+}
+
 fn Trial.take_step(edit self, key: Str) {
   name = names[@rng.below(names.size)]
   language = @pick(["en", "en", "de"])
@@ -326,13 +342,7 @@ fn Trial.take_step(edit self, key: Str) {
       retired = @model.quizzes.remove(@rng.below(@model.quizzes.size))
       @server.setup("root", ["RETIRE {retired.post}"])
     }
-    10..=21 => {
-      urgency = @pick(["high", "normal", "low"])
-      var item = Item { key, language, category, urgency, since: @model.now }
-      item.status = item.status_under(@model.policy(category))
-      @model.items.push(item)
-      @server.setup("forum", ["SUBMIT {key} {language} {category} {urgency} {key}"])
-    }
+    10..=21 => @submit(key, language, category, @pick(["high", "normal", "low"]))
     22..=59 => {
       @server.is_practice_turn = @rng.chance(0.3)
       reply = @server.send(name, "FETCH")
@@ -386,13 +396,56 @@ test "the server agrees with a plain model" (seed: u32) {
   for category in ["spam", "gore"] { trial.set_category(category) }
   for name in names { trial.set_profile(name) }
 
+  is_clock_wrong = trial.rng.chance(0.5)
   for step in 1..=400 {
     trial.take_step("k{step}")
     if trial.rng.chance(0.06) {
-      trial.model.now += [1m, 10m, 15m, 4h, 20h][trial.rng.below(5)]
+      jump = [1m, 10m, 15m, 4h, 20h][trial.rng.below(5)]
+      trial.model.now += if is_clock_wrong and trial.rng.chance(0.3) { -jump } else { jump }
       trial.server.now = trial.model.now
     }
 
     if step % 50 == 0 { trial.compare() }
+  }
+}
+
+// Here the lines are long, with dates in any order, and each senior has passed many of the reports.
+test "whatever the clock does, seniors are offered the same overdue reports as in the model" (
+  seed: u32,
+) {
+  set_time_limit(120s)
+  server = Driver {}
+  var trial = Trial { model: Model { now: server.now }, server, rng: random.new(seed) }
+  for category in ["spam", "gore"] {
+    trial.model.set_policy(category, Policy { cost: 0, percent: 51, weight: 500, panel: 20 }, 0)
+    trial.server.setup("root", ["CATEGORY {category} 0 51 500 20"])
+  }
+
+  for name in ["ann", "bo", "sam"] {
+    trial.model.set_profile(name, name != "ann", 0, "en")
+    trial.server.setup("root", [
+      "REVIEWER {name} {if name == "ann" { "regular" } else { "senior" }} 0 en",
+    ])
+  }
+
+  for step in 1..=200 {
+    match trial.rng.below(12) {
+      0 => {
+        trial.model.now += [-720h, -20m, -1ms, 1ms, 5m, 15m, 20m, 720h][trial.rng.below(8)]
+        trial.server.now = trial.model.now
+      }
+      1..=4 => trial.submit("k{step}", "en", trial.pick(["spam", "spam", "spam", "gore"]), "high")
+      else => {
+        name = trial.pick(["ann", "bo", "sam"])
+        reply = trial.server.send(name, "FETCH")
+        expect reply == trial.model.fetch(name, false, reply)
+        if reply == "OK none" { continue }
+        how = trial.pick(["pass", "pass", "pass", "keep"])
+        trial.server.setup(name, [
+          if how == "pass" { "PASS {name}" } else { "VERDICT {name} keep" },
+        ])
+        trial.model.release(name, how)
+      }
+    }
   }
 }
