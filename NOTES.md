@@ -20,6 +20,7 @@
 14. A report is deleted whole or not at all, and every report that stays is unchanged.
 15. Neither new reports, nor acknowledgements, nor reports that are long gone stop reviewers from finishing what the server has accepted.
 16. Nobody is handed the same practice case twice.
+17. A report that has waited its time is offered to a senior who may take it, whatever the dates of the others.
 
 ## Other rules
 - A person is their name in REVIEWERS, so a new token keeps their record and exposure. Tokens are read at startup. `REVIEWER name regular 0 -` stops someone's work at once.
@@ -37,7 +38,7 @@
 - A report or an appeal that nobody can take stays in the queue until someone suitable is added, and uses its producer's quota. That's one whose seniors have all judged or passed it, whose language nobody reads, or that costs more than anyone's allowance. Nobody who passed it is asked again, and it can't be withdrawn.
 - Someone who ran out of time on a report as a regular reviewer has passed it, and so can't hear its appeal. A senior who ran out of time can, and so can anyone whose new profile took it back.
 - A senior sees no earlier verdicts either. Being handed a report shows only that they haven't settled it, and never which way they went.
-- Holds and the wait for a senior follow the machine's clock too, so setting it back makes them longer.
+- Holds and the wait for a senior follow the machine's clock too, so setting it back makes longer those that have begun. Among overdue reports, the one that joined the queue first still goes first, whatever its date.
 - Passing a practice case, or running out of time on it, doesn't change the record. Seniors get no practice, and nobody does while there's no real report for them.
 - Practice stops while remembering it would use the memory that's kept back for reviewing, and reviewers then get only real reports. A server that has just been filled with reports still has some room for it.
 - Retiring a practice case changes no record, and anyone who has it in hand is still marked by its answer. A post that's added again, under any key, is a new practice case for everyone.

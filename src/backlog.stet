@@ -49,7 +49,7 @@ pub fn sort_batch(edit state: State, left: Backlog, size: Size, now: Moment) -> 
     var report = state.report(id)
     last_place = report.spot().place
     if report.is_escalated != report.is_beyond_panel(rules) {
-      line = lines.line_of(report)
+      line = lines.line_of(report, state.spells)
       report.requeue(rules, state.next_spot(now))
       state.reports.put(id, report)
       state.bookmarks.drop_spent(line, state.reports)

@@ -47,8 +47,9 @@ pub fn next_report(edit state: State, name: Name, reviewer: Reviewer, now: Momen
       for line in lines_for(state, reviewer, lines.priority(urgency, stage), now) {
         invariant every earlier in candidates { may_get(state, name, reviewer, earlier.id, now) }
 
-        candidate = first_unasked(edit state, name, reviewer.profile.rank, line) else continue
-        if patience == 0s or now - candidate.spot.since >= patience { candidates.push(candidate) }
+        if first_due(edit state, name, reviewer.profile.rank, line, patience, now) is some(due) {
+          candidates.push(due)
+        }
       }
 
       if candidates.min_by(candidate => candidate.spot.place) is some(first) { return first.id }
@@ -67,7 +68,8 @@ fn wait_before(rank: Rank, urgency: Urgency, stage: Stage) -> Duration? {
   }
 }
 
-// The lines of one priority that aren't empty, and that the reviewer can read and afford.
+// The lines of one priority that aren't empty, and that the reviewer can read and afford. Of those
+// that differ only in their spell, it has just the first.
 fn lines_for(state: State, reviewer: Reviewer, priority: Int, now: Moment) -> List<Line> {
   claim every line in result { line.0 == priority and suits(state, reviewer, line, now) }
 
@@ -75,34 +77,64 @@ fn lines_for(state: State, reviewer: Reviewer, priority: Int, now: Moment) -> Li
   for language in reviewer.profile.languages {
     var walk = state.reports.all_by(it => it.waiting).under((priority, language))
     while walk.next() is some(row) {
-      category = row.value().category
-      line: Line = (priority, language, category)
-      if reviewer.can_afford(state.category(category).cost, now) { found.push(line) }
-      walk = state.reports.all_by(it => it.waiting).under((priority, language)).after(line)
+      (_, _, category, place) = row.walk_key()
+      if reviewer.can_afford(state.category(category).cost, now) {
+        found.push((priority, language, category, state.spells.start_of(place)))
+      }
+
+      walk = state.reports
+        .all_by(it => it.waiting)
+        .under((priority, language))
+        .after((priority, language, category))
     }
   }
 
   found
 }
 
+// Looks in this line, and then in those of later spells, for a report that has waited long enough.
+fn first_due(
+  edit state: State,
+  name: Name,
+  rank: Rank,
+  first_line: Line,
+  patience: Duration,
+  now: Moment,
+) -> Candidate? {
+  claim if result is some(candidate) { is_offered(state, name, rank, first_line, candidate.id) }
+
+  (priority, language, category, _) = first_line
+  var start = first_line.3
+  loop {
+    if first_unasked(edit state, name, rank, (priority, language, category, start)) is some(first)
+        and (patience == 0s or now - first.spot.since >= patience) {
+      return first
+    }
+
+    next_spell = try state.spells.start_after(start)
+    var later = state.reports
+      .all_by(it => it.waiting)
+      .under((priority, language, category))
+      .from((priority, language, category, next_spell))
+    start = state.spells.start_of((try later.next()).walk_key().3)
+  }
+}
+
 // Until its category's backlog has been sorted, an open report may be beyond its panel. A regular
 // reviewer skips it, but their bookmark doesn't, since other numbers could make it theirs again.
 fn first_unasked(edit state: State, name: Name, rank: Rank, line: Line) -> Candidate? {
-  claim if result is some(candidate) {
-    state.reports.row(candidate.id) is some(report)
-      and stands_in(report, line)
-      and not report.knows(name)
-      and (rank is :senior or is_for_panel(state, candidate.id))
-  }
+  claim if result is some(candidate) { is_offered(state, name, rank, line, candidate.id) }
 
-  (priority, language, category) = line
+  (priority, language, category, start) = line
+  ends = state.spells.start_after(start) else Int.max_value()
   bookmark = state.bookmarks.get(line, name)
   rules = state.category(category)
   var passed_over = List<Int>(), has_skipped = false, found: Candidate? = none
   for row in state.reports
       .all_by(it => it.waiting)
       .under((priority, language, category))
-      .after((priority, language, category, bookmark)) {
+      .after((priority, language, category, bookmark))
+      .before((priority, language, category, ends)) {
     report = row.value()
     prove report.status is :waiting(_)
     prove report.category == category
@@ -124,6 +156,14 @@ fn first_unasked(edit state: State, name: Name, rank: Rank, line: Line) -> Candi
   found
 }
 
+spec fn is_offered(state: State, name: Name, rank: Rank, line: Line, id: ReportId) -> Bool {
+  state.reports.row(id) is some(report)
+    and stands_in(report, line)
+    and not report.knows(name)
+    and (rank is :senior or is_for_panel(state, id))
+}
+
+// This leaves out the spell, which only the order depends on.
 spec fn stands_in(report: Report, line: Line) -> Bool {
   report.status is :waiting(_)
     and line.0 == lines.priority(report.urgency, lines.stage_of(report))

@@ -1,7 +1,9 @@
 // The order of the queue. Waiting reports stand in lines, one for each priority, language and
-// category, so that a reviewer's search passes over whole lines that they can't be handed.
+// category, so that a reviewer's search passes over whole lines that they can't be handed. Setting
+// the clock back starts new lines, so that each is in the order of its dates.
 import server/store
 import ./reports { Report }
+import ./spells { Spells }
 import ./terms { Name, ReportId, Urgency }
 
 // Among equally urgent reports, those that have been started come first.
@@ -17,11 +19,13 @@ pub fn priority(urgency: Urgency, stage: Stage) -> Int {
   Int(urgency) * Stage.all.size + Int(stage)
 }
 
-// A priority, a language and a category.
-pub type Line = (Int, Name, Name)
+// A priority, a language, a category, and the place where a spell starts.
+pub type Line = (Int, Name, Name, Int)
 
-pub fn line_of(report: Report) -> Line {
-  (priority(report.urgency, stage_of(report)), report.language, report.category)
+// The line that a waiting report stands in.
+pub fn line_of(report: Report, spells: Spells) -> Line {
+  start = spells.start_of(report.spot().place)
+  (priority(report.urgency, stage_of(report)), report.language, report.category, start)
 }
 
 pub type Reports = store.Table<ReportId, Report, store.InMemory, ReportIndexes>

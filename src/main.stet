@@ -23,13 +23,13 @@ data Options is cli.Cli {
   practice: talk.Chance = 20,  // the percentage of cases that are practice
 }
 
-// The reports that an earlier release closed count as decided at this time. Later starts write
-// nothing, so they work with a full disk.
+// The reports that an earlier release closed count as decided at this time, and those that it left
+// waiting are divided into spells. Later starts write nothing, so they work with a full disk.
 fn note_first_opening() {
-  if database.state().first_opened is not none { return }
+  if database.state().is_up_to_date() { return }
   database.change(rules.no_caller(), (state, tx) => {
     tx.allow_when_full()
-    state.note_opening(tx.now)
+    state.bring_up_to_date(tx.now)
   })
 }
 

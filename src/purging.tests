@@ -150,7 +150,7 @@ fn Driver.upgrade(edit self) {
     @state.reports.put(id, reports.undated(report))
   }
 
-  @state.note_opening(@now)
+  @state.bring_up_to_date(@now)
 }
 
 test "a report from an earlier release counts as decided when the data was first opened" {
@@ -163,7 +163,7 @@ test "a report from an earlier release counts as decided when the data was first
   expect server.send("root", "PURGE forum 8") == "OK 0"
 
   server.now += 8s
-  server.state.note_opening(server.now)
+  server.state.bring_up_to_date(server.now)
   expect server.send("root", "PURGE forum 9") == "OK 0"
   expect server.send("root", "PURGE forum 8") == "OK 1"
   expect server.send("root", "STATS") == "OK 0 0 2"

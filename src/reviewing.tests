@@ -172,6 +172,15 @@ test "a report that nobody picks up is offered to seniors as well" {
   expect server.review("ann", "keep") == "2"
 }
 
+test "overdue reports go in the order that they came, whatever their dates" {
+  var server = Driver()
+  server.setup("forum", ["SUBMIT p1 en spam high 1"])
+  server.now -= 1h
+  server.setup("forum", ["SUBMIT p2 en spam high 2"])
+  server.now += 2h
+  for post in ["1", "2"] { expect server.review("sam", "keep") == post }
+}
+
 test "a case is taken back from someone whose new profile doesn't suit it" {
   var server = with_split_report()
   server.setup("root", ["REVIEWER cy senior 100 en"])

@@ -10,6 +10,7 @@ import ./promises { is_end_of_time }
 import ./rejection { Rejection }
 import ./reports { Progress, Report, Spot }
 import ./reviewers { Reviewer, ReviewerIndexes }
+import ./spells { Spells }
 import ./terms { Case, Name, Post, ReportId }
 import ./validity { is_valid }
 
@@ -25,6 +26,7 @@ pub type State {
   pub bookmarks: Bookmarks = Bookmarks(),
   pub practice: PracticeSet = PracticeSet(),
   pub appeal_totals: store.Table<Name, AppealTotals> = store.Table(),
+  pub readonly spells: Spells = Spells(),
   pub readonly last_place: Int = 0,
   // When this data was first opened by a release that dates its decisions.
   pub readonly first_opened: Moment? = none,
@@ -115,13 +117,25 @@ fn is_paid_for(state: State, old_row: Reviewer?, new_row: Reviewer?, now: Moment
 // Returns a spot at the back of the queue.
 pub fn State.next_spot(edit self, now: Moment) -> Spot {
   @last_place += 1
-  Spot { place: @last_place, since: now }
+  spot = Spot { place: @last_place, since: now }
+  @spells.note(spot)
+  spot
 }
 
-pub fn State.note_opening(edit self, now: Moment) {
+// Whether this data has what earlier releases didn't save.
+pub fn State.is_up_to_date(self) -> Bool {
+  @first_opened is not none and @spells.latest is not none
+}
+
+pub fn State.bring_up_to_date(edit self, now: Moment) {
   claim @first_opened == some(old @first_opened else now)
 
   if @first_opened is none { @first_opened = now }
+  if @spells.latest is none {
+    spots = @reports.all_by(it => it.backlog).map(row => row.read(report => report.spot()))
+    for spot in spots.sorted_by(spot => spot.place) { @spells.note(spot) }
+    @spells.note(Spot { place: @last_place + 1, since: now })
+  }
 }
 
 pub fn State.count(self, progress: Progress) -> Size {

@@ -156,9 +156,32 @@ test "once its reports are gone, a server holds only its team and its counters" 
     reviewers: _,
     practice: _,
     appeal_totals: _,
+    spells: _,
     last_place: _,
     first_opened: _,
   } = server.state
 
   expect [reports.size(), posts.size(), bookmarks.size()] == [0, 0, 0]
+}
+
+test "a report that an earlier release took from a fast clock holds up no other" {
+  var server = Driver()
+  for (key, minutes) in [("a", 60), ("b", 0), ("c", 40), ("d", 20)] {
+    server.now = now + 1m * minutes
+    server.setup("forum", ["SUBMIT {key} en {if key == "b" { "gore" } else { "spam" }} high {key}"])
+  }
+
+  server.state.spells = Spells()
+  server.now = now + each(0s, 100h)
+  server.state.bring_up_to_date(server.now)
+  expect server.state.is_up_to_date()
+  server.now = now + 5m
+  server.setup("forum", ["SUBMIT e en spam high e"])
+
+  for (key, minutes) in [("b", 15), ("e", 20), ("d", 35), ("c", 55), ("a", 75)] {
+    server.now = now + 1m * minutes - 1ms
+    expect server.send("sam", "FETCH") == "OK none"
+    server.now += 1ms
+    expect server.review("sam", "keep") == key
+  }
 }
