@@ -103,6 +103,8 @@ Most of this is claimed on `commands.run`, which carries out every request that 
 
 **Weight.** It follows the formula above, and stops at 0. Only a verdict on a practice case changes a record, by adding whether it matched the answer that was saved with that post when it was handed out. A result leaves only a full record, and it's the oldest. A right answer never lowers a weight, and a wrong one never raises it.
 
+**Practice.** The function that draws a practice case never gives one that it remembers that reviewer having had, under this release or an earlier one. It remembers the one that it gives, and forgets none. Part of that is checked on every draw, which is refused if it would repeat a case. That `RETIRE` forgets only its own case is only tested.
+
 **Holds.** A held report is its reviewer's case in hand, and a real case in hand is held by that reviewer and has that report's post, language, category and urgency. A new case comes with the whole `--hold` time, and until that has run out, only its reviewer's answer or a new profile for them takes it away.
 
 **Saving.** A report, a category and a profile are saved as they were given, and only an administrator's request changes the last two. Only its own producer adds a report, only that producer's `FORGET` or a `PURGE` deletes it, and its post never changes. The function that submits a new report accepts it exactly when its category exists and there's room in the quota.

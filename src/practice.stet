@@ -38,6 +38,13 @@ pub spec fn PracticeSet.has_case(self, case: Case, answer: Verdict) -> Bool {
   }
 }
 
+// Whether this reviewer is remembered to have been handed this case, by any release.
+spec fn PracticeSet.remembers(self, reviewer: Name, entry: Entry) -> Bool {
+  Practice { language, category, .. } = entry.practice
+  entry.number <= (@progress.row((reviewer, language, category)) else 0)
+    or @had.row((language, category, reviewer, entry.number)) is not none
+}
+
 // Adding the same case again changes nothing.
 pub fn PracticeSet.add(edit self, key: Name, practice: Practice, quota: Size) {
   claim if succeeds { @entries.row(key)?.practice == some(practice) }
@@ -72,11 +79,29 @@ pub fn PracticeSet.draw(edit self, reviewer: Name, real: Case, luck: Size) -> (C
   claim if result is some((case, _)) { case == Case { ..real, post: case.post } }
   claim if result is some((case, answer)) { (old self).has_case(case, answer) }
 
+  // It's one that they hadn't had, and from now on they have.
+  claim if result is some((case, _)) {
+    any key: Name {
+      @entries.row(key) is some(entry)
+        and entry.practice.post == case.post
+        and not (old self).remembers(reviewer, entry)
+        and @remembers(reviewer, entry)
+    }
+  }
+
+  claim every name: Name {
+    every entry: Entry {
+      if (old self).remembers(name, entry) { @remembers(name, entry) }
+    }
+  }
+
   Case { language, category, .. } = real
   number = try @pick_unseen(reviewer, language, category, luck)
   found = @entries.all_with_key(it => it.in_order, (language, category, number))
-  entry = found.values().pop() else panic("that number was counted")
+  (key, entry) = found.to_list().pop() else panic("that number was counted")
   @had.insert((language, category, reviewer, number), ())  // This panics if they've had it.
+  prove @entries.row(key) == some(entry)
+  prove not (old self).remembers(reviewer, entry) and @remembers(reviewer, entry)
   (Case { ..real, post: entry.practice.post }, entry.practice.answer)
 }
 
@@ -89,33 +114,35 @@ fn PracticeSet.pick_unseen(
   category: Name,
   luck: Size,
 ) -> Int? {
-  unseen = @count_unseen(reviewer, language, category, @last_number)
+  claim if result is some(number) {
+    number > (@progress.row((reviewer, language, category)) else 0)
+  }
+
+  done = @progress.get((reviewer, language, category)) else 0
+  unseen = @count_unseen(reviewer, language, category, done, @last_number)
   if unseen == 0 { return none }
 
   // The one that's picked has `rank` others before it. Its number is over `low`, and up to `high`.
   rank = luck % unseen
-  var low = 0, high = @last_number
+  var low = done, high = @last_number
   while high - low > 1 {
     middle = (low + high) / 2
-    if @count_unseen(reviewer, language, category, middle) > rank {
-      high = middle
-    } else {
-      low = middle
-    }
+    earlier = @count_unseen(reviewer, language, category, done, middle)
+    if earlier > rank { high = middle } else { low = middle }
   }
 
-  high
+  low + 1
 }
 
-// This counts only the cases whose number is at most `last`.
+// This counts only the cases whose number is over `done`, and at most `last`.
 fn PracticeSet.count_unseen(
   self,
   reviewer: Name,
   language: Name,
   category: Name,
+  done: Int,
   last: Int,
 ) -> Int {
-  done = @progress.get((reviewer, language, category)) else 0
   cases = @entries.all_by(it => it.in_order).after((language, category, done))
   seen = @had.all().under((language, category, reviewer))
   cases.through((language, category, last)).count()
