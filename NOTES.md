@@ -1,7 +1,7 @@
 # Notes
 
 ## Open questions about the spec
-- **Should `PURGE` delete a result that its producer hasn't acknowledged?** Its ticket says "closed reports", but doesn't lift rule 12, and all that its cases delete were acknowledged. So `PURGE` keeps such a report, however old. A producer that never sends `ACK` or `FORGET` can therefore still fill its quota, and an administrator can't clear it.
+None.
 
 ## Rules that must always hold
 1. Nobody counts twice on one report.
@@ -16,7 +16,7 @@
 10. An appeal is decided only by a senior who had neither judged nor passed that report, and no reply to a reviewer shows that a case is an appeal or how it was first decided.
 11. An outcome changes only through its own producer's appeal, once at most, and the first decision and its verdicts are kept unchanged until the report is forgotten or purged.
 12. No decision is missed: each stays among its producer's results until that very decision is acknowledged, appealed or forgotten.
-13. `PURGE` never deletes a report that's open, escalated or appealed, one that was decided less than `age` seconds ago, or another producer's.
+13. `PURGE` never deletes a report that's open, escalated or appealed, a result that hasn't been acknowledged (however old), a report that was decided less than `age` seconds ago, or another producer's.
 14. A report is deleted whole or not at all, and every report that stays is unchanged.
 15. Neither new reports, nor acknowledgements, nor reports that are long gone stop reviewers from finishing what the server has accepted.
 16. Nobody is handed the same practice case twice.
@@ -46,6 +46,7 @@
 - A verdict that weighs 0 still uses a seat on the panel, and so does a senior's pass.
 - Sending a report or a practice case again changes nothing, and reusing its key for something else gets `ERR conflict`. After `FORGET` or `PURGE`, the key starts a new report, with an appeal of its own. An `ACK` or `APPEAL` that was meant for the old one can't be told from one for the new, so a producer shouldn't reuse a key while it may still retry those.
 - A report's age runs from its latest decision, and only a decided appeal starts it again. One that closed before there was `PURGE` counts as decided when a release with it first opened the data.
+- A producer that never sends `ACK` or `FORGET` can fill its quota, and an administrator can't clear it.
 - A `PURGE` deletes in batches, and other requests go on between them, so `STATUS` and `STATS` may show it half done.
 - Ages follow the machine's clock: setting it forward makes reports older, and setting it back makes them younger. An `age` of 0 takes even one whose decision is now in the future.
 - While memory is short, new reports, appeals and practice cases get `ERR full`, so that there's room to review and acknowledge the rest. `ACK` and `PURGE` still work, and an `APPEAL` that starts nothing new gets its usual reply. README.md says how much is kept back.
