@@ -74,7 +74,7 @@ src/rejection.stet explains most `ERR` words. The server closes the connection a
 - **Weight.** A reviewer starts at 100. Among their last 20 practice answers, each right one adds 5 and each wrong one takes 15, so a perfect record weighs 200 and guessing weighs 0. A verdict keeps the weight that it had when it was given.
 - **Closing.** A report closes when one verdict has at least the category's `weight` behind it (1 to 4,000), and at least `percent` of all the weight so far (51 to 100). So `CATEGORY spam 0 66 200 3` lets one perfect reviewer or two newcomers clear a report, and any `weight` over 200 needs several people.
 - **Seniors.** A `panel` has 0 to 20 seats. Each verdict or pass uses one, and so does a regular reviewer who runs out of time. A report is escalated as soon as the seats that are left couldn't settle it, and then only a senior gets it. Seniors are also offered a report that has waited 15 minutes for its next reviewer if it's `high`, 4 hours if `normal`, or 24 hours if `low`. Each waits by its own date, so one that came while the clock was fast holds up no other. A senior's verdict always decides.
-- **Changing a category.** By the time `CATEGORY` replies `OK`, each of its waiting reports is escalated exactly when the new numbers leave it no seat, or too few to settle it. That works both ways, and closes nothing. A case in hand is judged when it comes back. Moving 100,000 reports takes a few seconds, and `FETCH` waits meanwhile. If it gets no reply or `ERR down`, send it again to finish the job. Sending the same numbers also sorts a backlog that an earlier release left, so do that for each category after upgrading.
+- **Changing a category.** By the time `CATEGORY` replies `OK`, each of its waiting reports is escalated exactly when the new numbers leave it no seat, or too few to settle it. That works both ways, and closes nothing. A case in hand is judged when it comes back. Moving 100,000 reports takes a few seconds, and `FETCH` waits meanwhile. Reports that arrive after it don't add to that. If it gets no reply or `ERR down`, send it again to finish the job. Sending the same numbers also sorts a backlog that an earlier release left, so do that for each category after upgrading.
 - **Appeals.** A producer may appeal each closed report once, which uses no more quota. It joins the back of the escalated reports of its urgency, and `CATEGORY` never moves it. It goes only to a senior who has never given a verdict on it or passed it, in any rank, and looks like any other case. If there's no such senior, it waits. Meanwhile it's `appealed`, `STATS` counts it as escalated, it isn't in `RESULTS`, `FORGET` and `AUDIT` get `ERR open`, and another `APPEAL` changes nothing. The senior's verdict is `upheld` if it matches the first decision and `overturned` if not, and from then on `APPEAL` gets `ERR final`. The audit keeps its lines and gains that senior's, and no weight or record changes. **A senior who is also an administrator may have read the audit before the appeal,** and the server can't tell.
 - **Results.** `ACK` gets `ERR conflict` if the status ends in another word by then, and `ERR open` if the report isn't closed, so a late one can't hide the result of an appeal. It can be repeated, and works while memory is short. The report still uses quota and memory, is counted, and can be audited, appealed, forgotten or purged. Once its appeal is decided, it's in `RESULTS` again.
 - **Purging.** `PURGE` is for a nightly job, which repeats it until it gets `OK 0`. `age` is 0 to 100,000,000, where 0 means any age, and it runs from the latest decision. The longest closed go first, each with its post and its audit, as after `FORGET`. **A report that's still among its producer's results stays until it's acknowledged,** so that no decision is missed. It works while memory is short, though memory is freed in blocks, so making room can take many deletions and a second or two. One that gets no reply or `ERR down` may have deleted some, and is safe to send again.
@@ -85,7 +85,7 @@ src/rejection.stet explains most `ERR` words. The server closes the connection a
 ## What's proved
 Most of this is claimed on `commands.run`, which carries out every request that writes but `PURGE`, and in `State.rules`, which every change has to pass. Ending late holds, sorting a backlog and purging are also done in batches, and each batch is proved to do only its own job to reports, posts, categories and reviewers. The first start also saves its time and where the clock went back, and only `State.rules` is proved of that.
 
-**That a request gets saved isn't proved.** Where a rule below says that one is accepted, or isn't refused, it can still get `ERR down` or no reply if memory or the disk is full. REVIEWS.md has a case where that stops reviewing.
+**That a request gets saved isn't proved.** Where a rule below says that one is accepted, or isn't refused, it can still get `ERR down` or no reply if memory or the disk is full.
 
 **Counting once.** A report never holds two opinions from one person, and isn't decided by a senior whose opinion it holds. It's only handed to someone who hasn't answered or passed it and who reads its language, and to a senior if it's escalated.
 
@@ -118,8 +118,8 @@ Most of this is claimed on `commands.run`, which carries out every request that 
 **Routing.** A regular reviewer is never handed a report whose panel has no seat left, or that the seats left couldn't settle, by its category's numbers at that moment. A report that joins the queue, whether it's new or comes back in any way, is escalated exactly when that's so of it or it's an appeal. Sorting a backlog only changes waiting reports of that category whose status is wrong by this rule: each gets the right one, keeps its verdicts and passes, takes a new place in the queue, and starts its wait again. The function that routes a report would escalate or ask again just the same if every verdict were the opposite.
 
 ### Where the proofs stop
-- **Which report or practice case a `FETCH` chooses is only tested:** that it finds one if there is one, that it's the first in order, and that the choice doesn't depend on which way anyone voted. The compiler does check that a fetch doesn't use the methods that give out or add up verdicts or decisions, except to ask whether a report needs a senior. That's proved to be the same if every verdict is the opposite, and the two other methods that read them are proved to ignore what they say. A new method of Report would need the same.
-- **That `CATEGORY` reaches every waiting report is only tested,** and so are the order of those that move, and that no bookmark hides one.
+- **Which report or practice case a `FETCH` chooses is only tested:** that it finds one if there is one, that a report is the first in order whatever the clock has done, that a practice case is picked evenly, and that the choice doesn't depend on which way anyone voted. The compiler does check that a fetch doesn't use the methods that give out or add up verdicts or decisions, except to ask whether a report needs a senior. That's proved to be the same if every verdict is the opposite, and the two other methods that read them are proved to ignore what they say. A new method of Report would need the same.
+- **That `CATEGORY` reaches every waiting report is only tested,** and so are the order of those that move, that new reports can't keep it from finishing, and that no bookmark hides one.
 - A reviewer can tell that a report is waiting for a verdict, and a senior may guess that it was escalated or appealed. Nothing is proved about how long a reply takes, or whether a practice post reads like a real one.
 - The proofs start from a parsed request or a reviewer's line. They trust talk.stet to pass on the request with the real caller, role, time and settings, and to send the reply as it is. The wording of a reply is only tested.
 - They trust the store, and say nothing of a request that panics, which saves nothing.
@@ -128,7 +128,7 @@ Most of this is claimed on `commands.run`, which carries out every request that 
 
 **Checked at run time** as well as proved, on every change, which isn't saved if it fails: each case that's handed out is charged at its category's cost and fits in the allowance; a report closes under its own category's threshold, or by someone who is a senior; no open report is deleted or loses a verdict; a closed report that isn't deleted changes only by being acknowledged or by its first appeal, which keeps its first decision; a held report is its reviewer's case in hand. Which closed reports may be deleted is proved, but isn't checked again at run time.
 
-**Only tested:** the choice of a report and of a practice case, when a new profile takes a case back, that points come back in time, the wording of what administrators and producers are told and the counts of reports and pending appeals in it, the size of the quota, when memory counts as short, that older data opens, sign-in and the other roles' limits, the parser's reading of arguments, races, that confirmed writes survive a crash, and that a full server can finish its work (which it can't always, as above). src/model.tests compares the queue with a plain model, src/secrecy.tests runs it beside a world of opposite verdicts, src/main.tests runs the server under simulated faults, and the scripts in test/ run the built program. So do those in slow/, which have to be run by hand.
+**Only tested:** the choice of a report and of a practice case, when a new profile takes a case back, that points come back in time, the wording of what administrators and producers are told and the counts of reports and pending appeals in it, the size of the quota, when memory counts as short, that older data opens, sign-in and the other roles' limits, the parser's reading of arguments, races, that confirmed writes survive a crash, that a full server can review and acknowledge what it has accepted, and that reports leave their room behind. src/model.tests compares the queue with a plain model, src/secrecy.tests runs it beside a world of opposite verdicts, src/main.tests runs the server under simulated faults, and the scripts in test/ run the built program. So do those in slow/, which have to be run by hand.
 
 ## The code
 main, access, talk and protocol turn a line into a request. commands and queries carry it out, through producers, reviewing, practice and dispatch, backlog applies a changed category, purging deletes old reports, lines and spells have the queue's order, bookmarks keeps a search of it short, and headroom says how much memory to keep back. agreement, reports, exposure and records hold the rules, and state has the saved tables and, with holds, the checks on each change. promises, endings, hearings, ages, validity and secrecy say what's proved, and none of their functions runs.
