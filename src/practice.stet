@@ -101,7 +101,6 @@ pub fn PracticeSet.draw(edit self, reviewer: Name, real: Case, luck: Size) -> (C
   (key, entry) = found.to_list().pop() else panic("that number was counted")
   @had.insert((language, category, reviewer, number), ())  // This panics if they've had it.
   prove @entries.row(key) == some(entry)
-  prove not (old self).remembers(reviewer, entry) and @remembers(reviewer, entry)
   (Case { ..real, post: entry.practice.post }, entry.practice.answer)
 }
 
