@@ -133,13 +133,13 @@ fn first_unasked(edit state: State, name: Name, rank: Rank, line: Line) -> Candi
   for row in state.reports
       .all_by(it => it.waiting)
       .under((priority, language, category))
-      .after((priority, language, category, bookmark))
-      .before((priority, language, category, ends)) {
+      .after((priority, language, category, bookmark)) {
     report = row.value()
     prove report.status is :waiting(_)
     prove report.category == category
     prove report.language == language
     prove stands_in(report, line)
+    if report.spot().place >= ends { break }
     if report.has_asked(name) {
       if not has_skipped { passed_over.push(report.spot().place) }
     } else if rank is :senior or not report.is_beyond_panel(rules) {
