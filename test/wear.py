@@ -4,6 +4,7 @@ import itertools
 import pathlib
 import random
 import shutil
+import signal
 
 from harness import Client, fill, server, tokens
 
@@ -39,25 +40,24 @@ def close_and_forget_all():
     assert root.ask("STATS") == "OK 0 0 0"
 
 
-def measure_room():
-    count = fill("forum", submission)
-    close_and_forget_all()
-    return count
-
-
 def reports_that_are_gone_leave_their_room_behind(count):
     """slow/long_service.py runs this with 30,000."""
-    with small_server("used"):
+    with small_server("used") as process:
         add_team()
-        at_first = measure_room()
+        at_first = fill("forum", submission)
+        close_and_forget_all()
         for _ in range(count // 100):
             forum = Client("forum")
             for _ in range(100):
                 forum.do(submission("p"))
             close_and_forget_all()
-        assert (room := measure_room()) >= at_first * 3 / 4, (room, at_first)
 
-    with small_server("used"):
+        process.send_signal(signal.SIGSTOP)  # so that the copy is what a crash would leave
+        shutil.copytree("used", "restarted")
+        process.send_signal(signal.SIGCONT)
+        assert (room := fill("forum", submission)) >= at_first * 3 / 4, (room, at_first)
+
+    with small_server("restarted"):
         assert (room := fill("forum", submission)) >= at_first * 3 / 4, (room, at_first)
 
 
@@ -70,7 +70,11 @@ def worn_data_gets_its_room_back():
 
     shutil.unpack_archive(pathlib.Path(__file__).parent / "worn_data.tar.xz", "worn")
     with small_server("worn"):
-        assert (room := measure_room()) >= when_new * 3 / 4, (room, when_new)
+        forum = Client("forum")
+        for _ in range(100):
+            forum.do(submission("p"))
+        close_and_forget_all()
+        assert (room := fill("forum", submission)) >= when_new * 3 / 4, (room, when_new)
 
 
 if __name__ == "__main__":
