@@ -118,6 +118,16 @@ test "a line that's too long or isn't a command closes the connection" {
   })
 }
 
+test "a connection that doesn't sign in is closed after 30 seconds, and one that has isn't" {
+  with_server(() => {
+    sign_in(["root"])
+    expect not write_bytes("silent", "", 29s).is_closed()
+    reply = write_bytes("silent", "", 2s)
+    expect reply.is_closed() and reply.bytes().is_empty()
+    expect send("root", "STATS") == "OK 0 0 0"
+  })
+}
+
 test "a category is checked, and survives a power failure" {
   with_server(() => {
     sign_in(["root"])
@@ -177,6 +187,34 @@ test "verdicts, exposure and a case in hand survive a power failure" {
     expect send("bo", "FETCH") == case
     expect send("bo", "VERDICT {ticket_in(case)} remove") == "OK"
     expect send("forum", "STATUS p1") == "OK closed remove agreement"
+  })
+}
+
+test "a reviewer with a new token keeps their record, exposure and case in hand" {
+  with_server(() => {
+    start(["--listen", "127.0.0.1:8090", "--practice", "100"])
+    sign_in(["root", "forum", "ann"])
+    for line in [
+      "CATEGORY v 10 75 100 3",
+      "REVIEWER ann regular 100 en",
+      "PRACTICE q en v keep quiz",
+    ] {
+      expect send("root", line) == "OK"
+    }
+
+    expect send("forum", "SUBMIT a en v high a") == "OK"
+    expect send("ann", "FETCH").ends_with(" quiz")
+    review("ann", "keep")
+    case = send("ann", "FETCH")
+    expect case.ends_with(" high a")
+
+    start(["REVIEWERS=ann:{token("new")}"])
+    reconnect(["root"])
+    expect send("ann-old", "AUTH {token("ann")}") == "ERR auth"
+    expect send("ann-new", "AUTH {token("new")}") == "OK reviewer ann"
+    expect send("ann-new", "FETCH") == case
+    expect send("ann-new", "EXPOSURE") == "OK 20 100"
+    expect send("root", "RECORD ann") == "OK 105 1 0 20 regular 100 en"
   })
 }
 

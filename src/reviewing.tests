@@ -114,6 +114,26 @@ test "a reviewer gets nothing without a profile, or while off duty" {
   expect server.send("zed", "FETCH") == "OK none"
 }
 
+test "a lowered allowance takes back a case that has a cost, and leaves one that has none" {
+  var server = Driver {}
+  server.setup("root", [
+    "CATEGORY v 10 75 100 3",
+    "CATEGORY w 0 75 100 3",
+    "REVIEWER ann regular 100 en",
+  ])
+  server.setup("forum", ["SUBMIT a en v high a", "SUBMIT b en w low b"])
+  expect server.send("ann", "FETCH").ends_with(" a")
+  server.setup("root", ["REVIEWER ann regular 5 en"])
+  expect server.send("ann", "VERDICT ann keep") == "ERR ticket"
+  expect server.send("ann", "FETCH").ends_with(" b")
+
+  server.setup("root", ["REVIEWER ann regular 0 en"])
+  server.setup("ann", ["VERDICT ann keep"])
+  expect server.send("ann", "EXPOSURE") == "OK 10 0"
+  expect server.send("forum", "STATUS a") == "OK open"
+  expect server.send("forum", "STATUS b") == "OK closed keep agreement"
+}
+
 // ## Seniors
 
 // Returns a server whose one report has been escalated by ann and bo.

@@ -12,13 +12,18 @@ REGULARS = [f"r{n}" for n in range(12)]
 LONGEST_POST = "x" * 4000
 
 
+def token(name):
+    return f"{name}-0123456789abcdef"
+
+
 def tokens(names):
-    return ",".join(f"{name}:{name}-0123456789abcdef" for name in names)
+    return ",".join(f"{name}:{token(name)}" for name in names)
 
 
 ENV = dict(os.environ, ADMINS=tokens(["root"]), PRODUCERS=tokens(["forum"]),
            REVIEWERS=tokens(REGULARS + ["sam"]))
-COMMAND = [os.environ["PROGRAM"], "--listen", f"127.0.0.1:{os.environ['PORT']}"]
+PROGRAM, PORT = os.environ["PROGRAM"], int(os.environ["PORT"])
+COMMAND = [PROGRAM, "--listen", f"127.0.0.1:{PORT}"]
 
 
 @contextlib.contextmanager
@@ -34,10 +39,17 @@ def server(data, *flags, **env):
 
 
 class Client:
-    def __init__(self, name):
-        self.socket = socket.create_connection(("127.0.0.1", int(os.environ["PORT"])), timeout=60)
+    """A connection, which signs in if it's given a name."""
+
+    def __init__(self, name=None):
+        self.socket = socket.create_connection(("127.0.0.1", PORT), timeout=60)
         self.replies = self.socket.makefile(encoding="utf-8", newline="\n")
-        assert self.ask(f"AUTH {name}-0123456789abcdef").startswith("OK")
+        if name:
+            assert self.ask(f"AUTH {token(name)}").startswith("OK")
+
+    def close(self):
+        self.replies.close()
+        self.socket.close()
 
     def ask(self, line):
         self.socket.sendall(f"{line}\n".encode())

@@ -3,11 +3,12 @@
 import collections
 import shutil
 import signal
+import socket
 import subprocess
 import time
 from concurrent.futures import ThreadPoolExecutor
 
-from harness import COMMAND, ENV, LONGEST_POST, REGULARS, Client, fill, server, together, tokens
+from harness import COMMAND, ENV, LONGEST_POST, PORT, PROGRAM, REGULARS, Client, fill, server, together, token, tokens
 
 
 def a_team_settles_every_report():
@@ -174,6 +175,41 @@ def a_full_server_goes_on_after_a_crowd_runs_out_of_time():
             assert Client(name).ask(line) == reply, line[:60]
 
 
+def a_client_can_send_everything_at_once_and_stop_sending():
+    with server("at-once", "--practice", "0"):
+        root, forum = Client("root"), Client()
+        root.do("CATEGORY v 0 75 100 3")
+        root.do("REVIEWER r0 regular 10 en")
+        lines = [f"AUTH {token('forum')}", "SUBMIT a en v high x y", "STATUS b", "STATUS a"]
+        forum.socket.sendall("".join(f"{line}\r\n" for line in lines).encode())
+        forum.socket.shutdown(socket.SHUT_WR)
+        assert forum.replies.read() == "OK producer forum\nOK\nERR missing\nOK open\n"
+        assert Client("r0").ask("FETCH").endswith(" en v high x y")
+
+
+def a_second_server_leaves_the_data_to_the_first():
+    with server("in-use"):
+        command = [PROGRAM, "--listen", f"127.0.0.1:{PORT + 1}", "--data", "in-use"]
+        second = subprocess.run(command, env=ENV, stdout=subprocess.PIPE, timeout=60)
+        assert (second.returncode, second.stdout) == (3, b""), second
+        assert Client("root").ask("STATS") == "OK 0 0 0"
+
+
+def the_memory_limit_also_limits_connections():
+    def sign_in():
+        return Client().ask(f"AUTH {token('root')}")
+
+    with server("connections", STET_MEMORY="32M"):
+        clients = [Client("root") for _ in range(256)]
+        assert sign_in() == "ERR busy"
+        assert clients[0].ask("STATS") == "OK 0 0 0"
+        clients[0].close()
+        deadline = time.monotonic() + 10
+        while (reply := sign_in()) != "OK admin root":
+            assert reply == "ERR busy" and time.monotonic() < deadline, reply
+            time.sleep(0.05)
+
+
 def bad_settings_are_refused():
     for flags, env in [(["--practice", "101"], {}), (["--hold", "0s"], {}),
                        ([], {"PRODUCERS": ENV["ADMINS"]}), ([], {"ADMINS": "a/b:0123456789abcdef"})]:
@@ -182,6 +218,9 @@ def bad_settings_are_refused():
 
 a_team_settles_every_report()
 the_largest_requests_work()
+a_client_can_send_everything_at_once_and_stop_sending()
+a_second_server_leaves_the_data_to_the_first()
+the_memory_limit_also_limits_connections()
 bad_settings_are_refused()
 a_full_server_can_be_emptied()
 a_server_full_of_short_posts_has_room_for_their_verdicts()
