@@ -49,10 +49,10 @@ pub fn sort_batch(edit state: State, left: Backlog, size: Size, now: Moment) -> 
     var report = state.report(id)
     last_place = report.spot().place
     if report.is_escalated != report.is_beyond_panel(rules) {
-      line = lines.line_of(report, state.spells)
+      stretch = lines.stretch_at(lines.line_of(report), report.spot().place, state.spells)
       report.requeue(rules, state.next_spot(now))
       state.reports.put(id, report)
-      state.bookmarks.drop_spent(line, state.reports)
+      state.bookmarks.drop_spent(stretch, state.reports)
     }
   }
 

@@ -1,5 +1,5 @@
 // Chooses the report that a reviewer gets next.
-import ./lines { Line, Stage }
+import ./lines { Line, Stage, Stretch }
 import ./promises { is_for_panel }
 import ./reports { Report, Spot }
 import ./reviewers { Rank, Reviewer }
@@ -29,8 +29,8 @@ pub spec fn may_get(
 
 // Whether the reviewer can read and afford the reports in this line.
 spec fn suits(state: State, reviewer: Reviewer, line: Line, now: Moment) -> Bool {
-  category = state.categories.row(line.2) else return false
-  reviewer.profile.languages.has(line.1)
+  category = state.categories.row(line.category) else return false
+  reviewer.profile.languages.has(line.language)
     and (category.cost == 0
       or reviewer.exposure.total(now) + category.cost <= reviewer.profile.allowance)
 }
@@ -44,10 +44,10 @@ pub fn next_report(edit state: State, name: Name, reviewer: Reviewer, now: Momen
     for stage in Stage.all {
       patience = wait_before(reviewer.profile.rank, urgency, stage) else continue
       var candidates = List<Candidate>()
-      for line in lines_for(state, reviewer, lines.priority(urgency, stage), now) {
+      for stretch in take first_stretches(state, reviewer, lines.priority(urgency, stage), now) {
         invariant every earlier in candidates { may_get(state, name, reviewer, earlier.id, now) }
 
-        if first_due(edit state, name, reviewer.profile.rank, line, patience, now) is some(due) {
+        if first_due(edit state, name, reviewer.profile.rank, stretch, patience, now) is some(due) {
           candidates.push(due)
         }
       }
@@ -68,78 +68,59 @@ fn wait_before(rank: Rank, urgency: Urgency, stage: Stage) -> Duration? {
   }
 }
 
-// The lines of one priority that aren't empty, and that the reviewer can read and afford. Of those
-// that differ only in their spell, it has just the first.
-fn lines_for(state: State, reviewer: Reviewer, priority: Int, now: Moment) -> List<Line> {
-  claim every line in result { line.0 == priority and suits(state, reviewer, line, now) }
+// The first stretch of each line of this priority that the reviewer can read and afford.
+fn first_stretches(state: State, reviewer: Reviewer, priority: Int, now: Moment) -> List<Stretch> {
+  claim every stretch in result {
+    stretch.line.priority == priority and suits(state, reviewer, stretch.line, now)
+  }
 
-  var found = List<Line>()
+  var found = List<Stretch>()
   for language in reviewer.profile.languages {
-    var walk = state.reports.all_by(it => it.waiting).under((priority, language))
-    while walk.next() is some(row) {
-      (_, _, category, place) = row.walk_key()
-      if reviewer.can_afford(state.category(category).cost, now) {
-        found.push((priority, language, category, state.spells.start_of(place)))
+    for front in lines.fronts(state.reports, priority, language) {
+      if reviewer.can_afford(state.category(front.category).cost, now) {
+        line = Line { priority, language, category: front.category }
+        found.push(lines.stretch_at(line, front.place, state.spells))
       }
-
-      walk = state.reports
-        .all_by(it => it.waiting)
-        .under((priority, language))
-        .after((priority, language, category))
     }
   }
 
   found
 }
 
-// Looks in this line, and then in those of later spells, for a report that has waited long enough.
+// Looks in this stretch, and then in the rest of its line, for a report that has waited long
+// enough.
 fn first_due(
   edit state: State,
   name: Name,
   rank: Rank,
-  first_line: Line,
+  take first: Stretch,
   patience: Duration,
   now: Moment,
 ) -> Candidate? {
-  claim if result is some(candidate) { is_offered(state, name, rank, first_line, candidate.id) }
+  claim if result is some(candidate) { is_offered(state, name, rank, first.line, candidate.id) }
 
-  (priority, language, category, _) = first_line
-  var start = first_line.3
+  var stretch = first
   loop {
-    if first_unasked(edit state, name, rank, (priority, language, category, start)) is some(first)
-        and (patience == 0s or now - first.spot.since >= patience) {
-      return first
+    if first_unasked(edit state, name, rank, stretch) is some(candidate)
+        and (patience == 0s or now - candidate.spot.since >= patience) {
+      return candidate
     }
 
-    next_spell = try state.spells.start_after(start)
-    var later = state.reports
-      .all_by(it => it.waiting)
-      .under((priority, language, category))
-      .from((priority, language, category, next_spell))
-    start = state.spells.start_of((try later.next()).walk_key().3)
+    stretch = try stretch.following(state.reports, state.spells)
   }
 }
 
 // Until its category's backlog has been sorted, an open report may be beyond its panel. A regular
 // reviewer skips it, but their bookmark doesn't, since other numbers could make it theirs again.
-fn first_unasked(edit state: State, name: Name, rank: Rank, line: Line) -> Candidate? {
-  claim if result is some(candidate) { is_offered(state, name, rank, line, candidate.id) }
+fn first_unasked(edit state: State, name: Name, rank: Rank, stretch: Stretch) -> Candidate? {
+  claim if result is some(candidate) { is_offered(state, name, rank, stretch.line, candidate.id) }
 
-  (priority, language, category, start) = line
-  ends = state.spells.start_after(start) else Int.max_value()
-  bookmark = state.bookmarks.get(line, name)
-  rules = state.category(category)
+  bookmark = state.bookmarks.get(stretch, name)
+  rules = state.category(stretch.line.category)
   var passed_over = List<Int>(), has_skipped = false, found: Candidate? = none
-  for row in state.reports
-      .all_by(it => it.waiting)
-      .under((priority, language, category))
-      .after((priority, language, category, bookmark)) {
+  for row in stretch.walk_after(bookmark, state.reports, state.spells) {
     report = row.value()
-    prove report.status is :waiting(_)
-    prove report.category == category
-    prove report.language == language
-    prove stands_in(report, line)
-    if report.spot().place >= ends { break }
+    prove stands_in(report, stretch.line)
     if report.has_asked(name) {
       if not has_skipped { passed_over.push(report.spot().place) }
     } else if rank is :senior or not report.is_beyond_panel(rules) {
@@ -152,7 +133,7 @@ fn first_unasked(edit state: State, name: Name, rank: Rank, line: Line) -> Candi
     }
   }
 
-  state.bookmarks.advance(line, name, passed_over)
+  state.bookmarks.advance(stretch, name, passed_over)
   found
 }
 
@@ -163,10 +144,9 @@ spec fn is_offered(state: State, name: Name, rank: Rank, line: Line, id: ReportI
     and (rank is :senior or is_for_panel(state, id))
 }
 
-// This leaves out the spell, which only the order depends on.
 spec fn stands_in(report: Report, line: Line) -> Bool {
   report.status is :waiting(_)
-    and line.0 == lines.priority(report.urgency, lines.stage_of(report))
-    and line.1 == report.language
-    and line.2 == report.category
+    and line.priority == lines.priority(report.urgency, lines.stage_of(report))
+    and line.language == report.language
+    and line.category == report.category
 }

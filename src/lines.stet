@@ -1,6 +1,6 @@
 // The order of the queue. Waiting reports stand in lines, one for each priority, language and
-// category, so that a reviewer's search passes over whole lines that they can't be handed. Setting
-// the clock back starts new lines, so that each is in the order of its dates.
+// category, so that a reviewer's search passes over whole lines that they can't be handed. A line
+// has a stretch for each spell, and each stretch is in the order of its dates.
 import server/store
 import ./reports { Report }
 import ./spells { Spells }
@@ -19,20 +19,81 @@ pub fn priority(urgency: Urgency, stage: Stage) -> Int {
   Int(urgency) * Stage.all.size + Int(stage)
 }
 
-// A priority, a language, a category, and the place where a spell starts.
-pub type Line = (Int, Name, Name, Int)
+pub data Line { priority: Int, language: Name, category: Name }
 
 // The line that a waiting report stands in.
-pub fn line_of(report: Report, spells: Spells) -> Line {
-  start = spells.start_of(report.spot().place)
-  (priority(report.urgency, stage_of(report)), report.language, report.category, start)
+pub fn line_of(report: Report) -> Line {
+  Line {
+    priority: priority(report.urgency, stage_of(report)),
+    language: report.language,
+    category: report.category,
+  }
+}
+
+// A line's fields, and then a place in it. It's flat so that a walk can be given just its first
+// parts.
+type WaitingKey = (Int, Name, Name, Int)
+
+fn Line.key_at(self, place: Int) -> WaitingKey { (@priority, @language, @category, place) }
+
+type Walk = store.Iter<ReportId, Report, store.InMemory, store.ByIndex<WaitingKey>>
+
+// The reports that stand behind this place, in order.
+fn Line.walk_after(self, place: Int, reports: Reports) -> Walk {
+  reports.all_by(it => it.waiting).under((@priority, @language, @category)).after(@key_at(place))
+}
+
+// The places of the first `count` reports from `start` on.
+pub fn Line.places_from(self, start: Int, count: Size, reports: Reports) -> List<Int> {
+  @walk_after(start - 1, reports).limit(count).map(row => {
+    (_, _, _, place) = row.walk_key()
+    place
+  })
+}
+
+// The category of a line that isn't empty, and the place of its first report.
+pub data Front { category: Name, place: Int }
+
+pub fn fronts(reports: Reports, priority: Int, language: Name) -> List<Front> {
+  var found = List<Front>(), walk = reports.all_by(it => it.waiting).under((priority, language))
+  while walk.next() is some(row) {
+    (_, _, category, place) = row.walk_key()
+    found.push(Front { category, place })
+    walk = reports
+      .all_by(it => it.waiting)
+      .under((priority, language))
+      .after((priority, language, category))
+  }
+
+  found
+}
+
+// The reports that joined a line during one spell, which starts at the place `start`.
+pub data Stretch { line: Line, start: Int }
+
+pub fn stretch_at(take line: Line, place: Int, spells: Spells) -> Stretch {
+  Stretch { line, start: spells.start_of(place) }
+}
+
+// The reports that stand behind this place, as far as the end of the spell.
+pub fn Stretch.walk_after(self, place: Int, reports: Reports, spells: Spells) -> Walk {
+  walk = @line.walk_after(place, reports)
+  if spells.start_after(@start) is some(end) { walk.before(@line.key_at(end)) } else { walk }
+}
+
+// The next stretch of the same line that isn't empty.
+pub fn Stretch.following(self, reports: Reports, spells: Spells) -> Stretch? {
+  claim if result is some(next) { next.line == @line }
+
+  place = try @line.places_from(try spells.start_after(@start), 1, reports).pop()
+  stretch_at(@line, place, spells)
 }
 
 pub type Reports = store.Table<ReportId, Report, store.InMemory, ReportIndexes>
 
 pub data ReportIndexes {
-  waiting: store.Index<(Int, Name, Name, Int)>,  // by line, and then by place
-  backlog: store.Index<(Name, Int)>,             // the same reports, by category and then by place
+  waiting: store.Index<WaitingKey>,   // by line, and then by place
+  backlog: store.Index<(Name, Int)>,  // the same reports, by category and then by place
   // those that aren't acknowledged, by the name of the Progress and then by producer
   progress: store.Index<(Text, Name)>,
   dated: store.Index<(Name, Moment)>,  // those that are, by producer and then by time of decision
@@ -52,9 +113,7 @@ pub ReportIndexes is store.Indexes<ReportId, Report> {
 
     if report.is_appealed() and report.status is not :closed(_) { @appeals.add(report.category) }
     if report.status is :waiting(spot) {
-      @waiting.add(
-        (priority(report.urgency, stage_of(report)), report.language, report.category, spot.place)
-      )
+      @waiting.add(line_of(report).key_at(spot.place))
       @backlog.add((report.category, spot.place))
     }
   }

@@ -128,12 +128,12 @@ fn hand_out(
     case = stand_in
     subject = :practice(known_answer)
   } else {
-    line = lines.line_of(report, state.spells)
+    stretch = lines.stretch_at(lines.line_of(report), report.spot().place, state.spells)
 
     // allow(slow-guard): it looks through one panel.
     report.hand_to(name)
     state.reports.put(id, report)
-    state.bookmarks.drop_spent(line, state.reports)
+    state.bookmarks.drop_spent(stretch, state.reports)
   }
 
   hold = Hold { ticket: offer.ticket, ends: now + offer.hold_time, case, subject }
