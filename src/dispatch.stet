@@ -1,5 +1,5 @@
 // Chooses the report that a reviewer gets next.
-import ./lines { Line, Stage, Stretch }
+import ./lines { Line, Stage, stands_in, Stretch }
 import ./promises { is_for_panel }
 import ./reports { Report, Spot }
 import ./reviewers { Rank, Reviewer }
@@ -101,7 +101,7 @@ fn first_due(
 
   var stretch = first
   loop {
-    if first_unasked(edit state, name, rank, stretch) is some(candidate)
+    if first_offered(edit state, name, rank, stretch) is some(candidate)
         and (patience == 0s or now - candidate.spot.since >= patience) {
       return candidate
     }
@@ -110,31 +110,49 @@ fn first_due(
   }
 }
 
-// Until its category's backlog has been sorted, an open report may be beyond its panel. A regular
-// reviewer skips it, but their bookmark doesn't, since other numbers could make it theirs again.
-fn first_unasked(edit state: State, name: Name, rank: Rank, stretch: Stretch) -> Candidate? {
+// The first report in the stretch that this reviewer may be handed, however long it has waited.
+fn first_offered(edit state: State, name: Name, rank: Rank, stretch: Stretch) -> Candidate? {
   claim if result is some(candidate) { is_offered(state, name, rank, stretch.line, candidate.id) }
 
-  bookmark = state.bookmarks.get(stretch, name)
-  rules = state.category(stretch.line.category)
-  var passed_over = List<Int>(), has_skipped = false, found: Candidate? = none
-  for row in stretch.walk_after(bookmark, state.reports, state.spells) {
-    report = row.value()
-    prove stands_in(report, stretch.line)
-    if report.has_asked(name) {
-      if not has_skipped { passed_over.push(report.spot().place) }
-    } else if rank is :senior or not report.is_beyond_panel(rules) {
-      found = Candidate { id: row.key(), spot: report.spot() }
-      break
-    } else if report.is_fresh() {
-      break  // The rest of its line are fresh too, so they're just as far beyond it.
-    } else {
-      has_skipped = true
-    }
+  (id, report) = try first_unasked(edit state, name, stretch)
+  if rank is :senior or not report.is_beyond_panel(state.category(report.category)) {
+    return Candidate { id, spot: report.spot() }
   }
 
-  state.bookmarks.advance(stretch, name, passed_over)
-  found
+  // The rest of a fresh report's line are fresh too, so they're just as far beyond the panel.
+  if report.is_fresh() { return none }
+  next_for_panel(state, name, stretch, report.spot().place)
+}
+
+// Moves the reviewer's bookmark past the reports that they've been asked about, and returns the
+// next.
+fn first_unasked(edit state: State, name: Name, stretch: Stretch) -> (ReportId, Report)? {
+  claim if result is some((id, report)) {
+    state.reports.row(id) == some(report)
+      and stands_in(report, stretch.line)
+      and not report.knows(name)
+  }
+
+  bookmark = state.bookmarks.get(stretch, name)
+  search =
+    stretch.search(bookmark, state.reports, state.spells, report => not report.has_asked(name))
+  state.bookmarks.advance(stretch, name, search.passed_over)
+  take search.found
+}
+
+// Until its category's backlog has been sorted, an open report may be beyond its panel. A regular
+// reviewer skips it, but their bookmark doesn't, since other numbers could make it theirs again.
+fn next_for_panel(state: State, name: Name, stretch: Stretch, after: Int) -> Candidate? {
+  claim if result is some(candidate) {
+    is_offered(state, name, :regular, stretch.line, candidate.id)
+  }
+
+  rules = state.category(stretch.line.category)
+  search = stretch.search(after, state.reports, state.spells, report => {
+    not report.has_asked(name) and not report.is_beyond_panel(rules)
+  })
+
+  search.found.map(((id, report)) => Candidate { id, spot: report.spot() })
 }
 
 spec fn is_offered(state: State, name: Name, rank: Rank, line: Line, id: ReportId) -> Bool {
@@ -142,11 +160,4 @@ spec fn is_offered(state: State, name: Name, rank: Rank, line: Line, id: ReportI
     and stands_in(report, line)
     and not report.knows(name)
     and (rank is :senior or is_for_panel(state, id))
-}
-
-spec fn stands_in(report: Report, line: Line) -> Bool {
-  report.status is :waiting(_)
-    and line.priority == lines.priority(report.urgency, lines.stage_of(report))
-    and line.language == report.language
-    and line.category == report.category
 }

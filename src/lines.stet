@@ -30,6 +30,13 @@ pub fn line_of(report: Report) -> Line {
   }
 }
 
+pub spec fn stands_in(report: Report, line: Line) -> Bool {
+  report.status is :waiting(_)
+    and line.priority == priority(report.urgency, stage_of(report))
+    and line.language == report.language
+    and line.category == report.category
+}
+
 // A line's fields, and then a place in it. It's flat so that a walk can be given just its first
 // parts.
 type WaitingKey = (Int, Name, Name, Int)
@@ -75,10 +82,35 @@ pub fn stretch_at(take line: Line, place: Int, spells: Spells) -> Stretch {
   Stretch { line, start: spells.start_of(place) }
 }
 
-// The reports that stand behind this place, as far as the end of the spell.
-pub fn Stretch.walk_after(self, place: Int, reports: Reports, spells: Spells) -> Walk {
-  walk = @line.walk_after(place, reports)
-  if spells.start_after(@start) is some(end) { walk.before(@line.key_at(end)) } else { walk }
+// The first report that a search wanted, and the places of those that it passed over on the way.
+pub data Search { found: (ReportId, Report)?, passed_over: List<Int> }
+
+// Looks at the reports that stand behind the place `after`, as far as the end of the spell.
+pub fn Stretch.search(
+  self,
+  after: Int,
+  reports: Reports,
+  spells: Spells,
+  is_wanted: pure fn(Report) -> Bool,
+) -> Search {
+  claim if result.found is some((id, report)) {
+    reports.row(id) == some(report) and stands_in(report, @line) and is_wanted(report)
+  }
+
+  end = spells.start_after(@start) else Int.max_value()
+  var passed_over = List<Int>()
+  for row in @line.walk_after(after, reports) {
+    report = row.value()
+    prove report.status is :waiting(_)
+    prove report.category == @line.category
+    prove report.language == @line.language
+    prove stands_in(report, @line)
+    if report.spot().place >= end { break }
+    if is_wanted(report) { return Search { found: (row.key(), report), passed_over } }
+    passed_over.push(report.spot().place)
+  }
+
+  Search { found: none, passed_over }
 }
 
 // The next stretch of the same line that isn't empty.
