@@ -1,6 +1,5 @@
 // Applies a category's numbers to the reports that are waiting. There may be too many for one
 // change, so it's done in batches, from the one that has waited longest.
-import ./lines
 import ./promises { has_moved }
 import ./state { State }
 import ./terms { Name, ReportId }
@@ -49,10 +48,8 @@ pub fn sort_batch(edit state: State, left: Backlog, size: Size, now: Moment) -> 
     var report = state.report(id)
     last_place = report.spot().place
     if report.is_escalated != report.is_beyond_panel(rules) {
-      stretch = lines.stretch_at(lines.line_of(report), report.spot().place, state.spells)
       report.requeue(rules, state.next_spot(now))
-      state.reports.put(id, report)
-      state.bookmarks.drop_spent(stretch, state.reports)
+      state.leave_line(id, report)
     }
   }
 

@@ -22,7 +22,7 @@ pub fn priority(urgency: Urgency, stage: Stage) -> Int {
 pub data Line { priority: Int, language: Name, category: Name }
 
 // The line that a waiting report stands in.
-pub fn line_of(report: Report) -> Line {
+fn line_of(report: Report) -> Line {
   Line {
     priority: priority(report.urgency, stage_of(report)),
     language: report.language,
@@ -80,6 +80,10 @@ pub data Stretch { line: Line, start: Int }
 
 pub fn stretch_at(take line: Line, place: Int, spells: Spells) -> Stretch {
   Stretch { line, start: spells.start_of(place) }
+}
+
+pub fn stretch_of(report: Report, spells: Spells) -> Stretch {
+  stretch_at(line_of(report), report.spot().place, spells)
 }
 
 // The first report that a search wanted, and the places of those that it passed over on the way.

@@ -4,7 +4,6 @@ import ./agreement { Opinion }
 import ./dispatch
 import ./endings { Ending, has_ended, is_returned, touches_only }
 import ./hearings { counts_verdict }
-import ./lines
 import ./promises {
   exposes_nobody, has_timed_out, is_charged, is_late, judges_nothing, keeps_reports, only_expires,
   sorts_arrivals,
@@ -128,12 +127,9 @@ fn hand_out(
     case = stand_in
     subject = :practice(known_answer)
   } else {
-    stretch = lines.stretch_at(lines.line_of(report), report.spot().place, state.spells)
-
     // allow(slow-guard): it looks through one panel.
     report.hand_to(name)
-    state.reports.put(id, report)
-    state.bookmarks.drop_spent(stretch, state.reports)
+    state.leave_line(id, report)
   }
 
   hold = Hold { ticket: offer.ticket, ends: now + offer.hold_time, case, subject }

@@ -122,6 +122,15 @@ pub fn State.next_spot(edit self, now: Moment) -> Spot {
   spot
 }
 
+// Saves a waiting report that has been handed out or moved, and drops any bookmark that relied on
+// it.
+pub fn State.leave_line(edit self, id: ReportId, take changed: Report) {
+  stretch =
+    @reports.read(id, report => lines.stretch_of(report, @spells)) else panic("it was waiting")
+  @reports.put(id, changed)
+  @bookmarks.drop_spent(stretch, @reports)
+}
+
 // Whether this data has what earlier releases didn't save.
 pub fn State.is_up_to_date(self) -> Bool {
   @first_opened is not none and @spells.latest is not none
