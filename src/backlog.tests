@@ -142,7 +142,7 @@ test "however a report comes back, it's judged by the numbers in force then" {
 
 // ## A backlog that hasn't been sorted
 
-// With no batches, this leaves the rows that an earlier release would have saved.
+// With no batches, this leaves the rows as they were saved before backlogs were sorted.
 fn cut_short(edit server: Driver, line: Str, batches: Size) {
   usual = replace(edit server.max_batches, batches)
   server.setup("root", [line])

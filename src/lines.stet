@@ -133,7 +133,7 @@ pub data ReportIndexes {
   // those that aren't acknowledged, by the name of the Progress and then by producer
   progress: store.Index<(Text, Name)>,
   dated: store.Index<(Name, Moment)>,  // those that are, by producer and then by time of decision
-  undated: store.Index<Name>,          // or by producer alone, if an earlier release closed them
+  undated: store.Index<Name>,          // or by producer alone, if they closed before PURGE
   appeals: store.Index<Name>,          // those whose appeal is undecided, by category
 }
 

@@ -8,12 +8,11 @@ import semaphore
 import system
 import tasks
 import server/listener
-import server/rules
 import server/saved_state
 import ./access { Directory }
 import ./reviewing { HoldTime }
 import ./secrecy
-import ./state { database }
+import ./state { database, upgrade_saved_data }
 import ./talk
 
 data Options is cli.Cli {
@@ -21,16 +20,6 @@ data Options is cli.Cli {
   data: cli.File?,             // the folder that holds the queue (data by default)
   hold: HoldTime = 10m,        // how long a reviewer has to answer
   practice: talk.Chance = 20,  // the percentage of cases that are practice
-}
-
-// The reports that an earlier release closed count as decided at this time, and those that it left
-// waiting are divided into spells. Later starts write nothing, so they work with a full disk.
-fn note_first_opening() {
-  if database.state().is_up_to_date() { return }
-  database.change(rules.no_caller(), (state, tx) => {
-    tx.allow_when_full()
-    state.bring_up_to_date(tx.now)
-  })
 }
 
 fn serve(address: net.Address, directory: Directory, settings: talk.Settings) {
@@ -54,7 +43,7 @@ fn main() {
   settings = talk.Settings { hold_time: options.hold, practice: options.practice }
   data: Path = options.data?.path() else "data"
   with saved_state.Store = database.open_in(data, saved_state.Options {}) {
-    note_first_opening()
+    upgrade_saved_data()
     with talk.Sorting = semaphore.Semaphore.new(1) {
       database.upkeep().run(() => serve(options.listen, directory, settings))
     }

@@ -20,13 +20,12 @@ pub type PracticeSet {
   entries: store.Table<Name, Entry, store.InMemory, EntryIndexes> = store.Table(),
   // By language, category, reviewer and number. A case's rows go when it's retired.
   had: store.Table<(Name, Name, Name, Int), ()> = store.Table(),
-  // Earlier releases went in order. By reviewer, language and category, this is the number of the
-  // last case that they handed out, so `had` has only later ones.
-  progress: store.Table<(Name, Name, Name), Int> = store.Table(),
+  // Only data from before practice was shuffled has these rows. See `PracticeSet.last_in_order`.
+  had_in_order: store.Table<(Name, Name, Name), Int> = store.Table(),
   last_number: Int = 0,
 }
 
-pub PracticeSet is store.Tables
+pub PracticeSet is store.Tables { had_in_order as "progress" }
 
 pub fn PracticeSet.new() -> PracticeSet { PracticeSet {} }
 
@@ -38,10 +37,10 @@ pub spec fn PracticeSet.has_case(self, case: Case, answer: Verdict) -> Bool {
   }
 }
 
-// Whether this reviewer is remembered to have been handed this case, by any release.
+// Whether this reviewer is remembered to have been handed this case, in order or at random.
 spec fn PracticeSet.remembers(self, reviewer: Name, entry: Entry) -> Bool {
   Practice { language, category, .. } = entry.practice
-  entry.number <= (@progress.row((reviewer, language, category)) else 0)
+  entry.number <= (@had_in_order.row((reviewer, language, category)) else 0)
     or @had.row((language, category, reviewer, entry.number)) is not none
 }
 
@@ -114,10 +113,10 @@ fn PracticeSet.pick_unseen(
   luck: Size,
 ) -> Int? {
   claim if result is some(number) {
-    number > (@progress.row((reviewer, language, category)) else 0)
+    number > (@had_in_order.row((reviewer, language, category)) else 0)
   }
 
-  done = @progress.get((reviewer, language, category)) else 0
+  done = @last_in_order(reviewer, language, category)
   unseen = @count_unseen(reviewer, language, category, done, @last_number)
   if unseen == 0 { return none }
 
@@ -131,6 +130,12 @@ fn PracticeSet.pick_unseen(
   }
 
   low + 1
+}
+
+// The reviewer had every case up to this number before practice was shuffled, so `had` has only
+// later ones. It's 0 for anyone who had none.
+fn PracticeSet.last_in_order(self, reviewer: Name, language: Name, category: Name) -> Int {
+  @had_in_order.get((reviewer, language, category)) else 0
 }
 
 // This counts only the cases whose number is over `done`, and at most `last`.

@@ -89,5 +89,5 @@ fn first_undated(state: State, producer: Name) -> Candidate? {
 
   ids = state.reports.all_with_key(it => it.undated, producer).limit(1).keys()
   id = try ids.first()
-  Candidate { id, decided_at: state.first_opened else panic("main notes the first opening") }
+  Candidate { id, decided_at: state.first_opened else panic("the upgrade at startup sets it") }
 }

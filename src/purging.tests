@@ -144,16 +144,16 @@ test "only an administrator purges, by a whole number of seconds" {
 
 // ## Older data
 
-// Leaves the server as if an earlier release had saved its reports, and this one had just started.
+// Leaves the server as if its reports were from before PURGE, and it had just started.
 fn Driver.upgrade(edit self) {
   for (id, report) in @state.reports.all().to_list() {
     @state.reports.put(id, reports.undated(report))
   }
 
-  @state.bring_up_to_date(@now)
+  @state.upgrade(@now)
 }
 
-test "a report from an earlier release counts as decided when the data was first opened" {
+test "a report from before PURGE counts as decided when the data was first opened" {
   var server = new_server()
   server.settle("forum", ["a"])
   server.settle("chat", ["a"])
@@ -163,7 +163,7 @@ test "a report from an earlier release counts as decided when the data was first
   expect server.send("root", "PURGE forum 8") == "OK 0"
 
   server.now += 8s
-  server.state.bring_up_to_date(server.now)
+  server.state.upgrade(server.now)
   expect server.send("root", "PURGE forum 9") == "OK 0"
   expect server.send("root", "PURGE forum 8") == "OK 1"
   expect server.send("root", "STATS") == "OK 0 0 2"
@@ -171,7 +171,7 @@ test "a report from an earlier release counts as decided when the data was first
   expect server.send("root", "PURGE forum 8") == "OK 1"
 }
 
-test "a report from an earlier release takes its turn by that time, even if the clock goes back" {
+test "a report from before PURGE takes its turn by that time, even if the clock goes back" {
   var server = new_server()
   server.settle("forum", ["old"])
   server.upgrade()

@@ -35,7 +35,7 @@ pub type Report {
   pub readonly status: Status,
   pub readonly is_escalated: Bool = false,
   pub readonly is_acknowledged: Bool = false,  // whether its producer has read its latest decision
-  // When it last closed. A report that an earlier release closed has none.
+  // When it last closed. A report that closed before there was PURGE has none.
   pub readonly decided_at: Moment? = none,
   opinions: List<Opinion> = [],
   passed: List<Name> = [],    // those who were asked, and gave no verdict

@@ -6,7 +6,7 @@ import ./reports { Spot }
 pub type Spells {
   // The first place of each spell but the first, which starts at 0.
   starts: store.Table<Int, ()> = store.Table(),
-  pub readonly latest: Moment? = none,  // the time of the last spot that was noted
+  latest: Moment? = none,  // the time of the last spot that was noted
 }
 
 pub Spells is store.Tables
@@ -18,6 +18,8 @@ pub fn Spells.note(edit self, spot: Spot) {
   if @latest is some(time) and spot.since < time { @starts.put(spot.place, ()) }
   @latest = spot.since
 }
+
+pub fn Spells.has_noted_any(self) -> Bool { @latest is not none }
 
 // The first place of the spell that this place is in.
 pub fn Spells.start_of(self, place: Int) -> Int {

@@ -1,4 +1,7 @@
 // The stored data, and the rules that every change to it has to follow.
+part upgrades
+
+import server/rules
 import server/saved_state
 import server/store
 import ./bookmarks { Bookmarks }
@@ -28,13 +31,13 @@ pub type State {
   pub appeal_totals: store.Table<Name, AppealTotals> = store.Table(),
   pub readonly spells: Spells = Spells(),
   pub readonly last_place: Int = 0,
-  // When this data was first opened by a release that dates its decisions.
+  // The date of every decision from before PURGE. See upgrades.stet.
   pub readonly first_opened: Moment? = none,
 }
 
 pub State is store.Tables {
   bookmarks as "line_bookmarks"
-  removed = ["bookmarks"]  // Earlier releases kept theirs for good.
+  removed = ["bookmarks"]  // See upgrades.stet.
 }
 
 pub fn State.new() -> State { State {} }
@@ -129,22 +132,6 @@ pub fn State.leave_line(edit self, id: ReportId, take changed: Report) {
     @reports.read(id, report => lines.stretch_of(report, @spells)) else panic("it was waiting")
   @reports.put(id, changed)
   @bookmarks.drop_spent(stretch, @reports)
-}
-
-// Whether this data has what earlier releases didn't save.
-pub fn State.is_up_to_date(self) -> Bool {
-  @first_opened is not none and @spells.latest is not none
-}
-
-pub fn State.bring_up_to_date(edit self, now: Moment) {
-  claim @first_opened == some(old @first_opened else now)
-
-  if @first_opened is none { @first_opened = now }
-  if @spells.latest is none {
-    spots = @reports.all_by(it => it.backlog).map(row => row.read(report => report.spot()))
-    for spot in spots.sorted_by(spot => spot.place) { @spells.note(spot) }
-    @spells.note(Spot { place: @last_place + 1, since: now })
-  }
 }
 
 pub fn State.count(self, progress: Progress) -> Size {

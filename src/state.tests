@@ -164,7 +164,7 @@ test "once its reports are gone, a server holds only its team and its counters" 
   expect [reports.size(), posts.size(), bookmarks.size()] == [0, 0, 0]
 }
 
-test "a report that an earlier release took from a fast clock holds up no other" {
+test "in a queue from before spells, a report from a fast clock holds up no other" {
   var server = Driver()
   for (key, minutes) in [("a", 60), ("b", 0), ("c", 40), ("d", 20)] {
     server.now = now + 1m * minutes
@@ -173,8 +173,8 @@ test "a report that an earlier release took from a fast clock holds up no other"
 
   server.state.spells = Spells()
   server.now = now + each(0s, 100h)
-  server.state.bring_up_to_date(server.now)
-  expect server.state.is_up_to_date()
+  server.state.upgrade(server.now)
+  expect not server.state.needs_upgrade()
   server.now = now + 5m
   server.setup("forum", ["SUBMIT e en spam high e"])
 
@@ -184,4 +184,17 @@ test "a report that an earlier release took from a fast clock holds up no other"
     server.now += 1ms
     expect server.review("sam", "keep") == key
   }
+}
+
+test "one upgrade is enough, whether the reports from before spells are waiting, held or none" {
+  var server = Driver()
+  for n in 0..each(0..=2) { server.setup("forum", ["SUBMIT p{n} en spam high x"]) }
+  _ = server.send("ann", "FETCH")
+  if each(false, true) { server.state.upgrade(now) }  // The data may be from after PURGE.
+  server.state.spells = Spells()
+
+  server.state.upgrade(now)
+  expect not server.state.needs_upgrade()
+  _ = server.send("ann", "PASS ann")
+  expect not server.state.needs_upgrade()
 }

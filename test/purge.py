@@ -75,7 +75,7 @@ def acknowledge(results):
         forum.do(f"ACK {key} {how}")
 
 
-def reports_from_an_earlier_release_count_as_decided_when_first_opened():
+def reports_from_before_purge_count_as_decided_when_first_opened():
     """The last release without PURGE wrote data_before_purge.zip. There, r0 said `keep` on a, b and
     c. Then a was acknowledged, and c was acknowledged and appealed."""
     shutil.unpack_archive(pathlib.Path(__file__).parent / "data_before_purge.zip", "old")
@@ -101,6 +101,6 @@ def reports_from_an_earlier_release_count_as_decided_when_first_opened():
 
 
 if __name__ == "__main__":
-    reports_from_an_earlier_release_count_as_decided_when_first_opened()
+    reports_from_before_purge_count_as_decided_when_first_opened()
     a_full_server_can_be_purged()
     many_reports_can_be_purged(20_000)
