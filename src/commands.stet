@@ -20,14 +20,15 @@ import ./terms { Case, Name, ReportId }
 import ./validity { is_valid }
 
 const max_categories = 100
+const max_reports = 100_000  // from one producer
+const max_practice_cases = 100_000
 
 // All that a command needs from outside the State.
 pub data Context {
   caller: Name,
   now: Moment,
   offer: Offer,
-  quota: Size,     // The most reports that one producer may have, and the most practice cases.
-  has_room: Bool,  // Whether there's memory for an appeal, which uses no quota.
+  has_room: Bool,  // whether there's memory for a new report, appeal or practice case
 }
 
 // Returns the reply.
@@ -221,17 +222,18 @@ pub fn run(edit state: State, command: Command, context: Context) -> Text {
     }
   }
 
-  Context { caller, now, offer, quota, has_room } = context
+  Context { caller, now, offer, has_room } = context
   reviewing.end_late_holds(edit state, now)
   match command {
     :set_category(name, category) => set_category(edit state, name, category)
     :set_profile(name, profile) => reviewing.set_profile(edit state, name, profile, now)
     :add_practice(key, practice) => {
       if not state.categories.has(practice.category) { fail Rejection.no_category }
-      state.practice.add(key, practice, quota)
+      state.practice.add(key, practice, max_practice_cases, has_room)
     }
     :retire_practice(key) => state.practice.retire(key)
-    :submit(key, case) => producers.submit(edit state, (caller, key), case, now, quota)
+    :submit(key, case) =>
+      producers.submit(edit state, (caller, key), case, now, max_reports, has_room)
     :acknowledge(key, how) => producers.acknowledge(edit state, (caller, key), how)
     :appeal(key) => producers.appeal(edit state, (caller, key), now, has_room)
     :forget(key) => producers.forget(edit state, (caller, key))

@@ -66,8 +66,7 @@ fn Driver.respond(edit self, edit state: State, user: User, line: Str) -> Text {
         luck: @rng.below(1 << 48),
       }
 
-      quota = if @has_room { 1_000 } else { 0 }
-      context = Context { caller: user.name, now: @now, offer, quota, has_room: @has_room }
+      context = Context { caller: user.name, now: @now, offer, has_room: @has_room }
       reply = commands.run(edit state, command, context)
       if command is :set_category(name, _) { @sort_backlog(edit state, name) }
       reply

@@ -21,16 +21,26 @@ const for_code = 4 << 20
 
 // Each practice case that's handed out is remembered, so practice stops before it would use what's
 // needed. New reports stop this much sooner, so that it goes on when they have filled the server.
-pub const for_practice = 512 << 10
+const for_practice = 512 << 10
 
-// The bytes that reviewing and acknowledging may yet need.
-pub fn needed(state: State) -> Int {
+// The memory that reviewing and acknowledging may yet need.
+pub type Reserve { bytes: Int }
+
+pub fn Reserve.new(state: State) -> Reserve {
   open_reports = state.reports.size() - state.count(:closed)
-  open_reports * per_open_report
+  bytes = open_reports * per_open_report
     + state.count_unacknowledged() * per_unacknowledged
     + state.reviewers.size() * per_reviewer
     + for_requests
     + for_code
+  Reserve { bytes }
+}
+
+pub fn Reserve.leaves_room_for_practice(self) -> Bool { config.has_memory_for_growth(@bytes) }
+
+// That's a new report, appeal or practice case.
+pub fn Reserve.leaves_room_for_new_work(self) -> Bool {
+  config.has_memory_for_growth(@bytes + for_practice)
 }
 
 // Each batch of a backlog or a purge waits for the disk, so they're large unless memory is short.

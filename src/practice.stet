@@ -45,7 +45,7 @@ spec fn PracticeSet.remembers(self, reviewer: Name, entry: Entry) -> Bool {
 }
 
 // Adding the same case again changes nothing.
-pub fn PracticeSet.add(edit self, key: Name, practice: Practice, quota: Size) {
+pub fn PracticeSet.add(edit self, key: Name, practice: Practice, quota: Size, has_room: Bool) {
   claim if succeeds { @entries.row(key)?.practice == some(practice) }
 
   if @entries.get(key) is some(entry) {
@@ -53,7 +53,7 @@ pub fn PracticeSet.add(edit self, key: Name, practice: Practice, quota: Size) {
     return
   }
 
-  if @entries.size() >= quota { fail Rejection.full }
+  if not has_room or @entries.size() >= quota { fail Rejection.full }
   @last_number += 1
   @entries.insert(key, Entry { number: @last_number, practice })
 }

@@ -93,7 +93,7 @@ test "a practice case can be sent again, but not changed" {
   expect server.send("root", "RETIRE q2") == "ERR missing"
 
   extra = Practice { language: "en", category: "gore", answer: :keep, post: "x" }
-  expect server.state.practice.add("q2", extra, quota: 1) fails :full
+  expect server.state.practice.add("q2", extra, quota: 1, has_room: true) fails :full
 }
 
 // Each share is 1 in 6 of 120, so chance takes one outside these bounds once in a billion runs.

@@ -12,7 +12,14 @@ import ./validity { is_valid }
 const results_per_reply = 100
 
 // Sending the same report again changes nothing, so a producer that got no reply can retry.
-pub fn submit(edit state: State, id: ReportId, case: Case, now: Moment, quota: Size) {
+pub fn submit(
+  edit state: State,
+  id: ReportId,
+  case: Case,
+  now: Moment,
+  quota: Size,
+  has_room: Bool,
+) {
   claim if is_valid(old state) and succeeds { is_valid(state) }
   claim judges_nothing(old state, state)
   claim if succeeds {
@@ -24,6 +31,7 @@ pub fn submit(edit state: State, id: ReportId, case: Case, now: Moment, quota: S
   claim if (old state).reports.row(id) is none {
     succeeds
       == ((old state).categories.row(case.category) is not none
+        and has_room
         and (old state).reports.count_in(:under(id.0)) < quota)
   }
 
@@ -39,7 +47,7 @@ pub fn submit(edit state: State, id: ReportId, case: Case, now: Moment, quota: S
   }
 
   category = state.categories.get(case.category) else fail Rejection.no_category
-  if state.reports.count_under(id.0) >= quota { fail Rejection.full }
+  if not has_room or state.reports.count_under(id.0) >= quota { fail Rejection.full }
   spot = state.next_spot(now)
   state.reports.insert(id, Report(case.language, case.category, case.urgency, category, spot))
   state.posts.insert(id, case.post)

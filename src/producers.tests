@@ -42,11 +42,30 @@ test "each producer has its own quota, which a retry doesn't use" {
   var server = Driver()
   case = Case { language: "en", category: "spam", urgency: :low, post: "x" }
   for _ in 0..2 {
-    submit(edit server.state, ("forum", "p1"), case, server.now, quota: 1)
+    submit(edit server.state, ("forum", "p1"), case, server.now, quota: 1, has_room: true)
   }
 
-  expect submit(edit server.state, ("forum", "p2"), case, server.now, quota: 1) fails :full
-  submit(edit server.state, ("chat", "p2"), case, server.now, quota: 1)
+  expect submit(
+    edit server.state,
+    ("forum", "p2"),
+    case,
+    server.now,
+    quota: 1,
+    has_room: true,
+  ) fails :full
+  submit(edit server.state, ("chat", "p2"), case, server.now, quota: 1, has_room: true)
+}
+
+test "while memory is short, only a new report or practice case is refused for it" {
+  var server = Driver()
+  (name, line): (Name, Str) =
+    each(("forum", "SUBMIT KEY en spam low x"), ("root", "PRACTICE KEY en spam keep x"))
+  server.setup(name, [line.replace("KEY", "a")])
+  server.has_room = false
+  expect server.send(name, line.replace("KEY", "b")) == "ERR full"
+  expect server.send(name, line.replace("KEY", "a")) == "OK"
+  expect server.send(name, line.replace("KEY", "a") + "y") == "ERR conflict"
+  expect server.send(name, line.replace("KEY", "b").replace("spam", "jokes")) == "ERR no_category"
 }
 
 test "a producer collects its results, and forgets them to make room" {

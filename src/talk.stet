@@ -5,7 +5,6 @@ import error
 import net
 import semaphore
 import tasks
-import server/config
 import server/listener
 import server/rules
 import ./access { Directory, User }
@@ -21,7 +20,6 @@ import ./state { database }
 import ./terms { Age, Name }
 
 const max_line_size = 8_192
-const max_cases = 100_000
 const max_purged = 1_000           // by one request
 const signed_in_idle_timeout = 1h  // A reviewer may think for a long time.
 
@@ -98,23 +96,21 @@ fn respond(user: User, line: [u8], settings: Settings) -> Text {
 
 fn write(user: User, command: Command, settings: Settings) -> Text {
   catch_up()
-  needed = headroom.needed(database.state())
+  reserve = headroom.Reserve(database.state())
   offer = Offer {
     ticket: codec.hex(Random.bytes(8)),
     hold_time: settings.hold_time,
-    is_practice_turn: Random.below(100) < settings.practice
-      and config.has_memory_for_growth(needed),
+    is_practice_turn: Random.below(100) < settings.practice and reserve.leaves_room_for_practice(),
     luck: Random.below(1 << 48),
   }
 
-  has_room = config.has_memory_for_growth(needed + headroom.for_practice)
-  quota = if has_room { max_cases } else { 0 }
+  has_room = reserve.leaves_room_for_new_work()
   database.change(rules.no_caller(), (state, tx) => {
     if command is :acknowledge(_, _) | :forget(_) | :set_profile(_, _) | :set_category(_, _) {
       tx.allow_when_full()
     }
 
-    context = Context { caller: user.name, now: tx.now, offer, quota, has_room }
+    context = Context { caller: user.name, now: tx.now, offer, has_room }
     commands.run(edit state, command, context)
   })
 }
