@@ -1,4 +1,5 @@
-// Runs requests as talk.stet does, but with no network or disk, and with a clock that tests set.
+// Runs requests as requests.stet does, but with no network or disk, and with a clock that tests
+// set.
 import random
 import server/saved_state
 import ./access { Role, User }

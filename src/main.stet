@@ -10,19 +10,20 @@ import tasks
 import server/listener
 import server/saved_state
 import ./access { Directory }
+import ./requests
 import ./reviewing { HoldTime }
 import ./secrecy
 import ./state { database, upgrade_saved_data }
 import ./talk
 
 data Options is cli.Cli {
-  listen: net.Address,         // where clients connect
-  data: cli.File?,             // the folder that holds the queue (data by default)
-  hold: HoldTime = 10m,        // how long a reviewer has to answer
-  practice: talk.Chance = 20,  // the percentage of cases that are practice
+  listen: net.Address,             // where clients connect
+  data: cli.File?,                 // the folder that holds the queue (data by default)
+  hold: HoldTime = 10m,            // how long a reviewer has to answer
+  practice: requests.Chance = 20,  // the percentage of cases that are practice
 }
 
-fn serve(address: net.Address, directory: Directory, settings: talk.Settings) {
+fn serve(address: net.Address, directory: Directory, settings: requests.Settings) {
   has_listened = listener.serve(
     address.host,
     address.port,
@@ -40,11 +41,11 @@ fn main() {
   system.private_file_modes()  // so that this machine's other users can't read what it saves
   options = cli.read<Options>("second-opinion")
   directory = Directory.from_env()
-  settings = talk.Settings { hold_time: options.hold, practice: options.practice }
+  settings = requests.Settings { hold_time: options.hold, practice: options.practice }
   data: Path = options.data?.path() else "data"
   with saved_state.Store = database.open_in(data, saved_state.Options {}) {
     upgrade_saved_data()
-    with talk.Sorting = semaphore.Semaphore.new(1) {
+    with requests.Sorting = semaphore.Semaphore.new(1) {
       database.upkeep().run(() => serve(options.listen, directory, settings))
     }
   }

@@ -17,7 +17,7 @@ import ./validity { is_valid }
 // A refusal could give a secret away too.
 type Reply = replied(Text) | refused(Rejection)
 
-// What talk.stet does with a request.
+// What requests.stet does with a request.
 fn reply(edit state: State, request: Request, context: Context) -> Reply fails nothing {
   match request {
     :query(query) => :replied(queries.run(state, context.caller, query, context.now) catch e {
