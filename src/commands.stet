@@ -10,7 +10,7 @@ import ./hearings {
 import ./producers
 import ./promises {
   is_charged, is_end_of_time, is_for_panel, is_in_time, is_kept, is_late, is_stored, is_unexposed,
-  judges_nothing, judges_nothing_but, judges_only_own_case, sorts_arrivals,
+  judges_nothing, judges_only, report_in_hand, sorts_arrivals,
 }
 import ./protocol { Command }
 import ./rejection { Rejection }
@@ -61,13 +61,13 @@ pub fn run(edit state: State, command: Command, context: Context) -> Text {
   claim if succeeds {
     if command is :answer(_, verdict) {
       has_ended(old state, state, context.caller, :verdict(verdict))
-        and judges_only_own_case(old state, state, context.caller)
+        and judges_only(old state, state, report_in_hand(old state, context.caller), context.caller)
     } else if command is :appeal(key) and is_closed(old state, (context.caller, key)) {
       was_appealed(old state, state, (context.caller, key))
-        and judges_nothing_but(old state, state, (context.caller, key))
+        and judges_only(old state, state, (context.caller, key), none)
     } else if command is :acknowledge(key, _) {
       was_acknowledged(old state, state, (context.caller, key))
-        and judges_nothing_but(old state, state, (context.caller, key))
+        and judges_only(old state, state, (context.caller, key), none)
     } else {
       judges_nothing(old state, state)
     }

@@ -166,32 +166,24 @@ spec fn is_ungraded(old_row: Reviewer?, new_row: Reviewer?) -> Bool {
   later.record == earlier.record
 }
 
+// No other report gained a verdict or closed, and nobody else's record changed.
+pub spec fn judges_only(before: State, after: State, report: ReportId?, reviewer: Name?) -> Bool {
+  every id: ReportId {
+    report == some(id) or is_unjudged(before.reports.row(id), after.reports.row(id))
+  }
+    and every name: Name {
+      reviewer == some(name) or is_ungraded(before.reviewers.row(name), after.reviewers.row(name))
+    }
+}
+
 pub spec fn judges_nothing(before: State, after: State) -> Bool {
-  every id: ReportId { is_unjudged(before.reports.row(id), after.reports.row(id)) }
-    and every name: Name {
-      is_ungraded(before.reviewers.row(name), after.reviewers.row(name))
-    }
+  judges_only(before, after, none, none)
 }
 
-// The same, except for this report.
-pub spec fn judges_nothing_but(before: State, after: State, changed: ReportId) -> Bool {
-  every id: ReportId {
-    id == changed or is_unjudged(before.reports.row(id), after.reports.row(id))
-  }
-    and every name: Name {
-      is_ungraded(before.reviewers.row(name), after.reviewers.row(name))
-    }
-}
-
-// The same, except for this reviewer's record and the report that they had in hand.
-pub spec fn judges_only_own_case(before: State, after: State, judge: Name) -> Bool {
-  hold = before.reviewers.row(judge)?.hold else return false
-  every id: ReportId {
-    hold.subject == :report(id) or is_unjudged(before.reports.row(id), after.reports.row(id))
-  }
-    and every name: Name {
-      name == judge or is_ungraded(before.reviewers.row(name), after.reviewers.row(name))
-    }
+// It's none for a practice case.
+pub spec fn report_in_hand(state: State, name: Name) -> ReportId? {
+  hold = try state.reviewers.row(name)?.hold
+  if hold.subject is :report(id) { id } else { none }
 }
 
 // ## Exposure
