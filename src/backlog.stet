@@ -1,9 +1,9 @@
 // Applies a category's numbers to the reports that are waiting. There may be too many for one
 // change, so it's done in batches, from the one that has waited longest.
-import ./promises { has_moved }
+import ./promises/routing { has_moved }
+import ./promises/validity { is_valid }
 import ./state { State }
 import ./terms { Name, ReportId }
-import ./validity { is_valid }
 
 // The places that are still to be sorted. A report that joins the queue once the numbers have
 // changed is judged as it arrives, so `through` is fixed then, and no wave can add to the work.

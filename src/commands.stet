@@ -1,23 +1,22 @@
 // The requests that write, apart from PURGE. Each edits a draft of the State, which is discarded if
 // it's rejected.
-import ./ages { dates_decisions }
 import ./categories { Category }
-import ./endings { has_ended }
-import ./hearings {
-  counts_verdict, is_closed, is_heard_fairly, is_result, may_acknowledge, may_appeal,
-  was_acknowledged, was_appealed,
-}
 import ./producers
-import ./promises {
-  is_charged, is_end_of_time, is_for_panel, is_in_time, is_kept, is_late, is_stored, is_unexposed,
-  judges_nothing, judges_only, report_in_hand, sorts_arrivals,
-}
+import ./promises/acknowledgements { is_result, may_acknowledge, was_acknowledged }
+import ./promises/ages { dates_decisions }
+import ./promises/appeals { counts_verdict, is_heard_fairly, may_appeal, was_appealed }
+import ./promises/charges { is_charged, is_unexposed }
+import ./promises/closing { is_closed, judges_nothing, judges_only, report_in_hand }
+import ./promises/deadlines { is_end_of_time, is_in_time, is_late }
+import ./promises/endings { has_ended }
+import ./promises/routing { is_for_panel, sorts_arrivals }
+import ./promises/saving { is_kept, is_stored }
+import ./promises/validity { is_valid }
 import ./protocol { Command }
 import ./rejection { Rejection }
 import ./reviewing { Offer }
 import ./state { State }
 import ./terms { Case, Name, ReportId }
-import ./validity { is_valid }
 
 const max_categories = 100
 const max_reports = 100_000  // from one producer

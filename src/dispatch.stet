@@ -1,6 +1,6 @@
 // Chooses the report that a reviewer gets next.
 import ./lines { Line, Stage, stands_in, Stretch }
-import ./promises { is_for_panel }
+import ./promises/routing { is_for_panel }
 import ./reports { Report, Spot }
 import ./reviewers { Rank, Reviewer }
 import ./state { State }

@@ -12,7 +12,7 @@ import server/saved_state
 import ./access { Directory }
 import ./requests
 import ./reviewing { HoldTime }
-import ./secrecy
+import ./promises/secrecy
 import ./state { database, upgrade_saved_data }
 import ./talk
 

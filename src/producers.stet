@@ -1,13 +1,14 @@
 // What a producer can do with its own reports.
-import ./hearings {
-  is_closed, is_result, may_acknowledge, may_appeal, was_acknowledged, was_appealed,
-}
-import ./promises { is_stored, judges_nothing, sorts_arrivals, touches_only_report }
+import ./promises/acknowledgements { is_result, may_acknowledge, was_acknowledged }
+import ./promises/appeals { may_appeal, was_appealed }
+import ./promises/closing { is_closed, judges_nothing }
+import ./promises/routing { sorts_arrivals }
+import ./promises/saving { is_stored, touches_only_report }
+import ./promises/validity { is_valid }
 import ./rejection { Rejection }
 import ./reports { How, Report }
 import ./state { State }
 import ./terms { Case, Name, ReportId }
-import ./validity { is_valid }
 
 const results_per_reply = 100
 

@@ -1,10 +1,11 @@
 // Clears out a producer's old closed reports. A request may delete more than one change has memory
 // for, so it's done in batches. Only acknowledged reports go, or a decision could be missed.
-import ./ages { has_none_before, is_due, is_untouched, only_purges, settled_at }
-import ./hearings { is_closed, is_result }
+import ./promises/acknowledgements { is_result }
+import ./promises/ages { has_none_before, is_due, is_untouched, only_purges, settled_at }
+import ./promises/closing { is_closed }
+import ./promises/validity { is_valid }
 import ./state { State }
 import ./terms { Age, Name, ReportId }
-import ./validity { is_valid }
 
 data Candidate { id: ReportId, decided_at: Moment }
 

@@ -3,7 +3,7 @@
 import server/store
 import ./agreement { meets_threshold, Opinion, would_meet }
 import ./categories { Category }
-import ./hearings { ends_in }
+import ./promises/closing { ends_in }
 import ./terms { max_weight, Name, Urgency, Verdict }
 
 // A waiting report's place in the queue, and the time that it got it. Places only grow.

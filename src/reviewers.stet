@@ -16,6 +16,9 @@ pub type Subject = report(ReportId) | practice(answer: Verdict)
 // The case that a reviewer has in hand. They know it only by its ticket, which is random.
 pub data Hold { ticket: Text, ends: Moment, case: Case, subject: Subject }
 
+// How a hold ends.
+pub type Ending = verdict(Verdict) | passed | put_back
+
 pub type Reviewer {
   pub profile: Profile,
   pub record: Record = Record {},

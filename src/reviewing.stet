@@ -1,19 +1,20 @@
 // Hands cases to reviewers, and takes their answers.
-import ./ages { dates_decisions }
 import ./agreement { Opinion }
 import ./dispatch
-import ./endings { Ending, has_ended, is_returned, touches_only }
-import ./hearings { counts_verdict }
-import ./promises {
-  exposes_nobody, has_timed_out, is_charged, is_late, judges_nothing, keeps_reports, only_expires,
-  sorts_arrivals,
-}
+import ./promises/ages { dates_decisions }
+import ./promises/appeals { counts_verdict }
+import ./promises/charges { exposes_nobody, is_charged }
+import ./promises/closing { judges_nothing }
+import ./promises/deadlines { has_timed_out, is_late, only_expires }
+import ./promises/endings { has_ended, is_returned, touches_only }
+import ./promises/routing { sorts_arrivals }
+import ./promises/saving { keeps_reports }
+import ./promises/validity { is_valid }
 import ./rejection { Rejection }
 import ./reports { Report }
-import ./reviewers { Hold, Profile, Reviewer, Subject }
+import ./reviewers { Ending, Hold, Profile, Reviewer, Subject }
 import ./state { State }
 import ./terms { Name, ReportId, Verdict }
-import ./validity { is_valid }
 
 const max_reviewers = 10_000
 const late_holds_per_batch = 32  // Few enough to end when memory is short.
@@ -232,6 +233,7 @@ pub fn end_batch_of_late_holds(edit state: State, now: Moment) {
 // senior may get it again, since there may be nobody else to decide it.
 fn time_out(edit state: State, name: Name, now: Moment) {
   ending: Ending = if state.reviewer(name).profile.rank is :senior { :put_back } else { :passed }
+
   end_hold(edit state, name, ending, now)
 }
 

@@ -9,13 +9,13 @@ import ./categories { Category }
 import ./holds
 import ./lines { Reports }
 import ./practice { PracticeSet }
-import ./promises { is_end_of_time }
+import ./promises/deadlines { is_end_of_time }
+import ./promises/validity { is_valid }
 import ./rejection { Rejection }
 import ./reports { Progress, Report, Spot }
 import ./reviewers { Reviewer, ReviewerIndexes }
 import ./spells { Spells }
 import ./terms { Case, Name, Post, ReportId }
-import ./validity { is_valid }
 
 // How the appeals in one category have been decided. Deleting a report doesn't lower these.
 pub data AppealTotals { upheld: Int = 0, overturned: Int = 0 }

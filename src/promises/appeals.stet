@@ -1,25 +1,8 @@
-// What APPEAL and ACK may do to a closed report, and who may decide an appeal. Only claims use the
-// functions here, and they share no code with the commands or with `State.rules`.
-import ./reports { How, Outcome, Report }
-import ./state { State }
-import ./terms { Name, ReportId }
-
-pub spec fn is_closed(state: State, id: ReportId) -> Bool {
-  state.reports.row(id) is some(report) and report.status is :closed(_)
-}
-
-spec fn says_keep(outcome: Outcome) -> Bool { outcome is :agreed(:keep, _) | :decided(:keep, _) }
-
-// Whether the report is closed, and this is the last word of its status.
-pub spec fn ends_in(report: Report, how: How) -> Bool {
-  :closed(outcome) = report.status else return false
-  match how {
-    :agreement => report.contested() is none and outcome is :agreed(_, _)
-    :senior => report.contested() is none and outcome is :decided(_, _)
-    :upheld => report.contested() is some(first) and says_keep(first) == says_keep(outcome)
-    :overturned => report.contested() is some(first) and says_keep(first) != says_keep(outcome)
-  }
-}
+// What APPEAL may do to a closed report, and who may decide the appeal.
+import ../reports { How }
+import ../state { State }
+import ../terms { Name, ReportId }
+import ./closing { ends_in, has_same_history }
 
 // ## Appealing
 
@@ -46,13 +29,6 @@ pub spec fn was_appealed(before: State, after: State, id: ReportId) -> Bool {
     and later.is_escalated
     and spot.place == after.last_place
     and spot.place > before.last_place
-}
-
-spec fn has_same_history(earlier: Report, later: Report) -> Bool {
-  later.is_same_kind(earlier)
-    and later.decided_at == earlier.decided_at
-    and later.given() == earlier.given()
-    and later.passers() == earlier.passers()
 }
 
 // ## Hearing
@@ -97,27 +73,4 @@ spec fn upheld_in(state: State, category: Name) -> Int {
 
 spec fn overturned_in(state: State, category: Name) -> Int {
   state.appeal_totals.row(category)?.overturned else 0
-}
-
-// ## Acknowledging
-
-pub spec fn may_acknowledge(state: State, id: ReportId, how: How) -> Bool {
-  state.reports.row(id) is some(report) and ends_in(report, how)
-}
-
-// The report is marked, and is otherwise as it was.
-pub spec fn was_acknowledged(before: State, after: State, id: ReportId) -> Bool {
-  earlier = before.reports.row(id) else return false
-  later = after.reports.row(id) else return false
-  later.is_acknowledged
-    and later.status == earlier.status
-    and later.contested() == earlier.contested()
-    and has_same_history(earlier, later)
-}
-
-// Whether this report is among those that its producer has yet to acknowledge.
-pub spec fn is_result(state: State, id: ReportId) -> Bool {
-  state.reports.row(id) is some(report)
-    and report.status is :closed(_)
-    and not report.is_acknowledged
 }

@@ -1,8 +1,7 @@
-// When a report counts as decided, and what PURGE may delete. Only claims use the functions here,
-// and they share no code with purging.stet.
-import ./hearings { is_closed }
-import ./state { State }
-import ./terms { Name, ReportId }
+// When a report counts as decided, and what PURGE may delete.
+import ../state { State }
+import ../terms { Name, ReportId }
+import ./closing { is_closed }
 
 // A report is dated `now` if it has just closed. Otherwise it keeps the date that it had.
 pub spec fn dates_decisions(before: State, after: State, now: Moment) -> Bool {

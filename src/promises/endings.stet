@@ -1,13 +1,10 @@
-// The ways that a hold can end, and what each must do to the reviewer and the report. Only claims
-// use the functions here, and they share no code with reviewing.stet.
-import ./agreement { meets_threshold }
-import ./categories { Category }
-import ./reports { Report }
-import ./reviewers { Reviewer }
-import ./state { State }
-import ./terms { Name, Verdict }
-
-pub type Ending = verdict(Verdict) | passed | put_back
+// The ways that a hold can end, and what each must do to the reviewer and the report.
+import ../agreement { meets_threshold }
+import ../categories { Category }
+import ../reports { Report }
+import ../reviewers { Ending, Reviewer }
+import ../state { State }
+import ../terms { Name, Verdict }
 
 // Whether this reviewer had a case in hand, and it ended in this way.
 pub spec fn has_ended(before: State, after: State, name: Name, ending: Ending) -> Bool {

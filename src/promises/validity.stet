@@ -1,8 +1,8 @@
 // What's true of every State that requests can lead to. `State.rules` has each change prove it.
-import ./reports { Report }
-import ./reviewers { Hold, Reviewer }
-import ./state { State }
-import ./terms { Name, ReportId }
+import ../reports { Report }
+import ../reviewers { Hold, Reviewer }
+import ../state { State }
+import ../terms { Name, ReportId }
 
 pub spec fn is_valid(state: State) -> Bool {
   every id: ReportId {

@@ -1,6 +1,6 @@
 // The proofs leave out which report a FETCH chooses, so this runs whole days of work in two worlds.
 import random
-import ./driver { Driver }
+import ../driver { Driver }
 
 const names: List<Name> = ["ann", "bo", "cy", "di", "sam", "tia"]
 

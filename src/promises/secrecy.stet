@@ -1,17 +1,17 @@
 // Proves that a reviewer's replies don't give away a verdict or mark a practice case. Each public
 // function makes a reply in two worlds, and claims that they agree. Nothing calls them.
-import ./agreement { Opinion, route }
-import ./categories { Category }
-import ./commands { Context }
-import ./promises { is_stored }
-import ./protocol { Request }
-import ./purging
-import ./queries
-import ./rejection { Rejection }
-import ./reports { Outcome, Report }
-import ./reviewers { Hold, Reviewer }
-import ./state { State }
-import ./terms { Case, Name, ReportId }
+import ../agreement { Opinion, route }
+import ../categories { Category }
+import ../commands { Context }
+import ../protocol { Request }
+import ../purging
+import ../queries
+import ../rejection { Rejection }
+import ../reports { Outcome, Report }
+import ../reviewers { Hold, Reviewer }
+import ../state { State }
+import ../terms { Case, Name, ReportId }
+import ./saving { is_stored }
 import ./validity { is_valid }
 
 // A refusal could give a secret away too.
@@ -124,6 +124,7 @@ pub fn new_report_tells_nothing(
     and look_alike(one, other, context.caller)
     and identical(one.categories, other.categories)
     and any case: Case { is_stored(one, id, case) and is_stored(other, id, case) }
+
   here = reply(edit one, :command(:fetch), context)
   there = reply(edit other, :command(:fetch), context)
   proof_only(
