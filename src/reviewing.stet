@@ -65,7 +65,7 @@ fn may_keep(state: State, reviewer: Reviewer, hold: Hold, profile: Profile, now:
 
 // A reviewer who already has a case gets it again, at no cost, so a lost reply does no harm.
 pub fn fetch(edit state: State, name: Name, offer: Offer, now: Moment) -> Hold? {
-  // So the choice of a report can't depend on which way its verdicts went. See secrecy.stet.
+  // So the choice can't depend on which way any verdict went. See promises/secrecy.stet.
   claim never uses Report.opinions_if_closed
   claim never uses Report.keeps_opinions_of
   claim never uses Report.decision

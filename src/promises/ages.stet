@@ -3,6 +3,8 @@ import ../state { State }
 import ../terms { Name, ReportId }
 import ./closing { is_closed }
 
+// ## What `commands.run` promises
+
 // A report is dated `now` if it has just closed. Otherwise it keeps the date that it had.
 pub spec fn dates_decisions(before: State, after: State, now: Moment) -> Bool {
   every id: ReportId {
@@ -15,6 +17,8 @@ pub spec fn dates_decisions(before: State, after: State, now: Moment) -> Bool {
     }
   }
 }
+
+// ## What `purging.purge_batch` promises
 
 // When this report was decided, if it's this producer's, and is closed and acknowledged.
 pub spec fn settled_at(state: State, producer: Name, id: ReportId) -> Moment? {
@@ -42,7 +46,7 @@ pub spec fn is_untouched(before: State, after: State, id: ReportId) -> Bool {
   after.reports.row(id) == before.reports.row(id) and after.posts.row(id) == before.posts.row(id)
 }
 
-pub spec fn is_gone(state: State, id: ReportId) -> Bool {
+spec fn is_gone(state: State, id: ReportId) -> Bool {
   state.reports.row(id) is none and state.posts.row(id) is none
 }
 

@@ -1,10 +1,11 @@
 // What APPEAL may do to a closed report, and who may decide the appeal.
+import ../protocol { Command }
 import ../reports { How }
 import ../state { State }
 import ../terms { Name, ReportId }
-import ./closing { ends_in, has_same_history }
+import ./closing { ends_in, has_same_history, is_closed }
 
-// ## Appealing
+// ## What `commands.run` promises
 
 // An APPEAL is accepted if it's the first against a closed report, or repeats an undecided one.
 pub spec fn may_appeal(state: State, id: ReportId, has_room: Bool) -> Bool {
@@ -15,6 +16,29 @@ pub spec fn may_appeal(state: State, id: ReportId, has_room: Bool) -> Bool {
     report.contested() is not none
   }
 }
+
+// An APPEAL against a closed report puts it back in the queue.
+pub spec fn records_appeal(before: State, after: State, command: Command, caller: Name) -> Bool {
+  if command is :appeal(key) and is_closed(before, (caller, key)) {
+    was_appealed(before, after, (caller, key))
+  }
+}
+
+// Nobody hears an appeal against their own verdict, and the first decision is kept meanwhile.
+pub spec fn hears_fairly(before: State, after: State, caller: Name) -> Bool {
+  every id: ReportId { is_heard_fairly(before, after, id, caller) }
+}
+
+// The totals of appeals change only as one is decided.
+pub spec fn keeps_totals(before: State, after: State, command: Command, caller: Name) -> Bool {
+  if command is :answer(_, _) {
+    counts_verdict(before, after, caller)
+  } else {
+    identical(after.appeal_totals, before.appeal_totals)
+  }
+}
+
+// ## Terms
 
 // The report, which had never been appealed, keeps its outcome, its verdicts and its passes, and
 // waits for a senior at the back of the queue.
@@ -31,11 +55,9 @@ pub spec fn was_appealed(before: State, after: State, id: ReportId) -> Bool {
     and spot.place > before.last_place
 }
 
-// ## Hearing
-
 // If this report was an undecided appeal, it's still against the same outcome and has the same
 // verdicts. If it has closed, this caller decided it, who is a senior and had never been asked.
-pub spec fn is_heard_fairly(before: State, after: State, id: ReportId, caller: Name) -> Bool {
+spec fn is_heard_fairly(before: State, after: State, id: ReportId, caller: Name) -> Bool {
   earlier = before.reports.row(id) else return true
   if earlier.contested() is none or earlier.status is :closed(_) { return true }
   later = after.reports.row(id) else return false

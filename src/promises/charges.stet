@@ -1,11 +1,32 @@
 // What a reviewer pays for a case, out of their exposure allowance.
+import ../commands { Context }
+import ../protocol { Command }
 import ../reviewers { Reviewer }
 import ../state { State }
 import ../terms { Name }
 import ./deadlines { is_end_of_time }
 
+// ## What `commands.run` promises
+
+// Only a FETCH hands out a case, and only to its caller, who is charged for it and can afford it.
+pub spec fn only_fetch_exposes(
+  before: State,
+  after: State,
+  command: Command,
+  context: Context,
+) -> Bool {
+  every name: Name {
+    is_unexposed(before.reviewers.row(name), after.reviewers.row(name))
+      or (command is :fetch
+        and name == context.caller
+        and is_charged(before, after, name, context.now))
+  }
+}
+
+// ## Terms
+
 // They were handed nothing new, and their exposure is as it was.
-pub spec fn is_unexposed(old_row: Reviewer?, new_row: Reviewer?) -> Bool {
+spec fn is_unexposed(old_row: Reviewer?, new_row: Reviewer?) -> Bool {
   later = new_row else return old_row is none
   earlier = old_row else return later.hold is none
   later.exposure == earlier.exposure and (later.hold is none or later.hold == earlier.hold)

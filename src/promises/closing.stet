@@ -1,8 +1,33 @@
 // What it means for a report to be closed, and which verdicts and records a request may change.
+import ../protocol { Command }
 import ../reports { How, Outcome, Report }
 import ../reviewers { Reviewer }
 import ../state { State }
 import ../terms { Name, ReportId }
+
+// ## What `commands.run` promises
+
+// Only a VERDICT adds a verdict, closes a report or changes a record, and only for its own case. A
+// closed report changes only by its own producer's APPEAL or ACK.
+pub spec fn judges_only_own_case(
+  before: State,
+  after: State,
+  command: Command,
+  caller: Name,
+) -> Bool {
+  if command is :answer(_, _) {
+    judges_only(before, after, report_in_hand(before, caller), caller)
+  } else if command is :appeal(key) and is_closed(before, (caller, key)) {
+    judges_only(before, after, (caller, key), none)
+  } else if command is :acknowledge(key, _) {
+    judges_only(before, after, (caller, key), none)
+  } else {
+    // With `judges_nothing`, this would be nested too deeply for the proof of `State.rules`.
+    judges_only(before, after, none, none)
+  }
+}
+
+// ## Terms
 
 pub spec fn is_closed(state: State, id: ReportId) -> Bool {
   state.reports.row(id) is some(report) and report.status is :closed(_)
@@ -41,7 +66,7 @@ pub spec fn stays_open(earlier: Report, later: Report) -> Bool {
 
 // No verdict was added, changed or lost, and the report didn't close. It may be new, and it may be
 // gone if it had closed.
-pub spec fn is_unjudged(old_row: Report?, new_row: Report?) -> Bool {
+spec fn is_unjudged(old_row: Report?, new_row: Report?) -> Bool {
   match (old_row, new_row) {
     (none, none) => true
     (none, some(later)) => later.status is :waiting(_)
@@ -61,7 +86,7 @@ spec fn is_ungraded(old_row: Reviewer?, new_row: Reviewer?) -> Bool {
 }
 
 // No other report gained a verdict or closed, and nobody else's record changed.
-pub spec fn judges_only(before: State, after: State, report: ReportId?, reviewer: Name?) -> Bool {
+spec fn judges_only(before: State, after: State, report: ReportId?, reviewer: Name?) -> Bool {
   every id: ReportId {
     report == some(id) or is_unjudged(before.reports.row(id), after.reports.row(id))
   }
@@ -75,7 +100,7 @@ pub spec fn judges_nothing(before: State, after: State) -> Bool {
 }
 
 // It's none for a practice case.
-pub spec fn report_in_hand(state: State, name: Name) -> ReportId? {
+spec fn report_in_hand(state: State, name: Name) -> ReportId? {
   hold = try state.reviewers.row(name)?.hold
   if hold.subject is :report(id) { id } else { none }
 }

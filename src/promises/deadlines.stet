@@ -1,10 +1,60 @@
 // How long a case stays in hand, and what happens when its time runs out.
+import ../commands { Context }
+import ../protocol { Command }
 import ../reports { Report }
 import ../reviewers { Reviewer }
 import ../state { State }
 import ../terms { Name, ReportId }
 import ./closing { stays_open }
 import ./endings { has_ended }
+
+// ## What `commands.run` promises
+
+// No report is left with someone whose time has run out.
+pub spec fn leaves_nobody_late(after: State, now: Moment) -> Bool {
+  is_end_of_time(now) or every name: Name { not is_late(after, name, now) }
+}
+
+// A new case comes with the whole of the time to answer it.
+pub spec fn gives_whole_time(before: State, after: State, context: Context) -> Bool {
+  if after.reviewers.row(context.caller)?.hold is some(hold) {
+    before.reviewers.row(context.caller)?.hold == some(hold)
+      or hold.ends == context.now + context.offer.hold_time
+  }
+}
+
+// Until that has run out, only its reviewer's answer or new profile takes it from them.
+pub spec fn leaves_cases_in_hand(
+  before: State,
+  after: State,
+  command: Command,
+  context: Context,
+) -> Bool {
+  every name: Name {
+    after.reviewers.row(name)?.hold == before.reviewers.row(name)?.hold
+      or before.reviewers.row(name)?.hold is none
+      or is_late(before, name, context.now)
+      or (command is :answer(_, _) | :pass(_) and name == context.caller)
+      or (command is :set_profile(key, _) and name == key)
+  }
+}
+
+// Until then, a FETCH gives them the same case again.
+pub spec fn repeats_case_in_hand(before: State, after: State, context: Context) -> Bool {
+  if before.reviewers.row(context.caller)?.hold is some(hold) and context.now < hold.ends {
+    after.reviewers.row(context.caller)?.hold == some(hold)
+  }
+}
+
+// Any other case that a FETCH gives has the new ticket.
+pub spec fn gives_no_stale_ticket(before: State, after: State, context: Context) -> Bool {
+  if after.reviewers.row(context.caller)?.hold is some(hold) {
+    hold.ticket == context.offer.ticket
+      or is_in_time(before, context.caller, hold.ticket, context.now)
+  }
+}
+
+// ## Terms
 
 // Times are clamped at some 18,000 years from now, so the very last one has no next 24 hours.
 pub spec fn is_end_of_time(now: Moment) -> Bool { now + 24h == now }

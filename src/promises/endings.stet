@@ -1,10 +1,24 @@
 // The ways that a hold can end, and what each must do to the reviewer and the report.
 import ../agreement { meets_threshold }
 import ../categories { Category }
+import ../protocol { Command }
 import ../reports { Report }
 import ../reviewers { Ending, Reviewer }
 import ../state { State }
 import ../terms { Name, Verdict }
+
+// ## What `commands.run` promises
+
+// A VERDICT or a PASS ends its caller's hold as they said.
+pub spec fn records_answer(before: State, after: State, command: Command, caller: Name) -> Bool {
+  match command {
+    :answer(_, verdict) => has_ended(before, after, caller, :verdict(verdict))
+    :pass(_) => has_ended(before, after, caller, :passed)
+    else => true
+  }
+}
+
+// ## Terms
 
 // Whether this reviewer had a case in hand, and it ended in this way.
 pub spec fn has_ended(before: State, after: State, name: Name, ending: Ending) -> Bool {

@@ -5,6 +5,28 @@ import ../reports { Report }
 import ../state { State }
 import ../terms { Name, ReportId }
 
+// ## What `commands.run` promises
+
+// A regular reviewer is never handed a report that their panel can't settle by today's numbers.
+pub spec fn spares_regular_reviewer(before: State, after: State, caller: Name) -> Bool {
+  if after.reviewers.row(caller) is some(reviewer)
+      and reviewer.profile.rank is :regular
+      and reviewer.hold is some(hold)
+      and hold.subject is :report(id) {
+    before.reviewers.row(caller)?.hold == some(hold) or is_for_panel(after, id)
+  }
+}
+
+// Each report that has joined the queue was judged by the numbers in force.
+pub spec fn sorts_arrivals(before: State, after: State) -> Bool {
+  every id: ReportId {
+    after.reports.row(id) == before.reports.row(id)
+      or is_sorted(after.reports.row(id), before.categories)
+  }
+}
+
+// ## Terms
+
 // Whether regular reviewers could still settle this report, by its category's numbers in `state`.
 pub spec fn is_for_panel(state: State, id: ReportId) -> Bool {
   report = state.reports.row(id) else return false
@@ -14,20 +36,12 @@ pub spec fn is_for_panel(state: State, id: ReportId) -> Bool {
 
 // The report, if it's waiting, is escalated exactly when it's an appeal, or these categories say
 // that it needs a senior.
-pub spec fn is_sorted(row: Report?, categories: store.Table<Name, Category>) -> Bool {
+spec fn is_sorted(row: Report?, categories: store.Table<Name, Category>) -> Bool {
   report = row else return true
   if report.contested() is not none { return report.is_escalated }
   if report.status is :waiting(_) {
     categories.row(report.category) is some(rules)
       and report.is_escalated == report.needs_senior(rules)
-  }
-}
-
-// Each report that has joined the queue was judged by the numbers in force.
-pub spec fn sorts_arrivals(before: State, after: State) -> Bool {
-  every id: ReportId {
-    after.reports.row(id) == before.reports.row(id)
-      or is_sorted(after.reports.row(id), before.categories)
   }
 }
 
