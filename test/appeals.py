@@ -1,43 +1,6 @@
 #!/usr/bin/env python3
 """Acknowledges and appeals many reports, also on a full server, and opens older data."""
-import pathlib
-import shutil
-import time
-
-from harness import LONGEST_POST, Client, fill, server, tokens
-
-TEAM = [f"r{n}" for n in range(100)]
-
-
-def ask_all(clients, lines):
-    """Has each client send its line at once, which is much cheaper than a thread for each."""
-    for client, line in zip(clients, lines):
-        client.socket.sendall(f"{line}\n".encode())
-    return [client.replies.readline().rstrip("\n") for client in clients]
-
-
-def for_every_report(count, request):
-    """Sends `request(key)` for each of `count` keys, a hundred at a time."""
-    clients = [Client("forum") for _ in range(100)]
-    for n in range(count // 100):
-        assert ask_all(clients, [request(f"{n}-{worker}") for worker in range(100)]) == ["OK"] * 100
-
-
-def keep_every_report(count):
-    team = [Client(name) for name in TEAM]
-    for _ in range(count // 100):
-        tickets = [case.split()[2] for case in ask_all(team, ["FETCH"] * 100)]
-        assert ask_all(team, [f"VERDICT {ticket} keep" for ticket in tickets]) == ["OK"] * 100
-
-
-def time_of(client, line):
-    """The best of several tries, so that a busy machine doesn't count."""
-    def once():
-        start = time.perf_counter()
-        client.listing(line)
-        return time.perf_counter() - start
-
-    return min(once() for _ in range(50))
+from harness import LONGEST_POST, TEAM, Client, do_each, fill, keep_every_report, server, time_of, tokens, unpack
 
 
 def many_reports_can_be_acknowledged_and_appealed(count):
@@ -47,17 +10,17 @@ def many_reports_can_be_acknowledged_and_appealed(count):
         root.do("CATEGORY v 1 75 100 3")
         for name in TEAM:
             root.do(f"REVIEWER {name} regular 1000000 en")
-        for_every_report(count, lambda key: f"SUBMIT {key} en v normal {key}")
+        do_each("forum", [f"SUBMIT {key} en v normal {key}" for key in range(count)])
         keep_every_report(count)
         assert len(forum.listing("RESULTS")) == 100
 
-        for_every_report(count, lambda key: f"ACK {key} agreement")
+        do_each("forum", [f"ACK {key} agreement" for key in range(count)])
         assert forum.listing("RESULTS") == []
         assert time_of(forum, "RESULTS") < 0.002
         assert root.ask("STATS") == f"OK 0 0 {count}"
         assert forum.ask("SUBMIT more de v normal x") == ("ERR full" if count == 100_000 else "OK")
 
-        for_every_report(count, lambda key: f"APPEAL {key}")
+        do_each("forum", [f"APPEAL {key}" for key in range(count)])
 
     with server("large", REVIEWERS=tokens(TEAM + ["sam"])):
         root, forum = Client("root"), Client("forum")
@@ -81,7 +44,7 @@ def a_full_server_takes_acknowledgements_and_finishes_its_appeals():
             root.do("REVIEWER r0 regular 0 en")
             root.do(f"REVIEWER {senior} senior 0 en")
             count = fill("forum", lambda key: f"SUBMIT {key:x>64} en v low {post}")
-            assert len(Client("r0").work(lambda _: "keep")) == count
+            assert len(Client("r0").keep()) == count
 
             appealed = [key for key, *_ in forum.listing("RESULTS")]
             for key in appealed:
@@ -103,14 +66,14 @@ def a_full_server_takes_acknowledgements_and_finishes_its_appeals():
             assert reply == "ERR full", reply
             forum.do(f"APPEAL {appealed[0]}")
 
-            assert len(Client(senior).work(lambda _: "keep")) == len(appealed)
+            assert len(Client(senior).keep()) == len(appealed)
             assert root.listing("APPEALS") == [["v", "0", str(len(appealed)), "0"]]
 
 
 def reports_that_closed_before_there_were_appeals_can_be_appealed():
-    """The last release without appeals wrote old_data.zip. There, r0 passed a and r1 said `keep`,
-    sam said `remove` on b, and c is open. All three people are senior by now."""
-    shutil.unpack_archive(pathlib.Path(__file__).parent / "old_data.zip", "old")
+    """The last release without appeals wrote data_before_appeals.zip. There, r0 passed a and r1
+    said `keep`, sam said `remove` on b, and c is open. All three people are senior by now."""
+    unpack("data_before_appeals.zip", "old")
     with server("old"):
         root, forum = Client("root"), Client("forum")
         assert forum.listing("RESULTS") == ["a closed keep agreement".split(), "b closed remove senior".split()]

@@ -53,7 +53,7 @@ def the_largest_backlog_moves_in_order_despite_a_kill():
 
         # Each worker's reports joined the queue in the order of their numbers.
         next_number = [0] * 100
-        for _, post in Client("sam").work(lambda _: "keep"):
+        for post in Client("sam").keep():
             worker, n = map(int, post.split())
             assert n == next_number[worker], post
             next_number[worker] += 1
@@ -80,7 +80,7 @@ def a_full_server_can_move_its_backlog():
                     assert root.ask("STATS") == f"OK {count} 0 0"
 
             move_both_ways()
-            while any(together(lambda name: Client(name).work(lambda _: "keep"), team)):
+            while any(together(lambda name: Client(name).keep(), team)):
                 pass
             fill("root", lambda key: f"PRACTICE {key} de {category} keep {LONGEST_POST}")
             move_both_ways()

@@ -3,17 +3,9 @@
 import os
 import random
 
-from appeals import TEAM, ask_all, keep_every_report
-from harness import Client, fill, server, tokens
+from harness import TEAM, Client, ask_each, do_each, fill, keep_every_report, server, tokens
 
 LONG_NAME = "p" * 64
-
-
-def ask_each(name, lines):
-    """Sends the lines a hundred at a time, and returns the replies."""
-    clients = [Client(name) for _ in range(100)]
-    return [reply for at in range(0, len(lines), 100)
-            for reply in ask_all(clients[:len(lines) - at], lines[at:at + 100])]
 
 
 def fill_with_results(producer, new_key):
@@ -28,14 +20,7 @@ def fill_with_results(producer, new_key):
             return keys
         keys += accepted
         keep_every_report(len(accepted))
-        Client(TEAM[0]).work(lambda _: "keep")
-
-
-def close_reports(name, count):
-    client = Client(name)
-    for _ in range(count):
-        assert (reply := client.ask("FETCH")).startswith("OK case "), reply
-        client.do(f"VERDICT {reply.split()[2]} keep")
+        Client(TEAM[0]).keep()
 
 
 def results_can_be_acknowledged_on_a_full_server():
@@ -51,11 +36,11 @@ def results_can_be_acknowledged_on_a_full_server():
 
         keys = fill_with_results(LONG_NAME, lambda: os.urandom(32).hex())
         assert len(keys) >= 20_000, len(keys)
-        assert set(ask_each(LONG_NAME, [f"ACK {key} agreement" for key in keys])) == {"OK"}
-        close_reports("bo", 10)
+        do_each(LONG_NAME, [f"ACK {key} agreement" for key in keys])
+        Client("bo").keep(10)
 
     with server("results", "--practice", "0", **env):
-        close_reports("bo", 10)
+        Client("bo").keep(10)
         assert Client("root").ask("STATS") == f"OK 0 0 {len(keys) + 20}"
 
 
@@ -70,7 +55,7 @@ def each_step_of_a_report_gives_room_back(seed):
 
     def send(request):
         rng.choice([rng.shuffle, list.sort, list.reverse])(keys)
-        assert set(ask_each(producer, [request.format(key) for key in keys])) == {"OK"}
+        do_each(producer, [request.format(key) for key in keys])
 
     def take_all_room(step):
         return fill("chat", lambda key: f"SUBMIT {step}-{key} unread v low x")

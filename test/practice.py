@@ -1,20 +1,6 @@
 #!/usr/bin/env python3
 """Hands out practice cases across a restart and an upgrade, and on a full server."""
-import pathlib
-import shutil
-
-from harness import Client, fill, server, together, tokens
-
-
-def answer(name, count):
-    """Says `keep` to this many cases, and returns their posts."""
-    client, posts = Client(name), []
-    for _ in range(count):
-        assert (reply := client.ask("FETCH")).startswith("OK case "), reply
-        _, _, ticket, _, _, _, post = reply.split(" ", 6)
-        client.do(f"VERDICT {ticket} keep")
-        posts.append(post)
-    return posts
+from harness import Client, fill, server, together, tokens, unpack
 
 
 def each_reviewer_has_an_order_of_their_own():
@@ -28,29 +14,29 @@ def each_reviewer_has_an_order_of_their_own():
         Client("forum").do("SUBMIT a en v low real")
 
         # By chance, one of these fails a few times in a million runs.
-        had, other = answer("r0", 20), answer("r1", 20)
+        had, other = Client("r0").keep(20), Client("r1").keep(20)
         assert len(set(had) & set(other)) <= 5, (had, other)
         assert all(len(set(first) & set(posts[:20])) <= 5 for first in [had, other]), (had, other)
-        had += answer("r0", 480)
+        had += Client("r0").keep(480)
 
     with server("shuffled", "--practice", "100"):
-        assert sorted(had + answer("r0", 500)) == sorted(posts)
-        assert answer("r0", 1) == ["real"]
+        assert sorted(had + Client("r0").keep(500)) == sorted(posts)
+        assert Client("r0").keep(1) == ["real"]
 
 
 def nobody_gets_a_case_again_after_the_upgrade():
     """The last release that went in the order of adding wrote data_before_shuffling.zip. There, r0
     has answered q0 to q9 of 30 practice cases, and a real report is waiting."""
-    shutil.unpack_archive(pathlib.Path(__file__).parent / "data_before_shuffling.zip", "old")
+    unpack("data_before_shuffling.zip", "old")
     with server("old", "--practice", "100"):
         root = Client("root")
-        unseen = {f"q{n}" for n in range(10, 30)} - set(answer("r0", 5))
+        unseen = {f"q{n}" for n in range(10, 30)} - set(Client("r0").keep(5))
         assert len(unseen) == 15
         for n in range(30, 35):
             root.do(f"PRACTICE q{n} en v keep q{n}")
         root.do(f"RETIRE {unseen.pop()}")
-        assert sorted(answer("r0", 19)) == sorted([*unseen, *(f"q{n}" for n in range(30, 35))])
-        assert answer("r0", 1) == ["real"]
+        assert sorted(Client("r0").keep(19)) == sorted([*unseen, *(f"q{n}" for n in range(30, 35))])
+        assert Client("r0").keep(1) == ["real"]
 
 
 def practice_leaves_room_to_finish_on_a_full_server():
@@ -65,7 +51,7 @@ def practice_leaves_room_to_finish_on_a_full_server():
             forum.do(f"SUBMIT p{n} {language} v low real")
         assert fill("root", lambda key: f"PRACTICE {key} {language} v keep quiz") > 5000
 
-        shifts = together(lambda name: [post for _, post in Client(name).work(lambda _: "keep")], team)
+        shifts = together(lambda name: Client(name).keep(), team)
         assert sum(shift.count("quiz") for shift in shifts) > 100
         assert root.ask("STATS") == "OK 0 0 20"
 

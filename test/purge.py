@@ -1,12 +1,10 @@
 #!/usr/bin/env python3
 """Purges many reports, also on a full server, and purges older data."""
-import pathlib
 import shutil
-import signal
 import time
 
-from appeals import TEAM, for_every_report, keep_every_report, time_of
-from harness import LONGEST_POST, REGULARS, Client, fill, server, together, tokens
+from harness import (LONGEST_POST, REGULARS, TEAM, Client, copy_as_after_a_crash, do_each, fill, keep_every_report,
+                     server, time_of, together, tokens, unpack)
 
 
 def purge_all(count):
@@ -23,12 +21,12 @@ def many_reports_can_be_purged(count):
         root.do("CATEGORY v 1 75 100 3")
         for name in TEAM:
             root.do(f"REVIEWER {name} regular 1000000 en")
-        for_every_report(count, lambda key: f"SUBMIT {key} en v normal {key}")
+        do_each("forum", [f"SUBMIT {key} en v normal {key}" for key in range(count)])
         keep_every_report(count)
 
         # It's quick when none goes, whether they're unacknowledged or too young.
         assert time_of(root, "PURGE forum 0") < 0.002
-        for_every_report(count, lambda key: f"ACK {key} agreement")
+        do_each("forum", [f"ACK {key} agreement" for key in range(count)])
         assert time_of(root, "PURGE forum 3600") < 0.002
 
         assert forum.ask("SUBMIT urgent en v high x") == ("ERR full" if count == 100_000 else "OK")
@@ -52,14 +50,12 @@ def a_full_server_can_be_purged():
             count = 0
             while added := fill("forum", lambda key: f"SUBMIT {f'{key}-{count}':x>64} en v low {post}"):
                 count += added
-                together(lambda name: Client(name).work(lambda _: "keep"), REGULARS)
+                together(lambda name: Client(name).keep(), REGULARS)
                 while results := forum.listing("RESULTS"):
                     together(lambda n: acknowledge(results[n::10]), range(10))
             assert count > 1000, count
 
-            process.send_signal(signal.SIGSTOP)  # so that the copy is what a crash would leave
-            shutil.copytree(f"full-{memory}", f"copy-{memory}")
-            process.send_signal(signal.SIGCONT)
+            copy_as_after_a_crash(process, f"full-{memory}", f"copy-{memory}")
             purge_all(count)
             forum.do(f"SUBMIT again en v low {post}")
 
@@ -78,7 +74,7 @@ def acknowledge(results):
 def reports_from_before_purge_count_as_decided_when_first_opened():
     """The last release without PURGE wrote data_before_purge.zip. There, r0 said `keep` on a, b and
     c. Then a was acknowledged, and c was acknowledged and appealed."""
-    shutil.unpack_archive(pathlib.Path(__file__).parent / "data_before_purge.zip", "old")
+    unpack("data_before_purge.zip", "old")
     shutil.copytree("old", "unasked")
     with server("unasked"):  # Opening it is enough, with no request.
         pass

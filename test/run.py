@@ -2,13 +2,13 @@
 """Runs the built server, for what a simulation can't show: real sockets, a kill, size and memory."""
 import collections
 import shutil
-import signal
 import socket
 import subprocess
 import time
 from concurrent.futures import ThreadPoolExecutor
 
-from harness import COMMAND, ENV, LONGEST_POST, PORT, PROGRAM, REGULARS, Client, fill, server, together, token, tokens
+from harness import (COMMAND, ENV, LONGEST_POST, PORT, PROGRAM, REGULARS, Client, copy_as_after_a_crash, fill, server,
+                     together, token, tokens)
 
 
 def a_team_settles_every_report():
@@ -80,7 +80,7 @@ def the_largest_requests_work():
         assert root.ask(f"REVIEWER r0 regular 100 {','.join(languages)},more") == "ERR bad"
         for n in range(2000):
             forum.do(f"SUBMIT {long_name(n)} {languages[n // 100]} {long_name(n % 100)} low {LONGEST_POST}")
-        assert [post for _, post in Client("r0").work(lambda _: "keep")] == [LONGEST_POST] * 100
+        assert Client("r0").keep() == [LONGEST_POST] * 100
 
 
 def a_full_server_can_be_emptied():
@@ -89,7 +89,7 @@ def a_full_server_can_be_emptied():
         root.do("CATEGORY spam 0 51 100 1")
         root.do("REVIEWER r0 regular 0 en")
         count = fill("forum", lambda key: f"SUBMIT {key} en spam low {LONGEST_POST}")
-        assert len(Client("r0").work(lambda _: "keep")) == count
+        assert len(Client("r0").keep()) == count
         forum = Client("forum")
         while results := forum.listing("RESULTS"):
             for key, *_ in results:
@@ -106,7 +106,7 @@ def a_server_full_of_short_posts_has_room_for_their_verdicts():
             root.do(f"REVIEWER {name} regular 0 en")
         count = fill("forum", lambda key: f"SUBMIT {key} en spam low {'x' * 200}")
         for name in team:
-            assert len(Client(name).work(lambda _: "keep")) == count
+            assert len(Client(name).keep()) == count
         assert root.ask("STATS") == f"OK 0 0 {count}"
 
 
@@ -129,7 +129,7 @@ def a_full_server_can_finish_what_it_accepted():
             for name in team:
                 assert (reply := Client(name).ask("FETCH")).startswith("OK case "), reply
             with ThreadPoolExecutor(20) as pool:
-                while any(list(pool.map(lambda name: Client(name).work(lambda _: "keep"), team))):
+                while any(list(pool.map(lambda name: Client(name).keep(), team))):
                     pass
             assert Client("root").ask("STATS") == f"OK 0 0 {count}"
 
@@ -149,9 +149,7 @@ def a_full_server_goes_on_after_a_crowd_runs_out_of_time():
         for name in crowd:
             assert (reply := Client(name).ask("FETCH")).startswith("OK case "), reply
 
-        process.send_signal(signal.SIGSTOP)  # so that the copy is what a crash would leave
-        shutil.copytree("crowd", "outage")
-        process.send_signal(signal.SIGCONT)
+        copy_as_after_a_crash(process, "crowd", "outage")
         time.sleep(5.1)
         assert Client("r0").ask("FETCH") == "OK none"
         assert root.ask("STATS") == "OK 0 3000 0"

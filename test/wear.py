@@ -1,12 +1,9 @@
 #!/usr/bin/env python3
 """Checks that a large team's work leaves no memory in use once its reports are gone."""
 import itertools
-import pathlib
 import random
-import shutil
-import signal
 
-from harness import Client, fill, server, tokens
+from harness import Client, copy_as_after_a_crash, fill, server, tokens, unpack
 
 CATEGORIES, LANGUAGES, TEAM = ([f"{kind}{n:063}" for n in range(count)]
                                for kind, count in [("c", 30), ("l", 10), ("r", 300)])
@@ -33,7 +30,7 @@ def submission(key):
 def close_and_forget_all():
     root, forum = Client("root"), Client("forum")
     while not root.ask("STATS").startswith("OK 0 0 "):
-        Client(random.choice(TEAM)).work(lambda _: "keep")
+        Client(random.choice(TEAM)).keep()
     while results := forum.listing("RESULTS"):
         for key, *_ in results:
             forum.do(f"FORGET {key}")
@@ -52,9 +49,7 @@ def reports_that_are_gone_leave_their_room_behind(count):
                 forum.do(submission("p"))
             close_and_forget_all()
 
-        process.send_signal(signal.SIGSTOP)  # so that the copy is what a crash would leave
-        shutil.copytree("used", "restarted")
-        process.send_signal(signal.SIGCONT)
+        copy_as_after_a_crash(process, "used", "restarted")
         assert (room := fill("forum", submission)) >= at_first * 3 / 4, (room, at_first)
 
     with small_server("restarted"):
@@ -68,7 +63,7 @@ def worn_data_gets_its_room_back():
         add_team()
         when_new = fill("forum", submission)
 
-    shutil.unpack_archive(pathlib.Path(__file__).parent / "worn_data.tar.xz", "worn")
+    unpack("worn_data.tar.xz", "worn")
     with small_server("worn"):
         forum = Client("forum")
         for _ in range(100):
