@@ -1,78 +1,103 @@
 #!/usr/bin/env python3
-"""Checks that a server which is short of memory can finish what it has accepted."""
-import os
-import random
+"""Checks that a server which is short of memory can finish reviewing what it has accepted."""
+import shutil
+import time
+from concurrent.futures import ThreadPoolExecutor
 
-from harness import TEAM, Client, ask_each, do_each, fill, keep_every_report, server, tokens
-
-LONG_NAME = "p" * 64
-
-
-def fill_with_results(producer, new_key):
-    """Has the team close reports until no more are accepted, and returns their keys."""
-    keys = []
-    while True:
-        offered = [new_key() for _ in range(2000)]
-        replies = ask_each(producer, [f"SUBMIT {key} en v low x" for key in offered])
-        assert set(replies) <= {"OK", "ERR full"}, set(replies)
-        accepted = [key for key, reply in zip(offered, replies) if reply == "OK"]
-        if not accepted:
-            return keys
-        keys += accepted
-        keep_every_report(len(accepted))
-        Client(TEAM[0]).keep()
+from harness import LONGEST_POST, Client, copy_as_after_a_crash, fill, server, tokens
 
 
-def results_can_be_acknowledged_on_a_full_server():
-    env = dict(STET_MEMORY="48M", PRODUCERS=tokens(["chat", LONG_NAME]), REVIEWERS=tokens(TEAM + ["bo"]))
-    with server("results", "--practice", "0", **env):
-        root, chat = Client("root"), Client("chat")
-        root.do("CATEGORY v 0 75 100 3")
-        root.do("REVIEWER bo regular 0 de")
-        for name in TEAM:
-            root.do(f"REVIEWER {name} regular 0 en")
-        for n in range(20):
-            chat.do(f"SUBMIT d{n} de v low x")
-
-        keys = fill_with_results(LONG_NAME, lambda: os.urandom(32).hex())
-        assert len(keys) >= 20_000, len(keys)
-        do_each(LONG_NAME, [f"ACK {key} agreement" for key in keys])
-        Client("bo").keep(10)
-
-    with server("results", "--practice", "0", **env):
-        Client("bo").keep(10)
-        assert Client("root").ask("STATS") == f"OK 0 0 {len(keys) + 20}"
-
-
-def each_step_of_a_report_gives_room_back(seed):
-    """New reports may take all the room that the server offers. So each later step of a report has to
-    cost less than was kept back for it, whatever its names are and in whatever order it comes."""
-    print("seed", seed)
-    rng = random.Random(seed)
-    producer, width = "p" * rng.randint(1, 64), rng.randint(16, 64)
-    is_counted = rng.choice([True, False])
-    keys = [f"{n:0{width}}" if is_counted else rng.randbytes(32).hex()[:width] for n in range(8000)]
-
-    def send(request):
-        rng.choice([rng.shuffle, list.sort, list.reverse])(keys)
-        do_each(producer, [request.format(key) for key in keys])
-
-    def take_all_room(step):
-        return fill("chat", lambda key: f"SUBMIT {step}-{key} unread v low x")
-
-    with server("steps", STET_MEMORY="80M", PRODUCERS=tokens(["chat", producer]), REVIEWERS=tokens(TEAM)):
+def a_full_server_can_be_emptied():
+    with server("full", STET_MEMORY="64M"):
         root = Client("root")
-        root.do("CATEGORY v 0 75 100 3")
-        for name in TEAM:
+        root.do("CATEGORY spam 0 51 100 1")
+        root.do("REVIEWER r0 regular 0 en")
+        count = fill("forum", lambda key: f"SUBMIT {key} en spam low {LONGEST_POST}")
+        assert len(Client("r0").keep()) == count
+        forum = Client("forum")
+        while results := forum.listing("RESULTS"):
+            for key, *_ in results:
+                forum.do(f"FORGET {key}")
+        forum.do(f"SUBMIT again en spam low {LONGEST_POST}")
+
+
+def a_server_full_of_short_posts_has_room_for_their_verdicts():
+    team = [f"{n:064}" for n in range(3)]
+    with server("short", STET_MEMORY="32M", REVIEWERS=tokens(team)):
+        root = Client("root")
+        root.do("CATEGORY spam 0 75 300 3")
+        for name in team:
             root.do(f"REVIEWER {name} regular 0 en")
-        send("SUBMIT {} en v low x")
-        take_all_room("submitted")
-        keep_every_report(len(keys))
-        assert take_all_room("closed") > 100
-        send("ACK {} agreement")
-        assert take_all_room("acknowledged") > 100
+        count = fill("forum", lambda key: f"SUBMIT {key} en spam low {'x' * 200}")
+        for name in team:
+            assert len(Client(name).keep()) == count
+        assert root.ask("STATS") == f"OK 0 0 {count}"
 
 
-if __name__ == "__main__":
-    each_step_of_a_report_gives_room_back(random.randrange(1 << 32))
-    results_can_be_acknowledged_on_a_full_server()
+def a_full_server_can_finish_what_it_accepted():
+    """Reviewing takes memory for each seat on a panel, and for each case in hand."""
+    for memory, post, panel, team_size in [
+        ("32M", "x", 20, 20),
+        ("32M", "x" * 1000, 5, 100),
+        ("64M", LONGEST_POST, 1, 800),
+    ]:
+        team = [f"{n:064}" for n in range(team_size)]
+        with server(f"finish-{panel}", STET_MEMORY=memory, REVIEWERS=tokens(team)):
+            root = Client("root")
+            root.do(f"CATEGORY gore 1 100 {100 * panel} {panel}")
+            for name in team:
+                root.do(f"REVIEWER {name} regular 1000000 en")
+            count = fill("forum", lambda key: f"SUBMIT {key} en gore low {post}")
+            assert count >= 1000, count
+
+            for name in team:
+                assert (reply := Client(name).ask("FETCH")).startswith("OK case "), reply
+            with ThreadPoolExecutor(20) as pool:
+                while any(list(pool.map(lambda name: Client(name).keep(), team))):
+                    pass
+            assert Client("root").ask("STATS") == f"OK 0 0 {count}"
+
+
+def a_full_server_goes_on_after_a_crowd_runs_out_of_time():
+    """The crowd joins once the server is full, so no memory was kept back for them."""
+    crowd = [f"r{n}" for n in range(3000)]
+    env = dict(STET_MEMORY="64M", REVIEWERS=tokens(crowd))
+    with server("crowd", "--hold", "5s", **env) as process:
+        root, forum = Client("root"), Client("forum")
+        root.do("CATEGORY spam 0 51 100 1")
+        for name in crowd:
+            forum.do(f"SUBMIT {name} en spam low {LONGEST_POST}")
+        fill("root", lambda key: f"PRACTICE {key} de spam keep {LONGEST_POST}")
+        for name in crowd:
+            root.do(f"REVIEWER {name} regular 0 en")
+        for name in crowd:
+            assert (reply := Client(name).ask("FETCH")).startswith("OK case "), reply
+
+        copy_as_after_a_crash(process, "crowd", "outage")
+        time.sleep(5.1)
+        assert Client("r0").ask("FETCH") == "OK none"
+        assert root.ask("STATS") == "OK 0 3000 0"
+
+    # After an outage, any kind of write may be the first, and it gets its usual reply.
+    for name, line, reply in [
+        ("root", "CATEGORY spam 0 51 100 1", "OK"),
+        ("root", "CATEGORY spam 0 51 100 2", "OK"),  # which opens all the crowd's reports again
+        ("root", "REVIEWER r0 regular 0 -", "OK"),
+        ("root", f"PRACTICE k0-0 de spam keep {LONGEST_POST}", "OK"),
+        ("root", "RETIRE k0-0", "OK"),
+        ("forum", f"SUBMIT r0 en spam low {LONGEST_POST}", "OK"),
+        ("forum", "FORGET r0", "ERR open"),
+        ("r0", "FETCH", "OK none"),
+        ("r0", "VERDICT late keep", "ERR ticket"),
+        ("r0", "PASS late", "ERR ticket"),
+    ]:
+        shutil.rmtree("crowd")
+        shutil.copytree("outage", "crowd")
+        with server("crowd", **env):
+            assert Client(name).ask(line) == reply, line[:60]
+
+
+a_full_server_can_be_emptied()
+a_server_full_of_short_posts_has_room_for_their_verdicts()
+a_full_server_can_finish_what_it_accepted()
+a_full_server_goes_on_after_a_crowd_runs_out_of_time()
