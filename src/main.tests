@@ -41,6 +41,29 @@ fn reconnect(names: [Str]) {
   sign_in(names)
 }
 
+// Cuts the power, starts the server again, and signs these users in.
+fn restart(names: [Str]) {
+  power_loss()
+  start([])
+  reconnect(names)
+}
+
+// Sends each line, and expects an `OK` for it.
+fn setup(name: Str, lines: [Str]) {
+  for line in lines { expect send(name, line) == "OK" }
+}
+
+fn ticket_in(reply: Str) -> Text {
+  expect reply.starts_with("OK case ")
+  reply.split(' ').list()[2]
+}
+
+fn review(name: Str, verdict: Str) {
+  expect send(name, "VERDICT {ticket_in(send(name, "FETCH"))} {verdict}") == "OK"
+}
+
+// ## Connections
+
 test "a token decides who a client is, and what it may do" {
   with_server(() => {
     expect send("a", "AUTH {token("root")}") == "OK admin root"
@@ -135,9 +158,7 @@ test "a category is checked, and survives a power failure" {
     expect send("root", "CATEGORY spam 0 50 150 3") == "ERR bad"
     expect send("root", "CATEGORY spam 0 60 150 3") == "OK"
 
-    power_loss()
-    start([])
-    reconnect(["root"])
+    restart(["root"])
     expect send("root", "CATEGORIES") == "OK 1\nspam 0 60 150 3"
   })
 }
@@ -166,23 +187,12 @@ fn with_report(scenario: fn()) {
   })
 }
 
-fn ticket_in(reply: Str) -> Text {
-  expect reply.starts_with("OK case ")
-  reply.split(' ').list()[2]
-}
-
-fn review(name: Str, verdict: Str) {
-  expect send(name, "VERDICT {ticket_in(send(name, "FETCH"))} {verdict}") == "OK"
-}
-
 test "verdicts, exposure and a case in hand survive a power failure" {
   with_report(() => {
     review("ann", "remove")
     case = send("bo", "FETCH")
 
-    power_loss()
-    start([])
-    reconnect(["forum", "ann", "bo"])
+    restart(["forum", "ann", "bo"])
     expect send("ann", "EXPOSURE") == "OK 10 15"
     expect send("bo", "FETCH") == case
     expect send("bo", "VERDICT {ticket_in(case)} remove") == "OK"
@@ -194,13 +204,11 @@ test "a reviewer with a new token keeps their record, exposure and case in hand"
   with_server(() => {
     start(["--listen", "127.0.0.1:8090", "--practice", "100"])
     sign_in(["root", "forum", "ann"])
-    for line in [
+    setup("root", [
       "CATEGORY v 10 75 100 3",
       "REVIEWER ann regular 100 en",
       "PRACTICE q en v keep quiz",
-    ] {
-      expect send("root", line) == "OK"
-    }
+    ])
 
     expect send("forum", "SUBMIT a en v high a") == "OK"
     expect send("ann", "FETCH").ends_with(" quiz")
@@ -295,9 +303,7 @@ test "a cut panel has moved the backlog by the time it's confirmed, and that sur
     expect send("root", "CATEGORY gore 10 66 200 0") == "OK"
     expect send("root", "STATS") == "OK 0 2 0"
 
-    power_loss()
-    start([])
-    reconnect(["root", "ann"])
+    restart(["root", "ann"])
     expect send("root", "STATS") == "OK 0 2 0"
     expect send("ann", "FETCH") == "OK none"
   })
@@ -309,9 +315,11 @@ fn with_backlog(scenario: fn()) {
   with_server(() => {
     sign_in(["root", "forum", "ann", "sam"])
     expect send("root-2", "AUTH {token("root")}") == "OK admin root"
-    for line in ["CATEGORY v 0 75 100 3", "REVIEWER ann regular 0 en", "REVIEWER sam senior 0 en"] {
-      expect send("root", line) == "OK"
-    }
+    setup("root", [
+      "CATEGORY v 0 75 100 3",
+      "REVIEWER ann regular 0 en",
+      "REVIEWER sam senior 0 en",
+    ])
 
     for n in 0..600 { expect send("forum", "SUBMIT p{n} en v low p{n}") == "OK" }
     expect send("forum", "SUBMIT last en v high last") == "OK"
@@ -411,9 +419,7 @@ fn check_bo_counts_once(case: Str, reply: Str) {
 test "a report from a fast clock waits by its own date, and holds up no other" {
   with_server(() => {
     sign_in(["root", "forum"])
-    for line in ["CATEGORY v 10 75 100 3", "REVIEWER sam senior 100 en"] {
-      expect send("root", line) == "OK"
-    }
+    setup("root", ["CATEGORY v 10 75 100 3", "REVIEWER sam senior 100 en"])
 
     move_clock(24h * 30)
     expect send("forum", "SUBMIT a en v high a") == "OK"
@@ -440,13 +446,11 @@ test "a report from a fast clock waits by its own date, and holds up no other" {
 fn with_threat(sync_time: Duration, scenario: fn()) {
   with_server(() => {
     sign_in(["root", "chat", "ann"])
-    for line in [
+    setup("root", [
       "CATEGORY spam 1 75 100 3",
       "CATEGORY threat 1 75 100 3",
       "REVIEWER ann regular 1000 en",
-    ] {
-      expect send("root", line) == "OK"
-    }
+    ])
 
     expect send("chat", "SUBMIT u en threat high urgent") == "OK"
     set_disk_fault(:slow(sync_time))
@@ -535,15 +539,13 @@ test "however slow the disk and long the wave, no request of root's holds up rev
 fn with_closed_reports(scenario: fn()) {
   with_reviewers(["ann", "sam", "tia"], () => {
     sign_in(["root", "forum", "ann", "sam", "tia"])
-    for line in [
+    setup("root", [
       "CATEGORY v 10 75 100 3",
       "CATEGORY w 10 75 100 3",
       "REVIEWER ann regular 1000 en",
       "REVIEWER sam senior 1000 en",
       "REVIEWER tia senior 1000 en",
-    ] {
-      expect send("root", line) == "OK"
-    }
+    ])
 
     for key in ["a", "b", "c"] {
       expect send("forum", "SUBMIT {key} en v normal {key}") == "OK"
@@ -552,12 +554,6 @@ fn with_closed_reports(scenario: fn()) {
 
     scenario()
   })
-}
-
-fn restart(names: [Str]) {
-  power_loss()
-  start([])
-  reconnect(names)
 }
 
 test "appeals, their totals and acknowledgements survive a power failure" {
