@@ -1,24 +1,14 @@
-import ./driver { Driver }
+import ./driver { Driver, one_verdict, with_reports }
 
-// Returns a server with these reports in a category v, where one newcomer's verdict closes each.
-fn with_reports(keys: [Str]) -> Driver {
-  var server = Driver {}
-  server.setup("root", ["CATEGORY v 10 75 100 3"])
-  for name in ["ann", "bo"] { server.setup("root", ["REVIEWER {name} regular 1000 en"]) }
-  for name in ["sam", "tia"] { server.setup("root", ["REVIEWER {name} senior 1000 en"]) }
-  for key in keys { server.setup("forum", ["SUBMIT {key} en v normal {key}"]) }
-  server
-}
-
-// The same, once ann has said `keep` on each.
+// Returns a server where ann's `keep` has closed each of these reports.
 fn with_kept(keys: [Str]) -> Driver {
-  var server = with_reports(keys)
+  var server = with_reports(one_verdict, keys)
   for key in keys { expect server.review("ann", "keep") == key }
   server
 }
 
 test "a senior who hasn't judged a report can overturn it, once" {
-  var server = with_reports(["a"])
+  var server = with_reports(one_verdict, ["a"])
   expect server.review("ann", "remove") == "a"
   server.setup("forum", ["APPEAL a", "APPEAL a"])
   for _ in ["waiting", "in hand"] {
@@ -41,7 +31,7 @@ test "a senior who hasn't judged a report can overturn it, once" {
 }
 
 test "a senior doesn't hear an appeal against their own decision" {
-  var server = with_reports([])
+  var server = with_reports(one_verdict, [])
   server.setup("root", ["CATEGORY v 10 75 100 0"])
   server.setup("forum", ["SUBMIT a en v normal a"])
   expect server.review("sam", "remove") == "a"
@@ -53,7 +43,7 @@ test "a senior doesn't hear an appeal against their own decision" {
 }
 
 test "nobody who judged or passed a report hears its appeal, in any rank" {
-  var server = with_reports(["a"])
+  var server = with_reports(one_verdict, ["a"])
   expect server.send("ann", "FETCH").ends_with(" a")
   if each(true, false) { server.setup("ann", ["PASS ann"]) } else { server.now += 10m }
   expect server.review("bo", "keep") == "a"
@@ -85,7 +75,7 @@ test "an appeal joins the back of the escalated reports, and CATEGORY doesn't mo
 }
 
 test "only its own producer appeals a closed report, and only a senior who can afford it hears it" {
-  var server = with_reports(["a"])
+  var server = with_reports(one_verdict, ["a"])
   expect server.send("forum", "APPEAL a") == "ERR open"
   expect server.send("forum", "APPEAL b") == "ERR missing"
   expect server.review("ann", "keep") == "a"
@@ -139,7 +129,7 @@ test "a key that was forgotten after its appeal starts a report with an appeal o
 // ## Acknowledging
 
 test "an acknowledgement is for one decision, so it can't hide the result of an appeal" {
-  var server = with_reports(["a"])
+  var server = with_reports(one_verdict, ["a"])
   expect server.review("ann", "remove") == "a"
   expect server.send("forum", "ACK a senior") == "ERR conflict"
   expect server.send("forum", "RESULTS") == "OK 1\na closed remove agreement"
@@ -160,7 +150,7 @@ test "an acknowledgement is for one decision, so it can't hide the result of an 
 
 test "a producer gets past its first hundred results without forgetting them" {
   set_time_limit(120s)
-  var server = with_reports([])
+  var server = with_reports(one_verdict, [])
   server.setup("root", ["CATEGORY v 0 75 100 3"])
   for n in 0..150 { server.setup("forum", ["SUBMIT p{n} en v normal p{n}"]) }
   for n in 0..150 { expect server.review("ann", "keep") == "p{n}" }

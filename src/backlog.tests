@@ -1,13 +1,4 @@
-import ./driver { Driver }
-
-// Returns a server that has these reports in a category v with these numbers.
-fn with_reports(numbers: Str, keys: [Str]) -> Driver {
-  var server = Driver {}
-  for name in ["ann", "bo", "cy"] { server.setup("root", ["REVIEWER {name} regular 1000 en"]) }
-  server.setup("root", ["REVIEWER sam senior 1000 en", "CATEGORY v {numbers}"])
-  for key in keys { server.setup("forum", ["SUBMIT {key} en v normal {key}"]) }
-  server
-}
+import ./driver { Driver, with_reports }
 
 test "a panel of 0 leaves the whole backlog to seniors" {
   var server = with_reports("10 75 100 3", ["a", "b"])

@@ -8,6 +8,7 @@ import ./commands { Context }
 import ./protocol
 import ./purging
 import ./queries
+import ./rejection { Rejection }
 import ./reviewing { Offer }
 import ./state { State }
 import ./terms { Name }
@@ -33,6 +34,20 @@ pub fn Driver.new() -> Driver {
   driver
 }
 
+// Returns a server with these reports waiting in a category v, which has these numbers. Each post
+// is its report's key. Ann, bo and cy are regular reviewers, and sam and tia are seniors.
+pub fn with_reports(numbers: Str, keys: [Str]) -> Driver {
+  var server = Driver {}
+  server.setup("root", ["CATEGORY v {numbers}"])
+  for name in ["ann", "bo", "cy"] { server.setup("root", ["REVIEWER {name} regular 1000 en"]) }
+  for name in ["sam", "tia"] { server.setup("root", ["REVIEWER {name} senior 1000 en"]) }
+  for key in keys { server.setup("forum", ["SUBMIT {key} en v normal {key}"]) }
+  server
+}
+
+// A category's numbers, by which a case costs 10 and one newcomer's verdict closes it.
+pub const one_verdict: Str = "10 75 100 3"
+
 fn role_of(name: Name) -> Role {
   match name {
     "root" => :admin
@@ -48,12 +63,22 @@ pub fn Driver.send(edit self, name: Name, line: Str) -> Text {
     return "ERR {e.name}"
   }
 
-  var tx = saved_state.fake_tx("", @now)
-  saved_state.run_rules(@state, draft, edit tx)
-  expect tx.broken_rule is none
-
+  expect @broken_rule(draft) is none
   @state = draft
   reply
+}
+
+// Whether `State.rules` would let this edit of the server's state be saved.
+pub fn Driver.allows(self, make_edit: fn(edit State) fails Rejection) -> Bool {
+  var draft = copy @state
+  make_edit(edit draft)
+  @broken_rule(draft) is none
+}
+
+fn Driver.broken_rule(self, draft: State) -> Text? {
+  var tx = saved_state.fake_tx("", @now)
+  saved_state.run_rules(@state, draft, edit tx)
+  tx.broken_rule.map(rule => "{rule}")
 }
 
 fn Driver.respond(edit self, edit state: State, user: User, line: Str) -> Text {

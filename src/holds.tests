@@ -1,7 +1,5 @@
 // These tests pull the two ends of a hold apart on purpose, which the commands never do.
-import server/saved_state
 import ./driver { Driver }
-import ./rejection { Rejection }
 import ./reports { Spot }
 import ./reviewers { Hold, Subject }
 
@@ -9,16 +7,12 @@ const now = Moment.from_seconds(1_800_000_000)
 const held_id: ReportId = ("forum", "held")
 const waiting_id: ReportId = ("forum", "waiting")
 
-// Returns whether the rules allow this edit of a State in which ann holds one of two reports.
-fn is_allowed(make_edit: fn(edit State) fails Rejection) -> Bool {
+// Returns a server where ann holds one of two reports.
+fn with_held_and_waiting() -> Driver {
   var server = Driver()
   server.setup("forum", ["SUBMIT held en spam high x", "SUBMIT waiting en spam high y"])
   expect server.send("ann", "FETCH").ends_with(" x")
-
-  var after = copy server.state, tx = saved_state.fake_tx("", now)
-  make_edit(edit after)
-  saved_state.run_rules(server.state, after, edit tx)
-  tx.broken_rule is none
+  server
 }
 
 fn mark_held(edit state: State, id: ReportId, name: Name) {
@@ -45,16 +39,18 @@ fn spam(post: terms.Post) -> Case {
 }
 
 test "a hold ends at both ends, or at neither" {
+  server = with_held_and_waiting()
   (frees_report, frees_reviewer) = (each(false, true), each(false, true))
-  expect (frees_report == frees_reviewer) == is_allowed(state => {
+  expect (frees_report == frees_reviewer) == server.allows(state => {
     if frees_report { mark_waiting(edit state, held_id, "ann") }
     if frees_reviewer { empty_hand(edit state, "ann") }
   })
 }
 
 test "a hold starts at both ends, or at neither" {
+  server = with_held_and_waiting()
   (marks_report, fills_hand) = (each(false, true), each(false, true))
-  expect (marks_report == fills_hand) == is_allowed(state => {
+  expect (marks_report == fills_hand) == server.allows(state => {
     if marks_report { mark_held(edit state, waiting_id, "bo") }
     if fills_hand {
       put_in_hand(edit state, "bo", :report(waiting_id), spam("y"))
@@ -63,23 +59,26 @@ test "a hold starts at both ends, or at neither" {
 }
 
 test "a case in hand shows its own report" {
+  server = with_held_and_waiting()
   wrong = each(spam("x"), Case { ..spam("y"), language: "de" }, Case { ..spam("y"), urgency: :low })
-  expect not is_allowed(state => {
+  expect not server.allows(state => {
     mark_held(edit state, waiting_id, "bo")
     put_in_hand(edit state, "bo", :report(waiting_id), wrong)
   })
 
-  expect not is_allowed(state => state.posts.put(held_id, "z"))
+  expect not server.allows(state => state.posts.put(held_id, "z"))
 }
 
 test "two people can't hold one report, and one can't hold two" {
-  expect not is_allowed(state => put_in_hand(edit state, "bo", :report(held_id), spam("x")))
-  expect not is_allowed(state => mark_held(edit state, waiting_id, "ann"))
+  server = with_held_and_waiting()
+  expect not server.allows(state => put_in_hand(edit state, "bo", :report(held_id), spam("x")))
+  expect not server.allows(state => mark_held(edit state, waiting_id, "ann"))
 }
 
 test "a practice case leaves the report that it stands in for in the queue" {
+  server = with_held_and_waiting()
   marks_report = each(false, true)
-  expect marks_report != is_allowed(state => {
+  expect marks_report != server.allows(state => {
     if marks_report { mark_held(edit state, waiting_id, "bo") }
     put_in_hand(edit state, "bo", :practice(:keep), spam("quiz"))
   })

@@ -1,16 +1,5 @@
-import ./driver { Driver }
+import ./driver { Driver, one_verdict, with_reports }
 import ./reports
-
-// Returns a server with a category v, where one newcomer's verdict closes a report.
-fn new_server() -> Driver {
-  var server = Driver {}
-  server.setup("root", [
-    "CATEGORY v 1 75 100 3",
-    "REVIEWER ann regular 10000 en",
-    "REVIEWER sam senior 10000 en",
-  ])
-  server
-}
 
 fn Driver.close(edit self, producer: Name, key: Str) {
   @setup(producer, ["SUBMIT {key} en v normal {key}"])
@@ -25,7 +14,7 @@ fn Driver.settle(edit self, producer: Name, keys: [Str]) {
 }
 
 test "one producer's settled reports go, and their keys can be used again" {
-  var server = new_server()
+  var server = with_reports(one_verdict, [])
   server.settle("forum", ["a", "b"])
   server.settle("chat", ["a"])
   for reply in ["OK 2", "OK 0"] { expect server.send("root", "PURGE forum 0") == reply }
@@ -34,14 +23,14 @@ test "one producer's settled reports go, and their keys can be used again" {
   expect server.state.posts.all().keys() == [("chat", "a")]
   expect server.send("chat", "STATUS a") == "OK closed keep agreement"
   expect server.send("root", "STATS") == "OK 0 0 1"
-  expect server.send("ann", "EXPOSURE") == "OK 3 10000"
+  expect server.send("ann", "EXPOSURE") == "OK 30 1000"
 
   server.setup("forum", ["SUBMIT a en v normal another"])
   expect server.review("ann", "keep") == "another"
 }
 
 test "a report that's appealed, passed, in hand or waiting stays" {
-  var server = new_server()
+  var server = with_reports(one_verdict, [])
   server.settle("forum", ["a"])
   server.setup("forum", ["APPEAL a", "SUBMIT b en v normal b"])
   expect server.send("ann", "FETCH").ends_with(" b")
@@ -56,7 +45,7 @@ test "a report that's appealed, passed, in hand or waiting stays" {
 }
 
 test "a decided appeal starts the age again, and an ACK doesn't" {
-  var server = new_server()
+  var server = with_reports(one_verdict, [])
   server.settle("forum", ["a", "b"])
   server.now += 10s
   server.setup("forum", ["APPEAL a"])
@@ -70,7 +59,7 @@ test "a decided appeal starts the age again, and an ACK doesn't" {
 }
 
 test "a result that hasn't been acknowledged stays, however old, and holds up no other" {
-  var server = new_server()
+  var server = with_reports(one_verdict, [])
   server.close("forum", "unread")
   server.settle("forum", ["appealed"])
   server.setup("forum", ["APPEAL appealed"])
@@ -87,7 +76,7 @@ test "a result that hasn't been acknowledged stays, however old, and holds up no
 }
 
 test "a report goes once it's exactly as old as asked, counting from its decision" {
-  var server = new_server()
+  var server = with_reports(one_verdict, [])
   age = each(1, 100_000_000)
   server.setup("forum", ["SUBMIT a en v normal a"])
   server.now += 1h
@@ -99,7 +88,7 @@ test "a report goes once it's exactly as old as asked, counting from its decisio
 }
 
 test "only an age of 0 takes a report whose decision is in the future" {
-  var server = new_server()
+  var server = with_reports(one_verdict, [])
   server.settle("forum", ["a"])
   server.now -= 1h
   expect server.send("root", "PURGE forum 1") == "OK 0"
@@ -107,7 +96,7 @@ test "only an age of 0 takes a report whose decision is in the future" {
 }
 
 test "a hold that has run out is left for the next write" {
-  var server = new_server()
+  var server = with_reports(one_verdict, [])
   server.settle("forum", ["a"])
   server.setup("forum", ["SUBMIT b en v normal b"])
   expect server.send("ann", "FETCH").ends_with(" b")
@@ -119,7 +108,7 @@ test "a hold that has run out is left for the next write" {
 }
 
 test "only an administrator purges, by a whole number of seconds" {
-  var server = new_server()
+  var server = with_reports(one_verdict, [])
   server.settle("forum", ["a"])
   for name in ["forum", "ann"] { expect server.send(name, "PURGE forum 0") == "ERR forbidden" }
   for (request, reply) in [
@@ -154,7 +143,7 @@ fn Driver.upgrade(edit self) {
 }
 
 test "a report from before PURGE counts as decided when the data was first opened" {
-  var server = new_server()
+  var server = with_reports(one_verdict, [])
   server.settle("forum", ["a"])
   server.settle("chat", ["a"])
   server.close("forum", "unread")
@@ -172,7 +161,7 @@ test "a report from before PURGE counts as decided when the data was first opene
 }
 
 test "a report from before PURGE takes its turn by that time, even if the clock goes back" {
-  var server = new_server()
+  var server = with_reports(one_verdict, [])
   server.settle("forum", ["old"])
   server.upgrade()
   server.now -= 1h

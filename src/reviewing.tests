@@ -247,15 +247,6 @@ test "a pass on the last seat escalates a report, even if its threshold has been
   expect server.review("sam", "keep") == "x"
 }
 
-test "a report that was waiting when its panel was cut goes to a senior, and to nobody else" {
-  var server = Driver()
-  server.setup("forum", ["SUBMIT p1 en gore low x"])
-  server.setup("root", ["CATEGORY gore 10 75 300 0"])
-  expect server.send("ann", "FETCH") == "OK none"
-  expect server.send("root", "STATS") == "OK 0 1 0"
-  expect server.review("sam", "keep") == "x"
-}
-
 test "a case that isn't answered in time goes to someone else" {
   var server = Driver()
   server.setup("forum", ["SUBMIT p1 en spam low x"])

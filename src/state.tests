@@ -10,19 +10,15 @@ const spot = Spot { place: 99, since: now }
 const closed_id: ReportId = ("forum", "closed")
 const open_id: ReportId = ("forum", "open")
 
-// Returns whether the rules allow this edit of a State that has one closed report, and one open
-// report that has ann's opinion. Ann has spent 10 of her 15 points.
-fn is_allowed(make_edit: fn(edit State) fails Rejection) -> Bool {
+// Returns a server that has one closed report, and one open report that has ann's opinion. Ann has
+// spent 10 of her 15 points.
+fn with_closed_and_open() -> Driver {
   var server = Driver()
   server.now = now
   server.setup("root", ["REVIEWER ann regular 15 en"])
   server.setup("forum", ["SUBMIT closed en spam high x", "SUBMIT open en gore low y"])
   for name in ["ann", "bo", "ann"] { _ = server.review(name, "keep") }
-
-  var after = copy server.state, tx = saved_state.fake_tx("", now)
-  make_edit(edit after)
-  saved_state.run_rules(server.state, after, edit tx)
-  tx.broken_rule is none
+  server
 }
 
 fn answer_as(edit state: State, name: Name, respond: fn(edit Report)) {
@@ -33,29 +29,32 @@ fn answer_as(edit state: State, name: Name, respond: fn(edit Report)) {
 }
 
 test "only a closed report can be removed, and none can be started again" {
-  expect is_allowed(state => state.reports.remove(closed_id))
-  expect not is_allowed(state => state.reports.remove(open_id))
-  expect not is_allowed(state => {
+  server = with_closed_and_open()
+  expect server.allows(state => state.reports.remove(closed_id))
+  expect not server.allows(state => state.reports.remove(open_id))
+  expect not server.allows(state => {
     fresh = Report("en", "gore", :low, state.category("gore"), spot)
     state.reports.put(each(open_id, closed_id), fresh)
   })
 }
 
 test "only a senior can decide a report" {
-  expect is_allowed(
+  server = with_closed_and_open()
+  expect server.allows(
     state => answer_as(edit state, "sam", report => report.decide("sam", :keep, now))
   )
-  expect not is_allowed(
+  expect not server.allows(
     state => answer_as(edit state, "bo", report => report.decide("bo", :keep, now))
   )
 }
 
 test "acknowledging a report can't bring in another outcome" {
-  expect is_allowed(state => {
+  server = with_closed_and_open()
+  expect server.allows(state => {
     _ = state.reports.update(closed_id, report => report.acknowledge())
   })
 
-  expect not is_allowed(state => {
+  expect not server.allows(state => {
     var report = Report("en", "spam", :high, state.category("spam"), spot)
     report.hand_to("sam")
     report.decide("sam", :remove, now)
@@ -75,16 +74,16 @@ test "an appeal can't be undone, and can't come with its verdict" {
   stages.push(copy server.state)
 
   (from, to) = (each(0..3), each(0..3))
-  var after = copy stages[from], tx = saved_state.fake_tx("", now)
-  after.reports.put(closed_id, stages[to].report(closed_id))
-  saved_state.run_rules(stages[from], after, edit tx)
-  expect (tx.broken_rule is none) == (to == from or to == from + 1)
+  server.state = copy stages[from]
+  is_allowed = server.allows(state => state.reports.put(closed_id, stages[to].report(closed_id)))
+  expect is_allowed == (to == from or to == from + 1)
 }
 
 test "a report can't close under another category's threshold" {
+  server = with_closed_and_open()
   opinion = Opinion { reviewer: "bo", verdict: :keep, weight: 200 }
   category: Name = each("gore", "spam")
-  expect (category == "gore") == is_allowed(state => {
+  expect (category == "gore") == server.allows(state => {
     threshold = state.category(category)
     answer_as(edit state, "bo", report => report.add_opinion(opinion, threshold, spot))
   })
@@ -106,11 +105,12 @@ fn hand_gore(edit state: State, name: Name, cost: terms.Points) {
 }
 
 test "a case can't be handed out cheaply or over an allowance, and exposure can't be wiped" {
-  expect is_allowed(state => hand_gore(edit state, "bo", 10))
-  expect not is_allowed(state => hand_gore(edit state, "bo", 9))
-  expect not is_allowed(state => hand_gore(edit state, "ann", 10))
-  expect not is_allowed(state => state.reviewers.remove("ann"))
-  expect not is_allowed(
+  server = with_closed_and_open()
+  expect server.allows(state => hand_gore(edit state, "bo", 10))
+  expect not server.allows(state => hand_gore(edit state, "bo", 9))
+  expect not server.allows(state => hand_gore(edit state, "ann", 10))
+  expect not server.allows(state => state.reviewers.remove("ann"))
+  expect not server.allows(
     state => state.reviewers.put("ann", Reviewer(state.reviewer("ann").profile))
   )
 }
