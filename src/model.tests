@@ -256,6 +256,19 @@ fn listed(lines: [Text]) -> Text { "OK {lines.size}" + lines.map(line => "\n{lin
 
 const names: List<Text> = ["ann", "bo", "cy", "di", "sam"]
 
+// A step is picked in proportion to its weight.
+table Step        | weight: Int {
+  fetch           | 38
+  answer          | 36
+  follow_up       | 18
+  submit          | 12
+  set_category    | 6
+  set_profile     | 4
+  add_practice    | 4
+  purge           | 2
+  retire_practice | 1
+}
+
 type Trial { server: Driver, model: Model, rng: random.Rng }
 
 fn Trial.pick(edit self, choices: [Str]) -> Text { choices[@rng.below(choices.size)] }
@@ -318,6 +331,16 @@ fn Trial.submit(edit self, key: Str, language: Str, category: Str, urgency: Str)
   @server.setup("forum", ["SUBMIT {key} {language} {category} {urgency} {key}"])
 }
 
+fn Trial.pick_step(edit self) -> Step {
+  var roll = @rng.below(Step.all.sum(step => step.weight))
+  for step in Step.all {
+    if roll < step.weight { return step }
+    roll -= step.weight
+  }
+
+  panic("the roll is less than the sum of the weights")
+}
+
 fn Trial.take_step(edit self, key: Str) {
   name = names[@rng.below(names.size)]
   language = @pick(["en", "en", "de"])
@@ -326,29 +349,29 @@ fn Trial.take_step(edit self, key: Str) {
   before = copy @model
   @model.expire()
 
-  match @rng.below(121) {
-    0..=1 | 96..=99 => @set_category(category)
-    100..=117 => if @follow_up() != "OK" { @model = before }
-    118..=119 => {
-      @model = before
-      @purge()
-    }
-    2..=5 => @set_profile(name)
-    6..=9 => {
-      @model.quizzes.push(Quiz { language, category, answer: verdict, post: key })
-      @server.setup("root", ["PRACTICE {key} {language} {category} {verdict} {key}"])
-    }
-    120 if not @model.quizzes.is_empty() => {
-      retired = @model.quizzes.remove(@rng.below(@model.quizzes.size))
-      @server.setup("root", ["RETIRE {retired.post}"])
-    }
-    10..=21 => @submit(key, language, category, @pick(["high", "normal", "low"]))
-    22..=59 => {
+  match @pick_step() {
+    :fetch => {
       @server.is_practice_turn = @rng.chance(0.3)
       reply = @server.send(name, "FETCH")
       expect reply == @model.fetch(name, @server.is_practice_turn, reply)
     }
-    else => {
+    :follow_up => if @follow_up() != "OK" { @model = before }
+    :submit => @submit(key, language, category, @pick(["high", "normal", "low"]))
+    :set_category => @set_category(category)
+    :set_profile => @set_profile(name)
+    :add_practice => {
+      @model.quizzes.push(Quiz { language, category, answer: verdict, post: key })
+      @server.setup("root", ["PRACTICE {key} {language} {category} {verdict} {key}"])
+    }
+    :purge => {
+      @model = before
+      @purge()
+    }
+    :retire_practice if not @model.quizzes.is_empty() => {
+      retired = @model.quizzes.remove(@rng.below(@model.quizzes.size))
+      @server.setup("root", ["RETIRE {retired.post}"])
+    }
+    :answer | :retire_practice => {
       how: Text = if @rng.chance(0.15) { "pass" } else { verdict }
       reply = @server.send(name, if how == "pass" { "PASS {name}" } else { "VERDICT {name} {how}" })
       if @model.person(name).lease is none {
