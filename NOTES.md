@@ -17,10 +17,12 @@
 
 ## Other rules
 
-### People and connections
+### People, connections and starting
 - A person is their name in `REVIEWERS`, so a new token keeps their record, exposure and case in hand. Tokens are read at startup.
 - A token under 16 bytes gets `ERR auth`, even if it's right, while its public address has used up its 30 wrong tries. One comes back every 2 seconds. Longer tokens and local addresses, such as a proxy's, aren't limited.
 - A connection is closed after 30 seconds of silence before it signs in, and after an hour once it has.
+- A request may end in LF or CR LF, and a reply ends in LF. `CATEGORIES` and `APPEALS` are in the order of their names' bytes.
+- The server exits with 2 for a bad setting, 3 if its data is in use, 4 if that's damaged, and 1 for any other failure.
 - A reviewer can't see their own weight, since a change in it would mark a practice case.
 
 ### Exposure
@@ -40,7 +42,8 @@
 - A new cost applies when a report is next handed out, and a new threshold can close a report only at its next verdict. A category can't be removed.
 - A report that moves, either way, waits behind the others of its new kind, and its wait for a senior starts again. Those that move together keep their order. One that doesn't move keeps its place and its wait.
 - A case in hand keeps its status, and its reviewer's verdict counts even if the panel has no seat left.
-- While a `CATEGORY` sorts its backlog, any other `CATEGORY` waits for it. Only `FETCH` waits too, so `STATUS` and `STATS` may show it half done.
+- A `CATEGORY` sorts only what was waiting when its numbers were saved, so later reports don't make it take longer. It never moves an appeal.
+- Only `FETCH` and any other `CATEGORY` wait for it, so `STATUS` and `STATS` may show it half done.
 - After a `CATEGORY` that was cut short, or on data from before backlogs were sorted, a waiting report keeps its old status until `CATEGORY` is sent again. Meanwhile, regular reviewers skip an `open` one that needs a senior, and seniors are offered it only once it's overdue.
 
 ### Practice
@@ -48,12 +51,16 @@
 - Retiring a practice case changes no record, and anyone who has it in hand is still marked by its answer. A post that's added again, under any key, is a new practice case for everyone.
 - A server that has just been filled with reports still has some room for practice. Once that has gone, reviewers get only real reports.
 
+### Results and appeals
+- `ACK` gets `ERR open` if the report isn't closed, and `ERR conflict` if its status ends in another word, so a late one can't hide the result of an appeal. It can be repeated, and the report can still be audited and appealed.
+- An appeal uses no more quota. While it's undecided, `FORGET` and `AUDIT` get `ERR open`, and another `APPEAL` changes nothing. Once it's decided, `APPEAL` gets `ERR final`, and the audit has its old lines and then that senior's.
+- While memory is short, an `APPEAL` that starts nothing new gets its usual reply.
+
 ### Keys and deleting
 - Sending a report or a practice case again changes nothing, and reusing its key for something else gets `ERR conflict`.
 - After `FORGET` or `PURGE`, the key starts a new report, with an appeal of its own. An `ACK` or `APPEAL` that was meant for the old one can't be told from one for the new, so a producer shouldn't reuse a key while it may still retry those.
 - A producer that never sends `ACK` or `FORGET` can fill its quota, and an administrator can't clear it.
-- Other requests go on between the batches of a `PURGE`, so `STATUS` and `STATS` may show it half done.
-- While memory is short, an `APPEAL` that starts nothing new gets its usual reply.
+- Other requests go on between the batches of a `PURGE`, so `STATUS` and `STATS` may show it half done. One that's cut short may have deleted some.
 
 ### The clock
 - Points, holds, waits for a senior and ages all follow the machine's clock. Setting it forward frees points early and makes reports older. Setting it back frees no points, makes longer the holds and waits that have begun, and makes reports younger.
