@@ -45,11 +45,11 @@ pub fn sort_batch(edit state: State, left: Backlog, size: Size, now: Moment) -> 
         or has_moved(old state, state, other, category, now)
     }
 
-    var report = state.report(id)
+    report = state.report(id)
     last_place = report.spot().place
     if report.is_escalated != report.is_beyond_panel(rules) {
-      report.requeue(rules, state.next_spot(now))
-      state.leave_line(id, report)
+      spot = state.next_spot(now)
+      state.leave_line(id, report, moved => moved.requeue(rules, spot))
     }
   }
 

@@ -44,7 +44,7 @@ pub fn next_report(edit state: State, name: Name, reviewer: Reviewer, now: Momen
     for stage in Stage.all {
       patience = wait_before(reviewer.profile.rank, urgency, stage) else continue
       var candidates = List<Candidate>()
-      for stretch in take first_stretches(state, reviewer, lines.priority(urgency, stage), now) {
+      for stretch in take stretches_for(state, reviewer, lines.priority(urgency, stage), now) {
         invariant every earlier in candidates { may_get(state, name, reviewer, earlier.id, now) }
 
         if first_due(edit state, name, reviewer.profile.rank, stretch, patience, now) is some(due) {
@@ -69,19 +69,18 @@ fn wait_before(rank: Rank, urgency: Urgency, stage: Stage) -> Duration? {
 }
 
 // The first stretch of each line of this priority that the reviewer can read and afford.
-fn first_stretches(state: State, reviewer: Reviewer, priority: Int, now: Moment) -> List<Stretch> {
+fn stretches_for(state: State, reviewer: Reviewer, priority: Int, now: Moment) -> List<Stretch> {
   claim every stretch in result {
     stretch.line.priority == priority and suits(state, reviewer, stretch.line, now)
   }
 
   var found = List<Stretch>()
   for language in reviewer.profile.languages {
-    for front in lines.fronts(state.reports, priority, language) {
-      if reviewer.can_afford(state.category(front.category).cost, now) {
-        line = Line { priority, language, category: front.category }
-        found.push(lines.stretch_at(line, front.place, state.spells))
-      }
-    }
+    found.append(
+      lines.first_stretches(state.reports, state.spells, priority, language, category => {
+        reviewer.can_afford(state.category(category).cost, now)
+      })
+    )
   }
 
   found

@@ -58,14 +58,39 @@ pub fn Line.places_from(self, start: Int, count: Size, reports: Reports) -> List
   })
 }
 
-// The category of a line that isn't empty, and the place of its first report.
-pub data Front { category: Name, place: Int }
+// The reports that joined a line during one spell, which starts at the place `start`.
+pub data Stretch { line: Line, start: Int }
 
-pub fn fronts(reports: Reports, priority: Int, language: Name) -> List<Front> {
-  var found = List<Front>(), walk = reports.all_by(it => it.waiting).under((priority, language))
+fn stretch_at(take line: Line, place: Int, spells: Spells) -> Stretch {
+  Stretch { line, start: spells.start_of(place) }
+}
+
+pub fn stretch_of(report: Report, spells: Spells) -> Stretch {
+  stretch_at(line_of(report), report.spot().place, spells)
+}
+
+// The first stretch of each line of this priority and language that isn't empty, and whose category
+// is wanted.
+pub fn first_stretches(
+  reports: Reports,
+  spells: Spells,
+  priority: Int,
+  language: Name,
+  is_wanted: pure fn(Name) -> Bool,
+) -> List<Stretch> {
+  claim every stretch in result {
+    stretch.line.priority == priority
+      and stretch.line.language == language
+      and is_wanted(stretch.line.category)
+  }
+
+  var found = List<Stretch>(), walk = reports.all_by(it => it.waiting).under((priority, language))
   while walk.next() is some(row) {
     (_, _, category, place) = row.walk_key()
-    found.push(Front { category, place })
+    if is_wanted(category) {
+      found.push(stretch_at(Line { priority, language, category }, place, spells))
+    }
+
     walk = reports
       .all_by(it => it.waiting)
       .under((priority, language))
@@ -73,17 +98,6 @@ pub fn fronts(reports: Reports, priority: Int, language: Name) -> List<Front> {
   }
 
   found
-}
-
-// The reports that joined a line during one spell, which starts at the place `start`.
-pub data Stretch { line: Line, start: Int }
-
-pub fn stretch_at(take line: Line, place: Int, spells: Spells) -> Stretch {
-  Stretch { line, start: spells.start_of(place) }
-}
-
-pub fn stretch_of(report: Report, spells: Spells) -> Stretch {
-  stretch_at(line_of(report), report.spot().place, spells)
 }
 
 // The first report that a search wanted, and the places of those that it passed over on the way.

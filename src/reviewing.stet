@@ -118,7 +118,7 @@ fn hand_out(
   claim state.reviewers.row(name)?.hold == some(result)
   claim if result.subject is :practice(known) { (old state).practice.has_case(result.case, known) }
 
-  var report = state.report(id)
+  report = state.report(id)
   var case = state.case_of(id, report), subject: Subject = :report(id)
 
   // A senior's verdict isn't weighed, so practice would expose them for nothing.
@@ -129,8 +129,7 @@ fn hand_out(
     subject = :practice(known_answer)
   } else {
     // allow(slow-guard): it looks through one panel.
-    report.hand_to(name)
-    state.leave_line(id, report)
+    state.leave_line(id, report, waiting => waiting.hand_to(name))
   }
 
   hold = Hold { ticket: offer.ticket, ends: now + offer.hold_time, case, subject }

@@ -125,12 +125,17 @@ pub fn State.next_spot(edit self, now: Moment) -> Spot {
   spot
 }
 
-// Saves a waiting report that has been handed out or moved, and drops any bookmark that relied on
-// it.
-pub fn State.leave_line(edit self, id: ReportId, take changed: Report) {
-  stretch =
-    @reports.read(id, report => lines.stretch_of(report, @spells)) else panic("it was waiting")
-  @reports.put(id, changed)
+// Saves a waiting report once `leave` has handed it out or moved it, and drops any bookmark that
+// relied on it.
+pub inline fn State.leave_line(
+  edit self,
+  id: ReportId,
+  take report: Report,
+  leave: fn(edit Report),
+) {
+  stretch = lines.stretch_of(report, @spells)
+  leave(edit report)
+  @reports.put(id, report)
   @bookmarks.drop_spent(stretch, @reports)
 }
 
